@@ -1,5 +1,6 @@
 // What the server saves, and the rules that it follows. Rows are held in memory, and each change is
 // synced to a log on disk before the reply is sent.
+import calls
 import server/members
 import server/saved_state
 import server/store
@@ -17,6 +18,10 @@ pub type State {
 }
 
 pub State is store.Tables
+
+pub fn State.book(self, id: Str) -> Book {
+  @books.get(id) else fail calls.not_found("There's no such book.")
+}
 
 pub const database = saved_state.Database<State>.new()
 

@@ -40,6 +40,9 @@ pub view Shell(children: view()) in Layout {
         <a href="/" aria-current={current("")}><Icon name={icons.bookmark}/>"My shelf"</a>
         <a href="/books" aria-current={current("books")}><Icon name={icons.library}/>"Library"</a>
         if @is_librarian {
+          <a href="/catalog" aria-current={current("catalog")}>
+            <Icon name={icons.archive}/>"Catalog"
+          </a>
           <a href="/people" aria-current={current("people")}><Icon name={icons.users}/>"People"</a>
         }
       </nav>
