@@ -1,0 +1,60 @@
+// One person's reading of one book, and when they're likely to finish it.
+import time { Date }
+import ../share/position { Position }
+
+pub type Format = paperback | hardback | large_print | ebook
+
+pub data Reading {
+  format: Format,
+  position: Position,
+  started_on: Date,
+  moved_on: Date,           // the day on which they reached `position`
+  is_looking: Bool = true,  // for a partner
+}
+
+pub type Outlook = no_pace | due(Date) | finished(Date)
+
+pub fn Outlook.due_date(self) -> Date? {
+  if self is :due(date) { date } else { none }
+}
+
+// The pace is measured up to today, and not up to the last update, so idle days count against it.
+pub fn Reading.outlook(self, today: Date) -> Outlook {
+  spec days_so_far = today.day_number() - @started_on.day_number()
+  spec pages_read = @position.page
+  spec pages_left = @position.pages - @position.page
+  spec days_to_the_last_date = last_day_number - today.day_number()
+
+  // There's a date just when a page has been read, a day has passed, and the calendar is long
+  // enough.
+  claim (result is :due(_))
+    == (pages_read > 0
+      and days_so_far > 0
+      and 0 < pages_left * days_so_far <= pages_read * days_to_the_last_date)
+
+  // It's the first day by which that pace covers the pages that are left, and it's still to come.
+  claim if result is :due(date) {
+    spec days_to_go = date.day_number() - today.day_number()
+    days_to_go > 0
+      and (days_to_go - 1) * pages_read < pages_left * days_so_far <= days_to_go * pages_read
+  }
+
+  if @position.is_the_end() { return :finished(@moved_on) }
+  Position { page, pages } = @position
+  days = @days_until(today)
+  if page == 0 or days < 1 { return :no_pace }
+
+  due = today.day_number() + ((pages - page) * days).ceil_div(page)
+  if due > last_day_number { :no_pace } else { :due(Date.from_day_number(due)) }
+}
+
+// The pace that the estimate rests on, or none if there's no estimate.
+pub fn Reading.pages_a_day(self, today: Date) -> F64? {
+  _ = try @outlook(today).due_date()
+  F64(@position.page) / F64(@days_until(today))
+}
+
+fn Reading.days_until(self, today: Date) -> Int { today.day_number() - @started_on.day_number() }
+
+// December 31, 9999, where a Date ends.
+const last_day_number = 2_932_896
