@@ -21,6 +21,17 @@ h1, h2, h3 { overflow-wrap: anywhere }
 .account-link { display: flex; align-items: center; gap: 0.5rem; color: inherit; text-decoration: none }
 .lead { font-family: var(--font-heading); font-size: 1.35rem; font-style: italic; color: var(--muted-foreground) }
 .short-form { max-width: 32rem }
+.field-pairs { display: grid; grid-template-columns: repeat(auto-fit, minmax(11rem, 1fr)); gap: 1rem }
+.blurb { max-width: 42rem; overflow-wrap: anywhere }
+
+.with-cover {
+  display: grid;
+  grid-template-columns: var(--cover-width, clamp(5rem, 14vw, 8rem)) minmax(0, 1fr);
+  align-items: start;
+  gap: clamp(1rem, 3vw, 1.5rem);
+}
+
+.with-cover > .stack { --gap: 0.6rem }
 
 /* Signing in */
 .welcome {

@@ -1,18 +1,21 @@
 import server/access_test { Customer }
-import server/scenarios { anonymous }
+import server/scenarios { TestClient, anonymous }
 import server/two_worlds
 import ./account { joined, signed_in }
+import ./catalog { listed }
 import ./main { play }
 import ./people { invited }
+import ./shelf { paperback }
+import ./books
 
 // This fails if a user can see or change what's another's, or use what's only for staff. It finds
 // each export by itself, so only what's meant to be shared is listed here.
 test "each route keeps users apart" with scenarios {
   set_time_limit(5m)
-  access_test.run(play, set_up_users, [
+  access_test.run(play_with_books, set_up_users, [
     :shared("/_calls/account/join"),
     :shared("/_calls/reset/*"),
-    :shared("/_calls/books/list"),
+    :shared("/_calls/books/*"),  // Everyone sees each book, and how many are reading it.
   ])
 }
 
@@ -45,6 +48,11 @@ fn set_up_users(name: Str) -> Customer {
   expect signed_out.post("/_calls/sign_out", "").status() == 204
   ((clerk, _), (leaver, leaver_id)) =
     (invited("clerk-{name}", :librarian), invited("left-{name}", :librarian))
+  book_id = copy user.send(Server.books.list())[0].id
+  for reader in [copy user, copy leaver] {
+    reader.send(Server.shelf.start(book_id, paperback(100, 300)))
+  }
+
   Customer {
     people: [user],
     staff: [copy admin, copy clerk],  // They may see every user's data.
@@ -52,4 +60,13 @@ fn set_up_users(name: Str) -> Customer {
     refused: [(signed_out, "/_calls/account/my_name"), (clerk, only_for_admins)],
     leavers: [(leaver, admin.new_call(Server.people.set_disabled(leaver_id, true)))],
   }
+}
+
+// Both users read the first book, since that's where one's data could reach the other. The second
+// is for the test to start.
+fn play_with_books(scene: fn()) {
+  play(() => {
+    _ = (listed("Emma"), listed("Persuasion"))
+    scene()
+  })
 }

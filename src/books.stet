@@ -1,20 +1,37 @@
 // The books, as every reader sees them.
 import text_search
 import server/backend { User }
-import ./book { BookDetails }
+import ./access
+import ./book { Book, BookDetails }
 import ./state { State }
 
-pub data ListedBook { key id: Text, details: BookDetails }
+// `reader_count` leaves out those who have finished.
+pub data ListedBook {
+  key id: Text,
+  details: BookDetails,
+  is_withdrawn: Bool,
+  reader_count: Int,
+  is_on_shelf: Bool,
+}
 
 // The books that can be started, in the order of their titles.
-export query list(_user: User, db: State) -> List<ListedBook> {
-  var listed = List<ListedBook>()
-  for row in db.books.all() {
-    book = row.value()
-    if not book.is_withdrawn {
-      listed.push(ListedBook { id: row.key(), details: book.details })
-    }
-  }
+export query list(user: User, db: State) -> List<ListedBook> {
+  books = db.books.all().map(row => shown(db, user, row.key(), row.value()))
+  books
+    .filter(book => not book.is_withdrawn)
+    .sorted_by(book => text_search.fold(book.details.title))
+}
 
-  listed.sorted_by(book => text_search.fold(book.details.title))
+export query one(user: User, db: State, book_id: Text) -> ListedBook {
+  shown(db, user, book_id, db.book(book_id))
+}
+
+fn shown(db: State, user: User, id: Str, book: Book) -> ListedBook {
+  ListedBook {
+    id,
+    details: book.details,
+    is_withdrawn: book.is_withdrawn,
+    reader_count: db.readings.count_by(it => it.unfinished_book, id),
+    is_on_shelf: access.find_own_reading(db, user, id) is not none,
+  }
 }

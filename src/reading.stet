@@ -12,6 +12,11 @@ pub data Reading {
   is_looking: Bool = true,  // for a partner
 }
 
+// Saying the same page again changes nothing, so a finished book keeps its date.
+pub fn Reading.moved_to(self, position: Position, today: Date) -> Reading {
+  if position == @position { self } else { Reading { ..self, position, moved_on: today } }
+}
+
 pub type Outlook = no_pace | due(Date) | finished(Date)
 
 pub fn Outlook.due_date(self) -> Date? {

@@ -5,6 +5,7 @@ import server/members
 import server/saved_state
 import server/store
 import ./book { Book }
+import ./reading { Reading }
 import ./roles { Role }
 
 // A form shows the message that follows each `where`.
@@ -15,9 +16,20 @@ pub type State {
   // By user id. Show these to others, and not email addresses.
   pub names: store.Table<Text, UserName> = store.Table(),
   pub books: store.Table<Text, Book> = store.Table(),  // by id
+
+  // By reader and book.
+  pub readings: store.Table<(Text, Text), Reading, store.InMemory, ReadingIndexes> = store.Table(),
 }
 
 pub State is store.Tables
+
+pub data ReadingIndexes { unfinished_book: store.Index<Text> }
+
+pub ReadingIndexes is store.Indexes<(Text, Text), Reading> {
+  fn add_keys(edit self, key: (Text, Text), reading: Reading) {
+    if not reading.position.is_the_end() { @unfinished_book.add(key.1) }
+  }
+}
 
 pub fn State.book(self, id: Str) -> Book {
   @books.get(id) else fail calls.not_found("There's no such book.")
@@ -45,7 +57,7 @@ pub State is saved_state.Stored {
   // also proves that no mutation can break its rule.
   fn rules(before: State, after: State, edit tx: saved_state.Tx) {
     // A new table won't compile until it's listed here.
-    State { names, books } = after
+    State { names, books, readings } = after
     is_librarian = tx.role >= Role.librarian.rank()
 
     only_own_name = names.all_changes(before.names, (member_id, _, _) => member_id == tx.user_id)
@@ -61,5 +73,9 @@ pub State is saved_state.Stored {
     books_remain = books.all_changes(before.books, (_, _, book) => book is not none)
     kept_books = tx.keeps_rule("a book is never deleted", books_remain)
     proved require kept_books
+
+    only_own_progress = readings.all_changes(before.readings, (key, _, _) => key.0 == tx.user_id)
+    kept_progress = tx.keeps_rule("nobody can change another reader's progress", only_own_progress)
+    proved require kept_progress
   }
 }

@@ -1,14 +1,26 @@
 // These tests break each rule in `State.rules` on purpose. The mutations never do, so nothing else
 // would notice if a rule were weakened or removed.
+import ../share/position { place }
 import ./book { BookDetails }
+import ./reading { march }
 
 fn book_called(title: Str) -> Book {
   Book { details: BookDetails { title, author: "Jane Austen" } }
 }
 
+fn on_page(page: Int) -> Reading {
+  Reading {
+    format: :paperback,
+    position: place(page, 300),
+    started_on: march(1),
+    moved_on: march(1),
+  }
+}
+
 fn sample_state() -> State {
   var sample = State {}
   sample.books.insert("emma", book_called("Emma"))
+  sample.readings.insert(("ann", "emma"), on_page(10))
   sample
 }
 
@@ -35,4 +47,12 @@ test "only a librarian can list or change a book" {
 
 test "a book is never deleted" {
   expect not is_allowed("lib", :admin, db => db.books.remove("emma"))
+}
+
+test "nobody can change another reader's progress" {
+  role = each(Role.reader, Role.librarian, Role.admin)
+  expect is_allowed("ann", db => db.readings.put(("ann", "emma"), on_page(20)))
+  expect not is_allowed("bo", role, db => db.readings.put(("ann", "emma"), on_page(20)))
+  expect not is_allowed("bo", role, db => db.readings.put(("cy", "emma"), on_page(20)))
+  expect not is_allowed("bo", role, db => db.readings.remove(("ann", "emma")))
 }

@@ -3,6 +3,7 @@
 import calls { CallError }
 import site
 import ./account_screen
+import ./book_screen
 import ./catalog_screen
 import ./layout { Layout }
 import ./library_screen

@@ -1,8 +1,42 @@
 // The first screen, which has the books that a reader has started.
+import ../../src/shelf { ShelfEntry }
+import ./bookmark { PageForm, ProgressBar }
+import ./cover { Cover }
+import ./how_it_works { HowItWorks }
 import ./layout { Shell }
+import ./words
 
 view ShelfScreen() at "/" in Shell {
+  live entries = await Server.shelf.list()
+
   <title>"My shelf"</title>
-  <h1>"My shelf"</h1>
-  <a class="button primary" href="/books">"Choose a book"</a>
+  <header>
+    <h1>"My shelf"</h1>
+    <a class="button" class.primary={@entries.is_empty()} href="/books">"Choose a book"</a>
+  </header>
+  if @entries.is_empty() {
+    <div class="card stack"><h2>"Your shelf is waiting for its first book"</h2><HowItWorks/></div>
+  }
+  <ul class="shelf">
+    for entry in @entries.sorted_by(it => it.position.is_the_end()) { <ShelfCard entry={entry}/> }
+  </ul>
+}
+
+view ShelfCard(entry: ShelfEntry) {
+  <li class="card stack">
+    <div class="with-cover">
+      <Cover book={entry.book}/>
+      <div class="stack">
+        <hgroup>
+          <h2><a href="/books/{entry.book_id}">{entry.book.title}</a></h2>
+          <p>"{entry.book.author} · {words.format_name(entry.format)}"</p>
+        </hgroup>
+        <ProgressBar position={entry.position}/>
+        <p class="outlook">{words.outlook(entry.outlook)}</p>
+      </div>
+    </div>
+    if not entry.position.is_the_end() {
+      <PageForm book_id={entry.book_id} title={entry.book.title} position={entry.position}/>
+    }
+  </li>
 }

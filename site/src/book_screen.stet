@@ -1,0 +1,36 @@
+// One book, with the reader's progress in it, or else the form that starts it.
+import ../../src/books { ListedBook }
+import ../../src/shelf
+import ./cover { Cover }
+import ./edition_forms { StartForm }
+import ./layout { Shell }
+import ./progress_panel { ProgressPanel }
+
+view BookScreen(id: Text) at "/books/{id}" in Shell {
+  live book = await Server.books.one(id)
+  live mine = await Server.shelf.find(id)
+  live today = await Server.shelf.current_date()
+
+  <title>{@book.details.title}</title>
+  <BookHeading book={@book}/>
+  if @mine is some(entry) {
+    <ProgressPanel entry={entry}/>
+  } else if @book.is_withdrawn {
+    <p class="empty">"The librarian has withdrawn this book."</p>
+  } else {
+    <StartForm book_id={id} today={@today}/>
+  }
+}
+
+view BookHeading(book: ListedBook) {
+  <div class="with-cover">
+    <Cover book={book.details}/>
+    <div class="stack">
+      <hgroup><h1>{book.details.title}</h1><p class="lead">{book.details.author}</p></hgroup>
+      if not book.details.blurb.is_blank() { <p class="blurb">{book.details.blurb}</p> }
+      <p>
+        <span class="badge">"{book.reader_count.with_noun("person", "people")} reading now"</span>
+      </p>
+    </div>
+  </div>
+}

@@ -1,0 +1,72 @@
+// The forms in which a reader describes their copy of a book.
+import editing { Draft }
+import time { Date }
+import widgets/dialog
+import ../../src/reading { Format }
+import ../../src/shelf { Edition, ShelfEntry }
+import ./layout { Field }
+import ./words
+
+pub view StartForm(book_id: Text, today: Date) {
+  <form class="card short-form" on.submit={await Server.shelf.start(book_id, form)}>
+    <h2>"Which edition do you have?"</h2>
+    <div class="field-pairs">
+      <label>"Format" <select name="format" value="paperback"><FormatOptions/></select></label>
+      <Field label="Pages in your edition" name="pages" inputmode="numeric" required/>
+      <Field label="Day you started" name="started_on" type="date" value={today} required/>
+      <Field label="Page you're on" name="page" inputmode="numeric" value="0" required/>
+    </div>
+    <p class="muted">
+      "If you're already partway through, give the day that you really started. Your pace is measured from then."
+    </p>
+    <button class="primary">"Start reading"</button>
+  </form>
+}
+
+pub view EditionDialog(entry: ShelfEntry, on.close) {
+  live saved = Edition {
+    format: entry.format,
+    pages: entry.position.pages,
+    page: entry.position.page,
+    started_on: entry.started_on,
+  }
+
+  var draft = Draft.of(@saved)
+
+  <dialog.Dialog aria-label="Your edition" on.close={on.close()}>
+    <form
+      edits={edit @draft}
+      key={entry.book_id}
+      on.submit={
+        await Server.shelf.change_edition(entry.book_id, form)
+        on.close()
+      }
+    >
+      <h2>"Your edition"</h2>
+      <div class="field-pairs">
+        <label>"Format" <select value={edit @draft.format}><FormatOptions/></select></label>
+        <Field
+          label="Pages in your edition"
+          inputmode="numeric"
+          value={edit @draft.pages}
+          required
+        />
+        <Field label="Day you started" type="date" value={edit @draft.started_on} required/>
+        <Field label="Page you're on" inputmode="numeric" value={edit @draft.page} required/>
+      </div>
+      <p class="alert warning">
+        "If you've switched copies, find your place in the new one first. The old page number could open notes too early."
+      </p>
+      <footer>
+        <button type="button" on.click={on.close()}>"Cancel"</button>
+        <button class="primary">"Save"</button>
+      </footer>
+    </form>
+  </dialog.Dialog>
+}
+
+view FormatOptions() {
+  for format in Format.all {
+    <option value={format.name}>{words.format_name(format)}</option>
+  }
+}

@@ -1,0 +1,74 @@
+// A reader's own progress, on a book's screen.
+import calls
+import locale
+import widgets/dialog
+import ../../src/shelf { ShelfEntry }
+import ./bookmark { PageForm, ProgressBar }
+import ./edition_forms { EditionDialog }
+import ./words
+
+pub view ProgressPanel(entry: ShelfEntry) {
+  var is_editing = false
+
+  <section class="stack">
+    <header class="row">
+      <hgroup>
+        <h2>"Your progress"</h2>
+        <p>"{words.format_name(entry.format)}, started {locale.date(entry.started_on)}"</p>
+      </hgroup>
+      <button class="ghost small end" on.click={@is_editing = true}>"Change edition"</button>
+      <RemoveButton entry={entry}/>
+    </header>
+    <div class="columns">
+      <div class="stack">
+        <Figures entry={entry}/>
+        <ProgressBar position={entry.position}/>
+        <PageForm book_id={entry.book_id} title={entry.book.title} position={entry.position}/>
+      </div>
+    </div>
+  </section>
+  if @is_editing {
+    <EditionDialog entry={entry} on.close={@is_editing = false}/>
+  }
+}
+
+view Figures(entry: ShelfEntry) {
+  <dl class="stats">
+    match entry.outlook {
+      :finished(date) => <div><dt>"Finished"</dt><dd>{locale.date(date)}</dd></div>
+      :due(date) => <div><dt>"Likely to finish"</dt><dd>{locale.date(date)}</dd></div>
+      :no_pace => <div>
+        <dt>"Likely to finish"</dt>
+        <dd>"No estimate yet"</dd>
+        <dd>"Your pace can be measured once you've read some pages and your first day is over."</dd>
+      </div>
+    }
+    if entry.pages_a_day is some(pace) {
+      <div>
+        <dt>"Pages a day"</dt>
+        <dd>
+          {locale.number(pace, max_decimals: if pace < 1.0 { 3 } else { 1 })}
+        </dd>
+      </div>
+    }
+  </dl>
+}
+
+view RemoveButton(entry: ShelfEntry) {
+  live decision = calls.deciding_on(entry.position)
+
+  <button
+    class="ghost small"
+    on.click={
+      is_sure = await dialog.confirm(
+        "Take {entry.book.title} off your shelf?",
+        detail: "Your progress will be forgotten.",
+        accept: "Take it off",
+        is_destructive: true,
+      )
+      if is_sure { await Server.shelf.remove(entry.book_id, @decision.seen) }
+    }
+  >
+    "Take off my shelf"
+  </button>
+}

@@ -1,0 +1,21 @@
+// How the page words things that several screens show.
+import locale
+import ../../share/position { Position }
+import ../../src/reading { Format, Outlook }
+
+pub table format_name(format: Format) -> Str {
+  :paperback   => "Paperback"
+  :hardback    => "Hardback"
+  :large_print => "Large print"
+  :ebook       => "E-book"
+}
+
+pub fn page_of(position: Position) -> Text { "page {position.page} of {position.pages}" }
+
+pub fn outlook(expected: Outlook) -> Text {
+  match expected {
+    :no_pace => "No estimate yet"
+    :due(date) => "Likely to finish {locale.date(date)}"
+    :finished(date) => "Finished {locale.date(date)}"
+  }
+}

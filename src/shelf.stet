@@ -1,0 +1,151 @@
+// A reader's own books, and their progress in each.
+import calls { Edit, Seen }
+import time { Date }
+import server/backend { Now, ServerZone, User }
+import ../share/position { PageCount, PageNumber, Position }
+import ./access
+import ./book { BookDetails }
+import ./calendar
+import ./reading { Format, Outlook, Reading }
+import ./state { State }
+
+pub data ShelfEntry {
+  key book_id: Text,
+  book: BookDetails,
+  format: Format,
+  position: Position,
+  started_on: Date,
+  outlook: Outlook,
+  pages_a_day: F64?,
+  is_looking: Bool,
+}
+
+// What a reader says about their copy, when they start a book or correct it.
+pub data Edition { format: Format, pages: PageCount, page: PageNumber, started_on: Date }
+
+export query current_date(_user: User, now: Now, zone: ServerZone) -> Date {
+  calendar.today(now, zone)
+}
+
+export query list(user: User, db: State, now: Now, zone: ServerZone) -> List<ShelfEntry> {
+  today = calendar.today(now, zone)
+  access.own_readings(db, user).map(((book_id, reading)) => shown(db, book_id, reading, today))
+}
+
+export query find(user: User, db: State, now: Now, zone: ServerZone, book_id: Text) -> ShelfEntry? {
+  reading = try access.find_own_reading(db, user, book_id)
+  shown(db, book_id, reading, calendar.today(now, zone))
+}
+
+fn shown(db: State, book_id: Str, reading: Reading, today: Date) -> ShelfEntry {
+  ShelfEntry {
+    book_id,
+    book: db.book(book_id).details,
+    format: reading.format,
+    position: reading.position,
+    started_on: reading.started_on,
+    outlook: reading.outlook(today),
+    pages_a_day: reading.pages_a_day(today),
+    is_looking: reading.is_looking,
+  }
+}
+
+export mutation start(
+  user: User,
+  edit db: State,
+  now: Now,
+  zone: ServerZone,
+  book_id: Text,
+  edition: Edition,
+) {
+  if db.book(book_id).is_withdrawn { fail calls.invalid("The librarian has withdrawn this book.") }
+  if access.find_own_reading(db, user, book_id) is not none {
+    fail calls.invalid("This book is already on your shelf.")
+  }
+
+  today = calendar.today(now, zone)
+  Edition { format, pages, page, started_on } = edition
+  check_start(started_on, today)
+  reading = Reading { format, position: position_at(page, pages), started_on, moved_on: today }
+  save(edit db, user, book_id, reading)
+}
+
+// `pages` is the page count that the reader's screen showed.
+export mutation turn_to(
+  user: User,
+  edit db: State,
+  now: Now,
+  zone: ServerZone,
+  book_id: Text,
+  pages: PageCount,
+  page: PageNumber,
+) {
+  reading = access.own_reading(db, user, book_id)
+  position = position_in(reading, page, pages)
+  save(edit db, user, book_id, reading.moved_to(position, calendar.today(now, zone)))
+}
+
+export mutation change_edition(
+  user: User,
+  edit db: State,
+  now: Now,
+  zone: ServerZone,
+  book_id: Text,
+  change: Edit<Edition>,
+) -> Edition {
+  today = calendar.today(now, zone)
+  reading = access.own_reading(db, user, book_id)
+  edition = change.over(edition_of(reading))
+  Edition { format, pages, page, started_on } = edition
+  check_start(started_on, today)
+  moved = reading.moved_to(position_at(page, pages), today)
+  if moved.position.is_the_end() and started_on > moved.moved_on {
+    fail calls.invalid("That's after the day that you finished.", field: "started_on")
+  }
+
+  save(edit db, user, book_id, Reading { ..moved, format, started_on })
+  edition
+}
+
+export mutation remove(user: User, edit db: State, book_id: Text, seen: Seen<Position>) {
+  seen.check_unchanged(access.own_reading(db, user, book_id).position)
+  db.readings.remove((user.id, book_id))
+}
+
+fn save(edit db: State, user: User, book_id: Str, reading: Reading) {
+  db.readings.put((user.id, book_id), reading)
+}
+
+fn edition_of(reading: Reading) -> Edition {
+  Position { page, pages } = reading.position
+  Edition { format: reading.format, pages, page, started_on: reading.started_on }
+}
+
+// A page that was typed for one edition would be the wrong place in another, so this refuses it if
+// the reader has changed editions on another screen.
+pub fn position_in(reading: Reading, page: PageNumber, pages_seen: PageCount) -> Position {
+  if pages_seen != reading.position.pages {
+    fail calls.invalid("You've changed editions since. Check the page, and try again.")
+  }
+
+  position_at(page, pages_seen)
+}
+
+fn position_at(page: PageNumber, pages: PageCount) -> Position {
+  if page > pages {
+    fail calls.invalid("Your edition ends at page {pages}.", field: "page")
+  }
+
+  Position { page, pages }
+}
+
+fn check_start(started_on: Date, today: Date) {
+  if started_on > today {
+    fail calls.invalid("That day hasn't come yet.", field: "started_on")
+  }
+
+  // A date field takes a year of two digits at its word.
+  if started_on.year < 2000 {
+    fail calls.invalid("Enter a year from 2000 on.", field: "started_on")
+  }
+}

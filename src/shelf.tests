@@ -1,0 +1,160 @@
+import test_tabs { css }
+import server/scenarios { TestClient, wait }
+import ../share/position { place }
+import ./account { joined, signed_in }
+import ./catalog { listed }
+import ./main { play, play_in_zone }
+import ./reading { february, march }
+
+// A paperback that was started ten days before a scene begins.
+pub fn paperback(page: Int, pages: Int) -> Edition {
+  Edition { format: :paperback, pages, page, started_on: february(19) }
+}
+
+// Has someone join and start a book.
+pub fn reader_of(book_id: Str, name: Str, page: Int, pages: Int) -> TestClient {
+  reader = joined(name)
+  reader.send(Server.shelf.start(book_id, paperback(page, pages)))
+  reader
+}
+
+fn only_entry(reader: TestClient) -> ShelfEntry { copy reader.send(Server.shelf.list())[0] }
+
+test "the estimate follows the reader's page, and the days that pass" with scenarios {
+  play(() => {
+    emma = listed("Emma")
+    ann = reader_of(emma, "ann", 100, 300)
+    expect only_entry(ann).outlook == :due(march(21))
+    ann.send(Server.shelf.turn_to(emma, 300, 150))
+    expect only_entry(ann).outlook == :due(march(11))
+    wait(24h)
+    expect only_entry(ann).outlook == :due(march(13))
+
+    ann.send(Server.shelf.turn_to(emma, 300, 300))
+    wait(24h)
+    ann.send(Server.shelf.turn_to(emma, 300, 300))
+    expect only_entry(ann).outlook == :finished(march(2))
+  })
+}
+
+test "nothing that another reader or an admin does to their shelf changes Ann's" with scenarios {
+  play(() => {
+    emma = listed("Emma")
+    ann = reader_of(emma, "ann", 100, 300)
+    before = only_entry(ann)
+    for other in [joined("bo"), signed_in("admin")] {
+      expect other.send(Server.shelf.turn_to(emma, 300, 5)) fails e
+        and e.message == "That book isn't on your shelf."
+      other.send(Server.shelf.start(emma, paperback(1, 300)))
+      other.send(Server.shelf.turn_to(emma, 300, 5))
+      other.send(Server.shelf.remove(emma, Seen.of(place(5, 300))))
+    }
+
+    expect only_entry(ann) == before
+  })
+}
+
+test "an impossible page or starting day is refused, in a new edition or a changed one"
+    with scenarios {
+  play(() => {
+    (emma, persuasion) = (listed("Emma"), listed("Persuasion"))
+    ann = reader_of(emma, "ann", 1, 300)
+    mistakes = [
+      (paperback(301, 300), "Your edition ends at page 300."),
+      (Edition { ..paperback(1, 300), started_on: march(2) }, "That day hasn't come yet."),
+      (
+        Edition { ..paperback(1, 300), started_on: Date { year: 27, month: 2, day: 1 } },
+        "Enter a year from 2000 on.",
+      ),
+    ]
+    for (edition, reason) in mistakes {
+      change = Edit.of(paperback(1, 300), edition)
+      expect ann.send(Server.shelf.start(persuasion, edition)) fails e and e.message == reason
+      expect ann.send(Server.shelf.change_edition(emma, change)) fails e and e.message == reason
+    }
+  })
+}
+
+test "a screen that's out of date can't restart, misplace or remove a reading" with scenarios {
+  play(() => {
+    emma = listed("Emma")
+    ann = reader_of(emma, "ann", 160, 480)
+    _ = ann.send(
+      Server.shelf.change_edition(emma, Edit.of(paperback(160, 480), paperback(100, 300)))
+    )
+    expect ann.send(Server.shelf.start(emma, paperback(0, 300))) fails e
+      and e.message == "This book is already on your shelf."
+    expect ann.send(Server.shelf.turn_to(emma, 480, 290)) fails e
+      and e.message.contains("changed editions")
+    expect ann.send(Server.shelf.remove(emma, Seen.of(place(160, 480)))) fails e
+      and e.code == "changed_elsewhere"
+    expect only_entry(ann).position == place(100, 300)
+  })
+}
+
+test "a withdrawn book takes no new readers, and keeps the ones that it has" with scenarios {
+  play(() => {
+    emma = listed("Emma")
+    ann = reader_of(emma, "ann", 100, 300)
+    signed_in("admin").send(Server.catalog.set_withdrawn(emma, true))
+    ann.send(Server.shelf.turn_to(emma, 300, 120))
+    expect joined("bo").send(Server.shelf.start(emma, paperback(0, 300))) fails e
+      and e.message == "The librarian has withdrawn this book."
+  })
+}
+
+test "days are counted in the library's time zone" with scenarios {
+  play_in_zone("HST10", () => {
+    ann = reader_of(listed("Emma"), "ann", 100, 300)
+
+    // It's still February 28 in Hawaii, so 100 pages took 9 days, and the rest will take 18.
+    expect only_entry(ann).outlook == :due(march(18))
+  })
+}
+
+// ## Through the page
+
+test "a reader starts a book, and has a date once they've read on and a day has passed"
+    with scenarios, test_tabs {
+  play(() => {
+    tab = joined("ann").open_tab("/books/{listed("Emma")}")
+    tab.type("Format", "Large print")
+    tab.type("Pages in your edition", "480")
+    tab.click("Start reading")
+    expect tab.is_visible("Large print, started Mar 1, 2027")
+
+    tab.click("My shelf")
+    tab.type("Your page in Emma", "481")
+    tab.click("Update your page in Emma")
+    expect tab.is_visible("Your edition ends at page 480.")
+    tab.type("Your page in Emma", "60")
+    tab.click("Update your page in Emma")
+    expect tab.texts(css(".percent, .outlook")) == ["12%", "No estimate yet"]
+
+    tab.hide()
+    wait(24h)
+    tab.show()
+    expect tab.texts(css(".outlook")) == ["Likely to finish Mar 9, 2027"]
+  })
+}
+
+test "a reader corrects their edition, finishes, and takes the book off their shelf"
+    with scenarios, test_tabs {
+  play(() => {
+    emma = listed("Emma")
+    tab = reader_of(emma, "ann", 125, 250).open_tab("/books/{emma}")
+    expect tab.texts(css(".stats dd")) == ["Mar 11, 2027", "12.5"]
+    tab.click("Change edition")
+    tab.type("Pages in your edition", "375")
+    tab.type("Day you started", "2027-02-24")
+    tab.click("Save")
+    expect tab.texts(css(".stats dd")) == ["Mar 11, 2027", "25"] and tab.is_visible("33%")
+
+    tab.type("Your page in Emma", "375")
+    tab.click("Update your page in Emma")
+    expect tab.texts(css(".stats dt, .stats dd")) == ["Finished", "Mar 1, 2027"]
+    tab.click("Take off my shelf")
+    tab.click("Take it off")
+    expect tab.is_visible("Start reading")
+  })
+}
