@@ -2,6 +2,7 @@
 // test the user themselves.
 import calls
 import server/backend { User }
+import ./pairing { Pairing }
 import ./reading { Reading }
 import ./state { State }
 
@@ -18,4 +19,33 @@ pub fn find_own_reading(db: State, user: User, book_id: Str) -> Reading? {
 
 pub fn own_reading(db: State, user: User, book_id: Str) -> Reading {
   find_own_reading(db, user, book_id) else fail calls.not_found("That book isn't on your shelf.")
+}
+
+// ## Partners
+
+// The user's pairings at every stage, each with its id.
+pub fn own_pairings(db: State, user: User) -> List<(Text, Pairing)> {
+  db.pairings.all_with_key(it => it.reader, user.id).to_list()
+}
+
+pub fn pairing(db: State, user: User, id: Str) -> Pairing {
+  if db.pairings.get(id) is some(found) and found.includes(user.id) { return found }
+  fail calls.not_found("You have no such partnership.")
+}
+
+pub fn pairing_with(db: State, user: User, book_id: Str, reader_id: Str) -> (Text, Pairing)? {
+  db.pairings.find(it => it.couple, (book_id, user.id, reader_id))
+}
+
+pub fn may_invite(db: State, user: User, book_id: Str, reader_id: Str) -> Bool {
+  if not is_available_to(db, user, book_id, reader_id) { return false }
+  (_, earlier) = pairing_with(db, user, book_id, reader_id) else return true
+  earlier.may_move(user.id, :invited)
+}
+
+fn is_available_to(db: State, user: User, book_id: Str, reader_id: Str) -> Bool {
+  reader_id != user.id
+    and db.readings.has((user.id, book_id))
+    and db.readings.get((reader_id, book_id)) is some(theirs)
+    and theirs.is_available()
 }

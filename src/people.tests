@@ -14,9 +14,11 @@ pub fn invited(name: Str, role: Role = :reader) -> (TestClient, Text) {
   (signed_in(name), id_of(admin, name))
 }
 
-fn id_of(staff: TestClient, name: Str) -> Text {
+pub fn id_of(staff: TestClient, name: Str) -> Text {
   everyone = staff.send(Server.people.list())
-  copy (everyone.first_where(it => it.email == "{name}@example.com") else panic("not listed")).id
+  email: Text = "{name}@example.com"
+  copy (everyone.first_where(it => it.email.equals_no_case_ascii(email))
+    else panic("not listed")).id
 }
 
 test "an admin invites someone as a librarian, demotes them, and disables them"

@@ -12,6 +12,9 @@ pub data Reading {
   is_looking: Bool = true,  // for a partner
 }
 
+// Whether the book's other readers can see this one, and invite them.
+pub fn Reading.is_available(self) -> Bool { @is_looking and not @position.is_the_end() }
+
 // Saying the same page again changes nothing, so a finished book keeps its date.
 pub fn Reading.moved_to(self, position: Position, today: Date) -> Reading {
   if position == @position { self } else { Reading { ..self, position, moved_on: today } }

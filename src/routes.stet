@@ -5,6 +5,7 @@ import ./account
 import ./account_mail
 import ./books
 import ./catalog
+import ./partners
 import ./people
 import ./reset
 import ./shelf
@@ -22,6 +23,7 @@ pub fn add(edit router: backend.Router) {
   account.add_routes(edit router)
   books.add_routes(edit router)
   catalog.add_routes(edit router)
+  partners.add_routes(edit router)
   people.add_routes(edit router)
   reset.add_routes(edit router)
   shelf.add_routes(edit router)

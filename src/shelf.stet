@@ -6,6 +6,7 @@ import ../share/position { PageCount, PageNumber, Position }
 import ./access
 import ./book { BookDetails }
 import ./calendar
+import ./partners
 import ./reading { Format, Outlook, Reading }
 import ./state { State }
 
@@ -107,8 +108,14 @@ export mutation change_edition(
   edition
 }
 
+export mutation set_looking(user: User, edit db: State, book_id: Text, is_looking: Bool) {
+  reading = access.own_reading(db, user, book_id)
+  save(edit db, user, book_id, Reading { ..reading, is_looking })
+}
+
 export mutation remove(user: User, edit db: State, book_id: Text, seen: Seen<Position>) {
   seen.check_unchanged(access.own_reading(db, user, book_id).position)
+  partners.leave_all(edit db, user, book_id)
   db.readings.remove((user.id, book_id))
 }
 

@@ -5,6 +5,7 @@ import server/members
 import server/saved_state
 import server/store
 import ./book { Book }
+import ./pairing { Pairing }
 import ./reading { Reading }
 import ./roles { Role }
 
@@ -19,6 +20,9 @@ pub type State {
 
   // By reader and book.
   pub readings: store.Table<(Text, Text), Reading, store.InMemory, ReadingIndexes> = store.Table(),
+
+  // By id.
+  pub pairings: store.Table<Text, Pairing, store.InMemory, PairingIndexes> = store.Table(),
 }
 
 pub State is store.Tables
@@ -28,6 +32,18 @@ pub data ReadingIndexes { unfinished_book: store.Index<Text> }
 pub ReadingIndexes is store.Indexes<(Text, Text), Reading> {
   fn add_keys(edit self, key: (Text, Text), reading: Reading) {
     if not reading.position.is_the_end() { @unfinished_book.add(key.1) }
+  }
+}
+
+// `couple` is a book and its two readers, in either order.
+pub data PairingIndexes { reader: store.Index<Text>, couple: store.Index<(Text, Text, Text)> }
+
+pub PairingIndexes is store.Indexes<Text, Pairing> {
+  fn add_keys(edit self, _id: Text, pairing: Pairing) {
+    @reader.add(pairing.first_id)
+    @reader.add(pairing.second_id)
+    @couple.add_unique((pairing.book_id, pairing.first_id, pairing.second_id))
+    @couple.add_unique((pairing.book_id, pairing.second_id, pairing.first_id))
   }
 }
 
@@ -57,7 +73,7 @@ pub State is saved_state.Stored {
   // also proves that no mutation can break its rule.
   fn rules(before: State, after: State, edit tx: saved_state.Tx) {
     // A new table won't compile until it's listed here.
-    State { names, books, readings } = after
+    State { names, books, readings, pairings } = after
     is_librarian = tx.role >= Role.librarian.rank()
 
     only_own_name = names.all_changes(before.names, (member_id, _, _) => member_id == tx.user_id)
@@ -77,5 +93,24 @@ pub State is saved_state.Stored {
     only_own_progress = readings.all_changes(before.readings, (key, _, _) => key.0 == tx.user_id)
     kept_progress = tx.keeps_rule("nobody can change another reader's progress", only_own_progress)
     proved require kept_progress
+
+    moves_are_allowed = pairings.all_changes(before.pairings, (_, old_pairing, new_pairing) => {
+      pairing.is_allowed_change(tx.user_id, old_pairing, new_pairing)
+    })
+
+    kept_moves =
+      tx.keeps_rule("only its two readers move a pairing, a step at a time", moves_are_allowed)
+    proved require kept_moves
+
+    // This doesn't use the table of moves, so it would catch a mistake there.
+    both_consent = pairings.all_changes(before.pairings, (_, old_pairing, new_pairing) => {
+      new_pairing?.stage != :agreed
+        or (old_pairing is some(asked)
+          and asked.stage == :invited
+          and asked.other_than(asked.moved_by) == tx.user_id)
+    })
+
+    kept_consent = tx.keeps_rule("readers are partners only when both have agreed", both_consent)
+    proved require kept_consent
   }
 }

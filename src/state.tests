@@ -2,6 +2,7 @@
 // would notice if a rule were weakened or removed.
 import ../share/position { place }
 import ./book { BookDetails }
+import ./pairing { Stage }
 import ./reading { march }
 
 fn book_called(title: Str) -> Book {
@@ -17,10 +18,18 @@ fn on_page(page: Int) -> Reading {
   }
 }
 
+fn ann_and(other_id: Str, stage: Stage, moved_by: Str) -> Pairing {
+  Pairing { book_id: "emma", first_id: "ann", second_id: other_id, stage, moved_by }
+}
+
+// Ann is Bo's partner, has invited Cy, and was turned down by Di.
 fn sample_state() -> State {
   var sample = State {}
   sample.books.insert("emma", book_called("Emma"))
   sample.readings.insert(("ann", "emma"), on_page(10))
+  sample.pairings.insert("ann-bo", ann_and("bo", :agreed, "bo"))
+  sample.pairings.insert("ann-cy", ann_and("cy", :invited, "ann"))
+  sample.pairings.insert("ann-di", ann_and("di", :declined, "di"))
   sample
 }
 
@@ -55,4 +64,20 @@ test "nobody can change another reader's progress" {
   expect not is_allowed("bo", role, db => db.readings.put(("ann", "emma"), on_page(20)))
   expect not is_allowed("bo", role, db => db.readings.put(("cy", "emma"), on_page(20)))
   expect not is_allowed("bo", role, db => db.readings.remove(("ann", "emma")))
+}
+
+test "readers are partners only when both have agreed" {
+  expect is_allowed("cy", db => db.pairings.put("ann-cy", ann_and("cy", :agreed, "cy")))
+  mover = each("ann", "cy")
+  expect not is_allowed("ann", db => db.pairings.put("ann-cy", ann_and("cy", :agreed, mover)))
+  expect not is_allowed("ann", db => db.pairings.put("new", ann_and("ed", :agreed, "ann")))
+}
+
+test "only its two readers move a pairing, a step at a time" {
+  expect is_allowed("ann", db => db.pairings.put("new", ann_and("ed", :invited, "ann")))
+  expect not is_allowed("ann", db => db.pairings.put("new", ann_and("ed", :invited, "ed")))
+  expect not is_allowed("ann", db => db.pairings.put("ann-di", ann_and("di", :invited, "ann")))
+  expect not is_allowed("ann", db => db.pairings.remove("ann-di"))
+  expect not is_allowed("ann", db => db.pairings.put("ann-bo", ann_and("ed", :ended, "ann")))
+  expect not is_allowed("lib", :admin, db => db.pairings.put("ann-bo", ann_and("bo", :ended, "bo")))
 }

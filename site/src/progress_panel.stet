@@ -62,7 +62,7 @@ view RemoveButton(entry: ShelfEntry) {
     on.click={
       is_sure = await dialog.confirm(
         "Take {entry.book.title} off your shelf?",
-        detail: "Your progress will be forgotten.",
+        detail: "Your progress will be forgotten, and you'll stop reading it with any partners.",
         accept: "Take it off",
         is_destructive: true,
       )

@@ -1,0 +1,121 @@
+// Inviting another reader, answering an invitation, and parting.
+import calls
+import server/backend { Tx, User }
+import ./access
+import ./account
+import ./pairing { Pairing, Stage }
+import ./state { State }
+
+// A pairing, as one of its two readers sees it.
+pub type Standing = asked_by_me | asked_by_them | partners | apart
+
+pub data Partnership { key id: Text, book_id: Text, name: Text, standing: Standing }
+
+// The user's partners and open invitations, in all of their books.
+export query list(user: User, db: State) -> List<Partnership> {
+  all = access.own_pairings(db, user).map(((id, pairing)) => shown(db, user, id, pairing))
+  all.filter(it => it.standing != :apart)
+}
+
+export query one(user: User, db: State, pairing_id: Text) -> Partnership {
+  shown(db, user, pairing_id, access.pairing(db, user, pairing_id))
+}
+
+fn shown(db: State, user: User, id: Str, pairing: Pairing) -> Partnership {
+  other_id = pairing.other_than(user.id)
+  Partnership {
+    id,
+    book_id: pairing.book_id,
+    name: account.name_of(db, other_id),
+    standing: standing(pairing.stage, made_last_move: pairing.moved_by == user.id),
+  }
+}
+
+table standing(stage: Stage, made_last_move: Bool) -> Standing {
+  :invited | true  => :asked_by_me
+  :invited | false => :asked_by_them
+  :agreed  | _     => :partners
+  _        | _     => :apart
+}
+
+// Returns the pairing's id. Two readers who invite each other have agreed.
+export mutation invite(
+  user: User,
+  edit db: State,
+  edit tx: Tx,
+  book_id: Text,
+  reader_id: Text,
+) -> Text {
+  existing = access.pairing_with(db, user, book_id, reader_id)
+  if existing is some((id, pairing)) and pairing.stage is :invited | :agreed {
+    if pairing.may_move(user.id, :agreed) { move(edit db, user, id, :agreed) }
+    return id
+  }
+
+  _ = access.own_reading(db, user, book_id)
+  if not access.may_invite(db, user, book_id, reader_id) {
+    fail calls.invalid("That reader isn't available as a partner for this book.")
+  }
+
+  if existing is some((id, _)) {
+    move(edit db, user, id, :invited)
+    return id
+  }
+
+  new_id = tx.new_id()
+  db.pairings.insert(new_id, Pairing {
+    book_id,
+    first_id: user.id,
+    second_id: reader_id,
+    stage: :invited,
+    moved_by: user.id,
+  })
+
+  new_id
+}
+
+export mutation accept(user: User, edit db: State, pairing_id: Text) {
+  move(edit db, user, pairing_id, :agreed)
+}
+
+export mutation decline(user: User, edit db: State, pairing_id: Text) {
+  move(edit db, user, pairing_id, :declined)
+}
+
+export mutation cancel(user: User, edit db: State, pairing_id: Text) {
+  move(edit db, user, pairing_id, :canceled)
+}
+
+export mutation leave(user: User, edit db: State, pairing_id: Text) {
+  move(edit db, user, pairing_id, :ended)
+}
+
+// For a reader who gives up a book, so that nobody is left waiting for them.
+pub fn leave_all(edit db: State, user: User, book_id: Str) {
+  for (id, pairing) in access.own_pairings(db, user) {
+    if pairing.book_id != book_id { continue }
+    match standing(pairing.stage, made_last_move: pairing.moved_by == user.id) {
+      :asked_by_me => move(edit db, user, id, :canceled)
+      :asked_by_them => move(edit db, user, id, :declined)
+      :partners => move(edit db, user, id, :ended)
+      :apart => {}
+    }
+  }
+}
+
+// If the pairing is already at that stage, as when both partners leave at once, this does nothing.
+fn move(edit db: State, user: User, id: Str, stage: Stage) {
+  pairing = access.pairing(db, user, id)
+  if pairing.stage == stage { return }
+  if not pairing.may_move(user.id, stage) { fail calls.invalid(explanation(pairing.stage)) }
+  db.pairings.put(id, Pairing { ..pairing, stage, moved_by: user.id })
+}
+
+// A move is usually refused because the screen was out of date, so this says where things stand.
+table explanation(stage: Stage) -> Str {
+  :invited  => "That invitation is waiting for an answer from the reader who got it."
+  :canceled => "That invitation has been canceled."
+  :declined => "That invitation has been declined."
+  :agreed   => "That invitation has been accepted, so you're now partners."
+  :ended    => "You two have stopped reading together."
+}

@@ -1,0 +1,138 @@
+import calls { Seen }
+import tasks
+import server/scenarios { TestClient }
+import ../share/position { place }
+import ./account { joined, signed_in }
+import ./catalog { listed }
+import ./main { play }
+import ./people { id_of }
+import ./shelf { paperback, reader_of }
+
+pub fn invitation(from: TestClient, book_id: Str, name: Str) -> Text {
+  from.send(Server.partners.invite(book_id, id_of(signed_in("admin"), name)))
+}
+
+// Ann is a third of the way through 300 pages, and Bo is a quarter of the way through 480.
+pub data Couple { ann: TestClient, bo: TestClient, emma: Text, pairing_id: Text }
+
+pub fn ann_invites_bo() -> Couple {
+  emma = listed("Emma")
+  (ann, bo) = (reader_of(emma, "Ann", 100, 300), reader_of(emma, "Bo", 120, 480))
+  pairing_id = invitation(ann, emma, "bo")
+  Couple { ann, bo, emma, pairing_id }
+}
+
+pub fn ann_and_bo_agree() -> Couple {
+  couple = ann_invites_bo()
+  couple.bo.send(Server.partners.accept(couple.pairing_id))
+  couple
+}
+
+fn standings(reader: TestClient) -> List<Standing> {
+  reader.send(Server.partners.list()).map(it => it.standing)
+}
+
+const unavailable = "That reader isn't available as a partner for this book."
+
+test "only the reader who was invited can accept" with scenarios {
+  play(() => {
+    Couple { ann, bo, emma, pairing_id } = ann_invites_bo()
+    accepting = Server.partners.accept(pairing_id)
+    expect ann.send(accepting) fails e and e.message.contains("waiting for an answer")
+    expect invitation(ann, emma, "bo") == pairing_id
+    for stranger in [reader_of(emma, "cy", 1, 300), signed_in("admin")] {
+      expect stranger.send(accepting) fails e and e.kind is :not_found
+      expect stranger.send(Server.partners.one(pairing_id)) fails e and e.kind is :not_found
+    }
+
+    expect standings(ann) == [:asked_by_me] and standings(bo) == [:asked_by_them]
+    bo.send(accepting)
+    expect standings(ann) == [:partners] and standings(bo) == [:partners]
+  })
+}
+
+test "two readers who invite each other at once become partners, just once" with scenarios {
+  play(() => {
+    (emma, admin) = (listed("Emma"), signed_in("admin"))
+    readers = ["ann", "bo"].map(name => reader_of(emma, name, 1, 300))
+    others = ["bo", "ann"].map(name => id_of(admin, name))
+    simulate(only: [], () => {
+      ids = tasks.map_index(2, i => readers[i].send(Server.partners.invite(emma, others[i])))
+      expect ids[0] == ids[1] and standings(readers[0]) == [:partners]
+    })
+  })
+}
+
+test "of an acceptance and a cancellation at once, exactly one takes effect" with scenarios {
+  play(() => {
+    Couple { ann, bo, pairing_id, .. } = ann_invites_bo()
+    moves = [
+      (copy bo, Server.partners.accept(pairing_id)),
+      (copy ann, Server.partners.cancel(pairing_id)),
+    ]
+    simulate(only: [], () => {
+      worked = tasks.map_index(2, i => moves[i].0.post_call(moves[i].1).status() == 200)
+      expect worked[0] != worked[1]
+      expect (standings(ann) == [:partners]) == worked[0]
+    })
+  })
+}
+
+test "after a refusal or a parting, only the one who said no can ask again" with scenarios {
+  play(() => {
+    has_agreed = each(false, true)
+    Couple { ann, bo, emma, pairing_id } = if has_agreed {
+      ann_and_bo_agree()
+    } else {
+      ann_invites_bo()
+    }
+
+    bo.send(
+      if has_agreed {
+        Server.partners.leave(pairing_id)
+      } else {
+        Server.partners.decline(pairing_id)
+      }
+    )
+    expect standings(ann).is_empty()
+    expect invitation(ann, emma, "bo") fails e and e.message == unavailable
+    expect invitation(bo, emma, "ann") == pairing_id and standings(ann) == [:asked_by_them]
+  })
+}
+
+test "an invitation goes from a reader of the book to another who is looking and hasn't finished"
+    with scenarios {
+  play(() => {
+    emma = listed("Emma")
+    (ann, shy) = (reader_of(emma, "ann", 1, 300), reader_of(emma, "shy", 1, 300))
+    (_, browser) = (reader_of(emma, "done", 300, 300), joined("browser"))
+    shy.send(Server.shelf.set_looking(emma, false))
+    for name in ["ann", "shy", "done", "browser"] {
+      expect invitation(ann, emma, name) fails e and e.message == unavailable
+    }
+
+    expect invitation(browser, emma, "ann") fails e
+      and e.message == "That book isn't on your shelf."
+  })
+}
+
+test "giving up a book ends its partnerships and invitations, and no other book's" with scenarios {
+  play(() => {
+    Couple { ann, bo, emma, .. } = ann_and_bo_agree()
+    (cy, di) = (reader_of(emma, "cy", 1, 300), reader_of(emma, "di", 1, 300))
+    persuasion = listed("Persuasion")
+    for reader in [copy ann, copy bo] {
+      reader.send(Server.shelf.start(persuasion, paperback(1, 200)))
+    }
+
+    _ = (
+      invitation(ann, emma, "cy"),
+      invitation(di, emma, "ann"),
+      invitation(ann, persuasion, "bo"),
+    )
+
+    ann.send(Server.shelf.remove(emma, Seen.of(place(100, 300))))
+    expect standings(cy).is_empty() and standings(di).is_empty()
+    expect standings(bo) == [:asked_by_them]
+  })
+}
