@@ -21,6 +21,16 @@ pub fn own_reading(db: State, user: User, book_id: Str) -> Reading {
   find_own_reading(db, user, book_id) else fail calls.not_found("That book isn't on your shelf.")
 }
 
+// The reading of the pairing's other reader, if they share it with the user. Sending an invitation
+// shares the sender's progress, but gives them no right to the other's.
+pub fn their_reading(db: State, user: User, shared: Pairing) -> Reading? {
+  other_id = shared.other_than(user.id)
+  is_offered = shared.stage == :agreed or (shared.stage == :invited and shared.moved_by == other_id)
+  may_see =
+    (shared.includes(user.id) and is_offered) or is_available_to(db, user, shared.book_id, other_id)
+  if may_see { db.readings.get((other_id, shared.book_id)) } else { none }
+}
+
 // ## Partners
 
 // The user's pairings at every stage, each with its id.
@@ -37,6 +47,13 @@ pub fn pairing_with(db: State, user: User, book_id: Str, reader_id: Str) -> (Tex
   db.pairings.find(it => it.couple, (book_id, user.id, reader_id))
 }
 
+// The readings of those whom the user may invite to a book, each with its reader's id.
+pub fn readers_to_invite(db: State, user: User, book_id: Str) -> List<(Text, Reading)> {
+  rows = db.readings.all_with_key(it => it.unfinished_book, book_id)
+  readers = rows.map(row => (row.key().0, row.value()))
+  readers.filter(((reader_id, _)) => may_invite(db, user, book_id, reader_id))
+}
+
 pub fn may_invite(db: State, user: User, book_id: Str, reader_id: Str) -> Bool {
   if not is_available_to(db, user, book_id, reader_id) { return false }
   (_, earlier) = pairing_with(db, user, book_id, reader_id) else return true
@@ -45,6 +62,7 @@ pub fn may_invite(db: State, user: User, book_id: Str, reader_id: Str) -> Bool {
 
 fn is_available_to(db: State, user: User, book_id: Str, reader_id: Str) -> Bool {
   reader_id != user.id
+    and not db.disabled_since.has(reader_id)
     and db.readings.has((user.id, book_id))
     and db.readings.get((reader_id, book_id)) is some(theirs)
     and theirs.is_available()

@@ -1,12 +1,14 @@
+import calls { Edit }
 import server/access_test { Customer }
 import server/scenarios { TestClient, anonymous }
 import server/two_worlds
 import ./account { joined, signed_in }
+import ./books
 import ./catalog { listed }
 import ./main { play }
+import ./partners { Couple, ann_and_bo_agree }
 import ./people { invited }
-import ./shelf { paperback }
-import ./books
+import ./shelf { paperback, reader_of }
 
 // This fails if a user can see or change what's another's, or use what's only for staff. It finds
 // each export by itself, so only what's meant to be shared is listed here.
@@ -16,12 +18,12 @@ test "each route keeps users apart" with scenarios {
     :shared("/_calls/account/join"),
     :shared("/_calls/reset/*"),
     :shared("/_calls/books/*"),  // Everyone sees each book, and how many are reading it.
+    :shared("/_calls/suggestions/for_book"),  // It shows those who are looking for a partner.
   ])
 }
 
 // The test above lets a `:shared` route send anything. This one plays a scene twice, changing only
-// a secret, and fails if any route then sends an outsider something different. Copy it for each
-// thing that your app hides, such as a private title or a bid.
+// a secret, and fails if any route then sends an outsider something different.
 test "only staff can tell what a member's email address is" with scenarios {
   set_time_limit(5m)
   two_worlds.run(play, worlds => {
@@ -31,6 +33,21 @@ test "only staff can tell what a member's email address is" with scenarios {
       outsiders: [bo, anonymous()],
       () => admin.post_call(Server.people.invite("Ann", "ann@example.com", :reader)),
       () => admin.post_call(Server.people.invite("Ann", "amy@example.com", :reader)),
+    )
+  })
+}
+
+test "nobody but a partner can tell the page of a reader who isn't looking" with scenarios {
+  set_time_limit(5m)
+  two_worlds.run(play, worlds => {
+    Couple { ann, bo, emma, pairing_id } = ann_and_bo_agree()
+    ann.send(Server.partners.leave(pairing_id))
+    ann.send(Server.shelf.set_looking(emma, false))
+    _ = worlds.secretly_either(
+      owner: ann,
+      outsiders: [bo, reader_of(emma, "Cy", 100, 300), signed_in("admin")],
+      () => ann.post_call(Server.shelf.turn_to(emma, 300, 110)),
+      () => ann.post_call(Server.shelf.turn_to(emma, 300, 290)),
     )
   })
 }

@@ -1,33 +1,51 @@
 // Inviting another reader, answering an invitation, and parting.
 import calls
-import server/backend { Tx, User }
+import time { Date }
+import server/backend { Now, ServerZone, Tx, User }
 import ./access
 import ./account
+import ./calendar
 import ./pairing { Pairing, Stage }
+import ./reading { Progress }
 import ./state { State }
 
 // A pairing, as one of its two readers sees it.
 pub type Standing = asked_by_me | asked_by_them | partners | apart
 
-pub data Partnership { key id: Text, book_id: Text, name: Text, standing: Standing }
+// `name` and `progress` are the other reader's.
+pub data Partnership {
+  key id: Text,
+  book_id: Text,
+  name: Text,
+  standing: Standing,
+  progress: Progress?,
+}
 
 // The user's partners and open invitations, in all of their books.
-export query list(user: User, db: State) -> List<Partnership> {
-  all = access.own_pairings(db, user).map(((id, pairing)) => shown(db, user, id, pairing))
+export query list(user: User, db: State, now: Now, zone: ServerZone) -> List<Partnership> {
+  today = calendar.today(now, zone)
+  all = access.own_pairings(db, user).map(((id, pairing)) => shown(db, user, id, pairing, today))
   all.filter(it => it.standing != :apart)
 }
 
-export query one(user: User, db: State, pairing_id: Text) -> Partnership {
-  shown(db, user, pairing_id, access.pairing(db, user, pairing_id))
+export query one(
+  user: User,
+  db: State,
+  now: Now,
+  zone: ServerZone,
+  pairing_id: Text,
+) -> Partnership {
+  shown(db, user, pairing_id, access.pairing(db, user, pairing_id), calendar.today(now, zone))
 }
 
-fn shown(db: State, user: User, id: Str, pairing: Pairing) -> Partnership {
+fn shown(db: State, user: User, id: Str, pairing: Pairing, today: Date) -> Partnership {
   other_id = pairing.other_than(user.id)
   Partnership {
     id,
     book_id: pairing.book_id,
     name: account.name_of(db, other_id),
     standing: standing(pairing.stage, made_last_move: pairing.moved_by == user.id),
+    progress: access.their_reading(db, user, pairing).map(reading => reading.progress(today)),
   }
 }
 

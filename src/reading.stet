@@ -26,6 +26,13 @@ pub fn Outlook.due_date(self) -> Date? {
   if self is :due(date) { date } else { none }
 }
 
+// What another reader may be shown of a reading.
+pub data Progress { format: Format, position: Position, outlook: Outlook }
+
+pub fn Reading.progress(self, today: Date) -> Progress {
+  Progress { format: @format, position: @position, outlook: @outlook(today) }
+}
+
 // The pace is measured up to today, and not up to the last update, so idle days count against it.
 pub fn Reading.outlook(self, today: Date) -> Outlook {
   spec days_so_far = today.day_number() - @started_on.day_number()

@@ -16,7 +16,12 @@ pub type UserName = Text
 pub type State {
   // By user id. Show these to others, and not email addresses.
   pub names: store.Table<Text, UserName> = store.Table(),
-  pub books: store.Table<Text, Book> = store.Table(),  // by id
+
+  // The accounts that are disabled, by user id, so that a query can leave them out.
+  pub disabled_since: store.Table<Text, Moment> = store.Table(),
+
+  // By id.
+  pub books: store.Table<Text, Book> = store.Table(),
 
   // By reader and book.
   pub readings: store.Table<(Text, Text), Reading, store.InMemory, ReadingIndexes> = store.Table(),
@@ -73,11 +78,17 @@ pub State is saved_state.Stored {
   // also proves that no mutation can break its rule.
   fn rules(before: State, after: State, edit tx: saved_state.Tx) {
     // A new table won't compile until it's listed here.
-    State { names, books, readings, pairings } = after
+    State { names, disabled_since, books, readings, pairings } = after
     is_librarian = tx.role >= Role.librarian.rank()
 
     only_own_name = names.all_changes(before.names, (member_id, _, _) => member_id == tx.user_id)
     tx.guard_rule("only a librarian can set someone else's name", only_own_name or is_librarian)
+
+    accounts_are_untouched = disabled_since.all_changes(before.disabled_since, (_, _, _) => false)
+    tx.guard_rule(
+      "only a librarian can disable or enable someone",
+      is_librarian or accounts_are_untouched,
+    )
 
     books_are_untouched = books.all_changes(before.books, (_, _, _) => false)
     kept_catalog = tx.keeps_rule(

@@ -48,6 +48,11 @@ test "only a librarian can set someone else's name" {
   expect is_allowed("bo", :librarian, db => db.names.put("ann", "Ann"))
 }
 
+test "only a librarian can disable or enable someone" {
+  expect is_allowed("lib", :librarian, db => db.disabled_since.put("ann", Moment.epoch()))
+  expect not is_allowed("bo", db => db.disabled_since.put("ann", Moment.epoch()))
+}
+
 test "only a librarian can list or change a book" {
   id = each("emma", "new")
   expect is_allowed("lib", :librarian, db => db.books.put(id, book_called("Persuasion")))

@@ -1,0 +1,73 @@
+import server/scenarios { TestClient }
+import ./account { joined, signed_in }
+import ./catalog { listed }
+import ./main { play }
+import ./partners { Couple, ann_and_bo_agree, invitation }
+import ./people { id_of }
+import ./shelf { reader_of }
+
+// Ann has 20 days to go. Bo is on her page but has 38, and Cy is far ahead in pages and has 20. Di
+// has 18, Ed 23 and Flo 10, and Gus hasn't begun. Returns Ann.
+fn crowd(book_id: Str) -> TestClient {
+  others = [
+    ("Bo", 100, 480), ("Cy", 200, 600), ("Di", 100, 280), ("Ed", 100, 330), ("Flo", 150, 300),
+    ("Gus", 0, 300),
+  ]
+  for (name, page, pages) in others { _ = reader_of(book_id, name, page, pages) }
+  reader_of(book_id, "Ann", 100, 300)
+}
+
+fn suggested_to(reader: TestClient, book_id: Str) -> List<Text> {
+  company = reader.send(Server.suggestions.for_book(book_id))
+  company.suggested.map(it => "{it.candidate.name} {it.days_later}")
+}
+
+test "the three nearest dates are suggested, whether they're earlier or later" with scenarios {
+  play(() => {
+    emma = listed("Emma")
+    _ = reader_of(listed("Persuasion"), "Hal", 100, 300)
+    ann = crowd(emma)
+    expect suggested_to(ann, emma) == ["Cy 0", "Di -2", "Ed 3"]
+    others = ann.send(Server.suggestions.for_book(emma)).others.map(it => it.name)
+    expect others.sorted() == ["Bo", "Flo", "Gus"]
+  })
+}
+
+test "nobody is suggested who has been invited, has stopped looking or has been disabled"
+    with scenarios {
+  play(() => {
+    (emma, admin) = (listed("Emma"), signed_in("admin"))
+    ann = crowd(emma)
+    reader_of(emma, "Shy", 100, 300).send(Server.shelf.set_looking(emma, false))
+    _ = invitation(ann, emma, "cy")
+    admin.send(Server.people.set_disabled(id_of(admin, "di"), true))
+    expect suggested_to(ann, emma) == ["Ed 3", "Flo -10", "Bo 18"]
+    admin.send(Server.people.set_disabled(id_of(admin, "di"), false))
+    expect suggested_to(ann, emma) == ["Di -2", "Ed 3", "Flo -10"]
+  })
+}
+
+test "a reader with no pace gets no suggestions, and someone who isn't reading sees nobody"
+    with scenarios {
+  play(() => {
+    emma = listed("Emma")
+    _ = reader_of(emma, "Bo", 100, 300)
+    company = reader_of(emma, "Ann", 0, 300).send(Server.suggestions.for_book(emma))
+    expect company.suggested.is_empty() and company.others.size == 1
+    expect joined("cy").send(Server.suggestions.for_book(emma)) == Company {}
+  })
+}
+
+test "someone who isn't looking shows their progress to a partner, until they part" with scenarios {
+  play(() => {
+    Couple { ann, bo, emma, pairing_id } = ann_and_bo_agree()
+    bo.send(Server.shelf.set_looking(emma, false))
+    expect ann.send(Server.partners.one(pairing_id)).progress?.position.page == 120
+    bo.send(Server.partners.leave(pairing_id))
+    expect ann.send(Server.partners.one(pairing_id)).progress is none
+    _ = invitation(bo, emma, "ann")
+    ann.send(Server.shelf.set_looking(emma, false))
+    expect ann.send(Server.partners.one(pairing_id)).progress is not none
+    expect bo.send(Server.partners.one(pairing_id)).progress is none
+  })
+}
