@@ -33,6 +33,16 @@ h1, h2, h3 { overflow-wrap: anywhere }
 
 .with-cover > .stack { --gap: 0.6rem }
 
+.cards {
+  display: grid;
+  grid-template-columns: repeat(auto-fill, minmax(min(19rem, 100%), 1fr));
+  gap: 1rem;
+  padding: 0;
+}
+
+.person { display: flex; align-items: center; gap: 0.75rem; overflow-wrap: anywhere }
+.person small { display: block }
+
 /* Signing in */
 .welcome {
   display: grid;

@@ -1,6 +1,7 @@
 import calls { Seen }
 import tasks
-import server/scenarios { TestClient }
+import test_tabs { css, role }
+import server/scenarios { TestClient, wait }
 import ../share/position { place }
 import ./account { joined, signed_in }
 import ./catalog { listed }
@@ -134,5 +135,45 @@ test "giving up a book ends its partnerships and invitations, and no other book'
     ann.send(Server.shelf.remove(emma, Seen.of(place(100, 300))))
     expect standings(cy).is_empty() and standings(di).is_empty()
     expect standings(bo) == [:asked_by_them]
+  })
+}
+
+// ## Through the page
+
+test "an invitation appears on the other reader's shelf, where they accept it"
+    with scenarios, test_tabs {
+  play(() => {
+    emma = listed("Emma")
+    bo = reader_of(emma, "Bo", 120, 480).open_tab("/")
+    ann = reader_of(emma, "Ann", 100, 300).open_tab("/books/{emma}")
+    ann.click("Invite Bo")
+    expect ann.is_visible("Waiting for an answer")
+    wait(4s)
+    expect bo.is_visible("Ann would like to read Emma with you.")
+    bo.click("Accept Ann")
+    wait(4s)
+    expect ann.texts(css(".partners small, .partners p, .partners .status"))
+      == ["Paperback, page 120 of 480", "Likely to finish Mar 31, 2027", "Partners"]
+  })
+}
+
+test "someone who accepts too late is told why" with scenarios, test_tabs {
+  play(() => {
+    Couple { ann, bo, emma, .. } = ann_invites_bo()
+    (anns_tab, bos_tab) = (ann.open_tab("/books/{emma}"), bo.open_tab("/"))
+    bos_tab.set_network(:late_request(2s))
+    bos_tab.click("Accept Ann")
+    anns_tab.click("Cancel your invitation to Bo")
+    wait(5s)
+    expect bos_tab.is_visible("That invitation has been canceled.") and standings(bo).is_empty()
+  })
+}
+
+test "the switch hides a reader from the others" with scenarios, test_tabs {
+  play(() => {
+    emma = listed("Emma")
+    reader_of(emma, "Bo", 120, 480).open_tab("/books/{emma}").click(role(:switch))
+    tab = reader_of(emma, "Ann", 100, 300).open_tab("/books/{emma}")
+    expect tab.is_visible("There's nobody else to invite just now.")
   })
 }

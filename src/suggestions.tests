@@ -1,3 +1,4 @@
+import test_tabs { css }
 import server/scenarios { TestClient }
 import ./account { joined, signed_in }
 import ./catalog { listed }
@@ -69,5 +70,25 @@ test "someone who isn't looking shows their progress to a partner, until they pa
     ann.send(Server.shelf.set_looking(emma, false))
     expect ann.send(Server.partners.one(pairing_id)).progress is not none
     expect bo.send(Server.partners.one(pairing_id)).progress is none
+  })
+}
+
+test "a book's screen shows each suggestion's date, and the rest in a table"
+    with scenarios, test_tabs {
+  play(() => {
+    emma = listed("Emma")
+    tab = crowd(emma).open_tab("/books/{emma}")
+    expect tab.texts(css(".suggestions strong")) == ["Cy", "Di", "Ed"]
+    expect tab.texts(css(".suggestions h3"))
+      == ["The same day as you", "2 days before you", "3 days after you"]
+    expect tab.texts(css(".suggestions p"))
+      == [21, 19, 24].map(day => "Likely to finish Mar {day}, 2027")
+
+    tab.click("3 other readers you could invite")
+    expect tab.texts(css("tbody td")) == [
+      "Flo", "Paperback", "Mar 11, 2027", "50%", "Invite",
+      "Bo", "Paperback", "Apr 8, 2027", "20%", "Invite",
+      "Gus", "Paperback", "No estimate yet", "0%", "Invite",
+    ]
   })
 }

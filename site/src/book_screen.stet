@@ -3,18 +3,27 @@ import ../../src/books { ListedBook }
 import ../../src/shelf
 import ./cover { Cover }
 import ./edition_forms { StartForm }
+import ./find_partner { FindPartner }
 import ./layout { Shell }
+import ./partner_cards { PartnerCards }
 import ./progress_panel { ProgressPanel }
+import ../../src/suggestions
+import ../../src/partners
 
 view BookScreen(id: Text) at "/books/{id}" in Shell {
   live book = await Server.books.one(id)
   live mine = await Server.shelf.find(id)
   live today = await Server.shelf.current_date()
+  live company = await Server.suggestions.for_book(id)
+  live all_partnerships = await Server.partners.list()
+  live partnerships = @all_partnerships.filter(it => it.book_id == id)
 
   <title>{@book.details.title}</title>
   <BookHeading book={@book}/>
   if @mine is some(entry) {
     <ProgressPanel entry={entry}/>
+    if not @partnerships.is_empty() { <PartnerCards partnerships={@partnerships}/> }
+    <FindPartner entry={entry} company={@company}/>
   } else if @book.is_withdrawn {
     <p class="empty">"The librarian has withdrawn this book."</p>
   } else {

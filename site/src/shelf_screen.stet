@@ -4,16 +4,23 @@ import ./bookmark { PageForm, ProgressBar }
 import ./cover { Cover }
 import ./how_it_works { HowItWorks }
 import ./layout { Shell }
+import ./partner_cards { InvitationBanner }
 import ./words
+import ../../src/partners
 
 view ShelfScreen() at "/" in Shell {
   live entries = await Server.shelf.list()
+  live partnerships = await Server.partners.list()
 
   <title>"My shelf"</title>
   <header>
     <h1>"My shelf"</h1>
     <a class="button" class.primary={@entries.is_empty()} href="/books">"Choose a book"</a>
   </header>
+  for invitation in @partnerships if invitation.standing == :asked_by_them {
+    entry = @entries.first_where(it => it.book_id == invitation.book_id) else continue
+    <InvitationBanner invitation={invitation} title={entry.book.title}/>
+  }
   if @entries.is_empty() {
     <div class="card stack"><h2>"Your shelf is waiting for its first book"</h2><HowItWorks/></div>
   }

@@ -1,0 +1,4 @@
+.invitation { --gap: 1rem; border-color: color-mix(in srgb, var(--primary) 35%, transparent); background: var(--tint) }
+.invitation > :global(svg) { width: 1.5rem; height: 1.5rem; color: var(--primary-text) }
+.invitation > div:first-of-type { flex: 1 1 14rem }
+.partners .next-step { min-height: 2.25rem; margin-top: auto }

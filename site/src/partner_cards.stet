@@ -1,0 +1,69 @@
+// A reader's partners and invitations.
+import icons { Icon }
+import ../../src/partners { Partnership }
+import ./person { Person }
+import ./words
+
+pub view PartnerCards(partnerships: List<Partnership>) {
+  <section class="stack">
+    <h2>"Reading together"</h2>
+    <ul class="cards partners">
+      for partnership in partnerships {
+        <li class="card stack">
+          <Person name={partnership.name} progress={partnership.progress}/>
+          if partnership.progress is some(progress) {
+            <p class="muted">{words.outlook(progress.outlook)}</p>
+          }
+          <NextStep partnership={partnership}/>
+        </li>
+      }
+    </ul>
+  </section>
+}
+
+pub view InvitationBanner(invitation: Partnership, title: Str) {
+  <div class="card row invitation">
+    <Icon name={icons.mail}/>
+    <div>
+      <strong>"{invitation.name} would like to read {title} with you."</strong>
+      if invitation.progress is some(progress) {
+        <p class="muted">{words.outlook(progress.outlook)}</p>
+      }
+    </div>
+    <NextStep partnership={invitation}/>
+  </div>
+}
+
+view NextStep(partnership: Partnership) {
+  live id = partnership.id
+  live name = partnership.name
+
+  <div class="row next-step">
+    match partnership.standing {
+      :asked_by_them => {
+        <button
+          class="primary"
+          aria-label="Accept {@name}"
+          on.click={await Server.partners.accept(@id)}
+        >
+          "Accept"
+        </button>
+        <button aria-label="Decline {@name}" on.click={await Server.partners.decline(@id)}>
+          "Decline"
+        </button>
+      }
+      :asked_by_me => {
+        <span class="status warning">"Waiting for an answer"</span>
+        <button
+          class="ghost small end"
+          aria-label="Cancel your invitation to {@name}"
+          on.click={await Server.partners.cancel(@id)}
+        >
+          "Cancel"
+        </button>
+      }
+      :partners => <span class="status success">"Partners"</span>
+      :apart => <span class="status">"No longer partners"</span>
+    }
+  </div>
+}
