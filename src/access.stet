@@ -2,6 +2,8 @@
 // test the user themselves.
 import calls
 import server/backend { User }
+import server/private_rows
+import ./note { Note, NoteText }
 import ./pairing { Pairing }
 import ./reading { Reading }
 import ./state { State }
@@ -66,4 +68,48 @@ fn is_available_to(db: State, user: User, book_id: Str, reader_id: Str) -> Bool 
     and db.readings.has((user.id, book_id))
     and db.readings.get((reader_id, book_id)) is some(theirs)
     and theirs.is_available()
+}
+
+// ## Notes
+
+pub fn pairing_to_write_in(db: State, user: User, id: Str) -> Pairing {
+  shared = pairing(db, user, id)
+  if shared.stage != :agreed {
+    fail calls.forbidden("You can only write notes while you're partners.")
+  }
+
+  shared
+}
+
+// Both readers may know who wrote each of their notes, when, and where it's pinned.
+pub fn notes(db: State, user: User, pairing_id: Str) -> List<(Text, Note)> {
+  _ = pairing(db, user, pairing_id)
+  db.notes.all_with_key(it => it.pairing, pairing_id).to_list()
+}
+
+// Returns none if the note is sealed, or isn't meant for the user. A claim in main.stet makes this
+// the only way to a note's text.
+pub fn note_text(db: State, user: User, id: Str) -> NoteText? {
+  // This spells the rule out, so that it can't share a mistake with the helpers that the code uses.
+  claim (result is not none)
+    == (db.note_texts.has(id)
+      and db.notes.get(id) is some(pinned)
+      and db.pairings.get(pinned.pairing_id) is some(pair)
+      and (user.id == pair.first_id or user.id == pair.second_id)
+      and (user.id == pinned.author_id
+        or (db.readings.get((user.id, pair.book_id)) is some(mine)
+          and mine.position.page * pinned.position.pages
+            >= pinned.position.page * mine.position.pages)))
+
+  if not is_open_to(db, user, try db.notes.get(id)) { return none }
+  stored = try db.note_texts.get(id)
+  copy try stored.read(private_rows.read_as(stored.owner))
+}
+
+pub fn is_open_to(db: State, user: User, note: Note) -> Bool {
+  shared = db.pairings.get(note.pairing_id) else return false
+  if not shared.includes(user.id) { return false }
+  if note.author_id == user.id { return true }
+  find_own_reading(db, user, shared.book_id) is some(mine)
+    and mine.position.has_reached(note.position)
 }

@@ -9,6 +9,7 @@ import ./main { play }
 import ./partners { Couple, ann_and_bo_agree }
 import ./people { invited }
 import ./shelf { paperback, reader_of }
+import ./notes
 
 // This fails if a user can see or change what's another's, or use what's only for staff. It finds
 // each export by itself, so only what's meant to be shared is listed here.
@@ -48,6 +49,20 @@ test "nobody but a partner can tell the page of a reader who isn't looking" with
       outsiders: [bo, reader_of(emma, "Cy", 100, 300), signed_in("admin")],
       () => ann.post_call(Server.shelf.turn_to(emma, 300, 110)),
       () => ann.post_call(Server.shelf.turn_to(emma, 300, 290)),
+    )
+  })
+}
+
+test "nothing that a partner one page short can do tells them what a note says" with scenarios {
+  set_time_limit(5m)
+  two_worlds.run(play, worlds => {
+    Couple { ann, bo, emma, pairing_id } = ann_and_bo_agree()
+    bo.send(Server.shelf.turn_to(emma, 480, 479))
+    _ = worlds.secretly_either(
+      owner: ann,
+      outsiders: [bo, reader_of(emma, "Cy", 300, 300), signed_in("admin")],
+      () => ann.post_call(Server.notes.pin(pairing_id, 300, 300, "She marries him!")),
+      () => ann.post_call(Server.notes.pin(pairing_id, 300, 300, "It was all a dream, alas.")),
     )
   })
 }

@@ -5,6 +5,7 @@ import ./account
 import ./account_mail
 import ./books
 import ./catalog
+import ./notes
 import ./partners
 import ./people
 import ./reset
@@ -24,6 +25,7 @@ pub fn add(edit router: backend.Router) {
   account.add_routes(edit router)
   books.add_routes(edit router)
   catalog.add_routes(edit router)
+  notes.add_routes(edit router)
   partners.add_routes(edit router)
   people.add_routes(edit router)
   reset.add_routes(edit router)

@@ -2,9 +2,11 @@
 // synced to a log on disk before the reply is sent.
 import calls
 import server/members
+import server/private_rows { Private }
 import server/saved_state
 import server/store
 import ./book { Book }
+import ./note { Note, NoteText }
 import ./pairing { Pairing }
 import ./reading { Reading }
 import ./roles { Role }
@@ -28,6 +30,10 @@ pub type State {
 
   // By id.
   pub pairings: store.Table<Text, Pairing, store.InMemory, PairingIndexes> = store.Table(),
+
+  // Both are by the note's id. A text's owner is its author.
+  pub notes: store.Table<Text, Note, store.InMemory, NoteIndexes> = store.Table(),
+  pub note_texts: store.Table<Text, Private<NoteText>> = store.Table(),
 }
 
 pub State is store.Tables
@@ -50,6 +56,18 @@ pub PairingIndexes is store.Indexes<Text, Pairing> {
     @couple.add_unique((pairing.book_id, pairing.first_id, pairing.second_id))
     @couple.add_unique((pairing.book_id, pairing.second_id, pairing.first_id))
   }
+}
+
+pub data NoteIndexes { pairing: store.Index<Text> }
+
+pub NoteIndexes is store.Indexes<Text, Note> {
+  fn add_keys(edit self, _id: Text, note: Note) { @pairing.add(note.pairing_id) }
+}
+
+// Whether this is the note's author, and they're still a partner in its pairing.
+fn State.may_write(self, user_id: Str, note: Note) -> Bool {
+  shared = @pairings.get(note.pairing_id) else return false
+  note.author_id == user_id and shared.stage == :agreed and shared.includes(user_id)
 }
 
 pub fn State.book(self, id: Str) -> Book {
@@ -78,7 +96,7 @@ pub State is saved_state.Stored {
   // also proves that no mutation can break its rule.
   fn rules(before: State, after: State, edit tx: saved_state.Tx) {
     // A new table won't compile until it's listed here.
-    State { names, disabled_since, books, readings, pairings } = after
+    State { names, disabled_since, books, readings, pairings, notes, note_texts } = after
     is_librarian = tx.role >= Role.librarian.rank()
 
     only_own_name = names.all_changes(before.names, (member_id, _, _) => member_id == tx.user_id)
@@ -123,5 +141,36 @@ pub State is saved_state.Stored {
 
     kept_consent = tx.keeps_rule("readers are partners only when both have agreed", both_consent)
     proved require kept_consent
+
+    only_partners_write = notes.all_changes(before.notes, (_, old_note, new_note) => {
+      (none, some(added)) = (old_note, new_note) else return true
+      after.may_write(tx.user_id, added)
+    })
+
+    only_partners_word = note_texts.all_changes(before.note_texts, (id, _, new_text) => {
+      new_text is none or (notes.get(id) is some(worded) and after.may_write(tx.user_id, worded))
+    })
+
+    kept_writers = tx.keeps_rule(
+      "only a partner writes or rewords a note, and only their own",
+      only_partners_write and only_partners_word,
+    )
+    proved require kept_writers
+
+    notes_stay = notes.all_changes(before.notes, (_, old_note, new_note) => {
+      previous = old_note else return true
+      next = new_note else return previous.author_id == tx.user_id
+      next == Note { ..previous, is_read: next.is_read }
+    })
+
+    texts_stay = note_texts.all_changes(
+      before.note_texts,
+      (id, _, new_text) => new_text is not none or not notes.has(id),
+    )
+    kept_notes = tx.keeps_rule(
+      "a note stays where it was pinned, until its author deletes it",
+      notes_stay and texts_stay,
+    )
+    proved require kept_notes
   }
 }

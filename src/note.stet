@@ -1,0 +1,15 @@
+// A note in the margin. Its text is saved apart from it, where only access.stet can read it.
+import ../share/position { Position }
+
+pub type NoteText = Text
+  where not it.is_blank() and it.char_count() <= 2_000, "Write a note of up to 2,000 characters."
+
+// `position` has its own page count, so a note stays in place when its author changes editions.
+// `is_read` is whether their partner has seen its text.
+pub data Note {
+  pairing_id: Text,
+  author_id: Text,
+  position: Position,
+  written_at: Moment,
+  is_read: Bool = false,
+}

@@ -1,0 +1,101 @@
+import calls { Edit, Seen }
+import server/scenarios { TestClient, kill, start }
+import ../share/position { place }
+import ./account { signed_in }
+import ./main { play }
+import ./partners { Couple, ann_and_bo_agree, ann_invites_bo, invitation }
+import ./shelf { paperback, reader_of }
+
+fn texts(reader: TestClient, pairing_id: Str) -> List<Text> {
+  reader.send(Server.notes.list(pairing_id)).map(note => "{note.text else "sealed"}")
+}
+
+test "a note opens at the same fraction of another edition, and closes if the reader goes back"
+    with scenarios {
+  play(() => {
+    Couple { ann, bo, emma, pairing_id } = ann_and_bo_agree()
+    _ = ann.send(Server.notes.pin(pairing_id, 300, 102, "at 163.2"))
+    _ = ann.send(Server.notes.pin(pairing_id, 300, 100, "at 160"))
+    expect texts(ann, pairing_id) == ["at 160", "at 163.2"]
+
+    steps = [
+      (159, "sealed, sealed"), (160, "at 160, sealed"), (163, "at 160, sealed"),
+      (164, "at 160, at 163.2"), (159, "sealed, sealed"),
+    ]
+    for (page, expected) in steps {
+      bo.send(Server.shelf.turn_to(emma, 480, page))
+      expect texts(bo, pairing_id).join(", ") == expected
+    }
+  })
+}
+
+test "a note stays in place when its author changes editions" with scenarios {
+  play(() => {
+    Couple { ann, bo, emma, pairing_id } = ann_and_bo_agree()
+    _ = ann.send(Server.notes.pin(pairing_id, 300, 100, "A twist!"))
+    _ = ann.send(
+      Server.shelf.change_edition(emma, Edit.of(paperback(100, 300), paperback(300, 900)))
+    )
+    expect texts(bo, pairing_id) == ["sealed"]
+  })
+}
+
+test "nobody outside the pair reads or writes its notes, even an admin or another partner"
+    with scenarios {
+  play(() => {
+    Couple { ann, emma, pairing_id, .. } = ann_and_bo_agree()
+    _ = ann.send(Server.notes.pin(pairing_id, 300, 1, "Just for Bo"))
+    cy = reader_of(emma, "Cy", 300, 300)
+    with_cy = invitation(cy, emma, "ann")
+    ann.send(Server.partners.accept(with_cy))
+    expect texts(cy, with_cy).is_empty()
+    for stranger in [cy, signed_in("admin")] {
+      expect texts(stranger, pairing_id) fails e and e.kind is :not_found
+      expect stranger.send(Server.notes.pin(pairing_id, 300, 1, "Hi")) fails e
+        and e.kind is :not_found
+    }
+  })
+}
+
+test "notes are written only while both agree, and those that are left still open in turn"
+    with scenarios {
+  play(() => {
+    Couple { ann, bo, emma, pairing_id } = ann_invites_bo()
+    pinning = Server.notes.pin(pairing_id, 300, 150, "Halfway")
+    expect ann.send(pinning) fails e and e.kind is :forbidden
+    bo.send(Server.partners.accept(pairing_id))
+    _ = ann.send(pinning)
+    bo.send(Server.shelf.remove(emma, Seen.of(place(120, 480))))
+    expect ann.send(pinning) fails e and e.kind is :forbidden
+
+    expect texts(bo, pairing_id) == ["sealed"]
+    bo.send(Server.shelf.start(emma, paperback(100, 200)))
+    expect texts(bo, pairing_id) == ["Halfway"]
+  })
+}
+
+test "a note has to be on a page of its author's edition" with scenarios {
+  play(() => {
+    Couple { ann, pairing_id, .. } = ann_and_bo_agree()
+    for (pages, page, reason) in [
+      (300, 0, "page 1 or later"), (300, 301, "ends at page 300"), (900, 90, "changed editions"),
+    ] {
+      expect ann.send(Server.notes.pin(pairing_id, pages, page, "Hm")) fails e
+        and e.message.contains(reason)
+    }
+  })
+}
+
+test "a note is saved once and stays sealed, through crashes and a restart" with scenarios {
+  set_time_limit(5m)
+  play(() => {
+    Couple { ann, bo, pairing_id, .. } = ann_and_bo_agree()
+    same_call = ann.with_header("idempotency-key", "first-note")
+    pinning = Server.notes.pin(pairing_id, 300, 100, "A twist!")
+    _ = simulate(() => same_call.post_call(pinning))
+    kill()
+    start([])
+    _ = same_call.send(pinning)
+    expect texts(ann, pairing_id) == ["A twist!"] and texts(bo, pairing_id) == ["sealed"]
+  })
+}
