@@ -87,6 +87,30 @@ pub fn notes(db: State, user: User, pairing_id: Str) -> List<(Text, Note)> {
   db.notes.all_with_key(it => it.pairing, pairing_id).to_list()
 }
 
+// A stranger gets the same answer as if the note were gone.
+fn shared_note(db: State, user: User, id: Str) -> Note {
+  if db.notes.get(id) is some(note)
+      and db.pairings.get(note.pairing_id) is some(shared)
+      and shared.includes(user.id) {
+    return note
+  }
+
+  fail calls.not_found("That note has been deleted.")
+}
+
+pub fn note_to_answer(db: State, user: User, id: Str) -> Note {
+  note = shared_note(db, user, id)
+  _ = pairing_to_write_in(db, user, note.pairing_id)
+  if not is_open_to(db, user, note) { fail calls.forbidden("You haven't reached that note yet.") }
+  note
+}
+
+pub fn own_note(db: State, user: User, id: Str) -> (Note, NoteText) {
+  note = shared_note(db, user, id)
+  if note.author_id != user.id { fail calls.forbidden("Only its author can change a note.") }
+  (note, note_text(db, user, id) else panic("a note and its text are saved together"))
+}
+
 // Returns none if the note is sealed, or isn't meant for the user. A claim in main.stet makes this
 // the only way to a note's text.
 pub fn note_text(db: State, user: User, id: Str) -> NoteText? {
@@ -112,4 +136,9 @@ pub fn is_open_to(db: State, user: User, note: Note) -> Bool {
   if note.author_id == user.id { return true }
   find_own_reading(db, user, shared.book_id) is some(mine)
     and mine.position.has_reached(note.position)
+}
+
+// Whether this is a partner's note that has opened, and that the user hasn't seen yet.
+pub fn is_new_to(db: State, user: User, note: Note) -> Bool {
+  note.author_id != user.id and not note.is_read and is_open_to(db, user, note)
 }

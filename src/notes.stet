@@ -1,5 +1,5 @@
 // The notes that partners leave each other.
-import calls
+import calls { Edit, Seen }
 import server/backend { Tx, User }
 import server/private_rows { Private }
 import ../share/position { PageCount, PageNumber, Position }
@@ -15,6 +15,7 @@ pub data ShownNote {
   position: Position,
   written_at: Moment,
   text: NoteText?,
+  is_new: Bool,
 }
 
 // A pair's notes in the order of the book, and oldest first at any one place.
@@ -25,6 +26,7 @@ export query list(user: User, db: State, pairing_id: Text) -> List<ShownNote> {
     position: note.position,
     written_at: note.written_at,
     text: access.note_text(db, user, id),
+    is_new: access.is_new_to(db, user, note),
   })
 
   shown.sort_with((a, b) => not a.position.has_reached(b.position))
@@ -50,6 +52,53 @@ export mutation pin(
 
   position = shelf.position_in(access.own_reading(db, user, pairing.book_id), page, pages)
   add(edit db, edit tx, pairing_id, position, text)
+}
+
+// A reply goes at exactly the note's position, which may be between two pages of the writer's
+// edition.
+export mutation reply(
+  user: User,
+  edit db: State,
+  edit tx: Tx,
+  note_id: Text,
+  text: NoteText,
+) -> Text {
+  note = access.note_to_answer(db, user, note_id)
+  add(edit db, edit tx, note.pairing_id, note.position, text)
+}
+
+export mutation reword(
+  user: User,
+  edit db: State,
+  note_id: Text,
+  change: Edit<NoteText>,
+) -> NoteText {
+  (note, old_text) = access.own_note(db, user, note_id)
+  _ = access.pairing_to_write_in(db, user, note.pairing_id)
+  text = change.over(old_text)
+  if text != old_text {
+    db.notes.put(note_id, Note { ..note, is_read: false })
+    db.note_texts.put(note_id, Private(user.id, text))
+  }
+
+  text
+}
+
+export mutation delete(user: User, edit db: State, note_id: Text, seen: Seen<NoteText>) {
+  (_, text) = access.own_note(db, user, note_id)
+  seen.check_unchanged(text)
+  db.notes.remove(note_id)
+  db.note_texts.remove(note_id)
+}
+
+// The page names the notes that it has shown, since more may have come or opened meanwhile.
+export mutation mark_read(user: User, edit db: State, pairing_id: Text, note_ids: List<Text>) {
+  shown = Set.of(note_ids)
+  for (id, note) in access.notes(db, user, pairing_id) {
+    if shown.has(id) and access.is_new_to(db, user, note) {
+      _ = db.notes.update(id, saved => { saved.is_read = true })
+    }
+  }
 }
 
 fn add(edit db: State, edit tx: Tx, pairing_id: Str, position: Position, text: NoteText) -> Text {

@@ -99,3 +99,49 @@ test "a note is saved once and stays sealed, through crashes and a restart" with
     expect texts(ann, pairing_id) == ["A twist!"] and texts(bo, pairing_id) == ["sealed"]
   })
 }
+
+test "a reply goes at its note's exact place, and can't be made to a sealed note" with scenarios {
+  play(() => {
+    Couple { ann, bo, emma, pairing_id } = ann_and_bo_agree()
+    ann.send(Server.shelf.turn_to(emma, 300, 102))
+    replying = Server.notes.reply(ann.send(Server.notes.pin(pairing_id, 300, 102, "Well?")), "Wow")
+    expect bo.send(replying) fails e and e.message == "You haven't reached that note yet."
+
+    // Bo's page 164 is a little past Ann's 102, so a note pinned there would be sealed for her.
+    bo.send(Server.shelf.turn_to(emma, 480, 164))
+    _ = bo.send(replying)
+    expect texts(ann, pairing_id) == ["Well?", "Wow"]
+  })
+}
+
+test "only its author changes a note, and after a parting they can only delete it" with scenarios {
+  play(() => {
+    Couple { ann, bo, pairing_id, .. } = ann_and_bo_agree()
+    id = ann.send(Server.notes.pin(pairing_id, 300, each(1, 300), "Hello"))
+    rewording = Server.notes.reword(id, Edit.of("Hello", "Goodbye"))
+    deleting = Server.notes.delete(id, Seen.of("Hello"))
+    expect bo.send(rewording) fails e and e.message == "Only its author can change a note."
+    expect bo.send(deleting) fails e and e.message == "Only its author can change a note."
+
+    bo.send(Server.partners.leave(pairing_id))
+    expect ann.send(rewording) fails e and e.kind is :forbidden
+    expect ann.send(Server.notes.reply(id, "Come back")) fails e and e.kind is :forbidden
+    expect bo.send(Server.partners.list()).size == 1
+    ann.send(deleting)
+    expect bo.send(Server.partners.list()).is_empty()
+  })
+}
+
+test "a note is new from when it opens until it's been shown, and again if it's reworded"
+    with scenarios {
+  play(() => {
+    Couple { ann, bo, emma, pairing_id } = ann_and_bo_agree()
+    ids = [10, 20, 100].map(page => ann.send(Server.notes.pin(pairing_id, 300, page, "Hm")))
+    ann.send(Server.notes.mark_read(pairing_id, ids))
+    bo.send(Server.notes.mark_read(pairing_id, ids[1..]))
+    bo.send(Server.shelf.turn_to(emma, 480, 160))
+    expect bo.send(Server.notes.list(pairing_id)).map(it => it.is_new) == [true, false, true]
+    _ = ann.send(Server.notes.reword(ids[1], Edit.of("Hm", "Aha")))
+    expect bo.send(Server.partners.one(pairing_id)).new_count == 3
+  })
+}

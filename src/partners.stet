@@ -19,13 +19,17 @@ pub data Partnership {
   name: Text,
   standing: Standing,
   progress: Progress?,
+  note_count: Int,
+  sealed_count: Int,
+  new_count: Int,
 }
 
-// The user's partners and open invitations, in all of their books.
+// The user's partners and open invitations, in all of their books. A former partner is listed too,
+// if they have notes to look back on.
 export query list(user: User, db: State, now: Now, zone: ServerZone) -> List<Partnership> {
   today = calendar.today(now, zone)
   all = access.own_pairings(db, user).map(((id, pairing)) => shown(db, user, id, pairing, today))
-  all.filter(it => it.standing != :apart)
+  all.filter(it => it.standing != :apart or it.note_count > 0)
 }
 
 export query one(
@@ -40,12 +44,16 @@ export query one(
 
 fn shown(db: State, user: User, id: Str, pairing: Pairing, today: Date) -> Partnership {
   other_id = pairing.other_than(user.id)
+  notes = access.notes(db, user, id).map(((_, note)) => note)
   Partnership {
     id,
     book_id: pairing.book_id,
     name: account.name_of(db, other_id),
     standing: standing(pairing.stage, made_last_move: pairing.moved_by == user.id),
     progress: access.their_reading(db, user, pairing).map(reading => reading.progress(today)),
+    note_count: notes.size,
+    sealed_count: notes.count(note => not access.is_open_to(db, user, note)),
+    new_count: notes.count(note => access.is_new_to(db, user, note)),
   }
 }
 

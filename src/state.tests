@@ -22,6 +22,10 @@ fn ann_and(other_id: Str, stage: Stage, moved_by: Str) -> Pairing {
   Pairing { book_id: "emma", first_id: "ann", second_id: other_id, stage, moved_by }
 }
 
+fn note_by(author_id: Str, pairing_id: Str = "ann-bo", page: Int = 50) -> Note {
+  Note { pairing_id, author_id, position: place(page, 300), written_at: Moment.epoch() }
+}
+
 // Ann is Bo's partner, has invited Cy, and was turned down by Di.
 fn sample_state() -> State {
   var sample = State {}
@@ -30,6 +34,8 @@ fn sample_state() -> State {
   sample.pairings.insert("ann-bo", ann_and("bo", :agreed, "bo"))
   sample.pairings.insert("ann-cy", ann_and("cy", :invited, "ann"))
   sample.pairings.insert("ann-di", ann_and("di", :declined, "di"))
+  sample.notes.insert("hello", note_by("ann"))
+  sample.note_texts.insert("hello", Private("ann", "Hello"))
   sample
 }
 
@@ -85,4 +91,22 @@ test "only its two readers move a pairing, a step at a time" {
   expect not is_allowed("ann", db => db.pairings.remove("ann-di"))
   expect not is_allowed("ann", db => db.pairings.put("ann-bo", ann_and("ed", :ended, "ann")))
   expect not is_allowed("lib", :admin, db => db.pairings.put("ann-bo", ann_and("bo", :ended, "bo")))
+}
+
+test "only a partner writes or rewords a note, and only their own" {
+  expect is_allowed("bo", db => db.notes.put("new", note_by("bo")))
+  expect not is_allowed("bo", db => db.notes.put("new", note_by("ann")))
+  expect not is_allowed("cy", db => db.notes.put("new", note_by("cy")))
+  expect not is_allowed("ann", db => db.notes.put("new", note_by("ann", "ann-cy")))
+  expect is_allowed("ann", db => db.note_texts.put("hello", Private("ann", "Hi")))
+  expect not is_allowed("bo", db => db.note_texts.put("hello", Private("bo", "Hi")))
+}
+
+test "a note stays where it was pinned, until its author deletes it" {
+  expect is_allowed("bo", db => db.notes.put("hello", Note { ..note_by("ann"), is_read: true }))
+  expect not is_allowed(each("ann", "bo"), db => db.notes.put("hello", note_by("ann", page: 1)))
+  expect not is_allowed("bo", db => db.notes.put("hello", note_by("bo")))
+  expect is_allowed("ann", db => db.notes.remove("hello"))
+  expect not is_allowed("bo", db => db.notes.remove("hello"))
+  expect not is_allowed("bo", db => db.note_texts.remove("hello"))
 }
