@@ -1,5 +1,6 @@
 import calls { Edit, Seen }
-import server/scenarios { TestClient, kill, start }
+import test_tabs { css }
+import server/scenarios { TestClient, kill, start, wait }
 import ../share/position { place }
 import ./account { signed_in }
 import ./main { play }
@@ -143,5 +144,81 @@ test "a note is new from when it opens until it's been shown, and again if it's 
     expect bo.send(Server.notes.list(pairing_id)).map(it => it.is_new) == [true, false, true]
     _ = ann.send(Server.notes.reword(ids[1], Edit.of("Hm", "Aha")))
     expect bo.send(Server.partners.one(pairing_id)).new_count == 3
+  })
+}
+
+// ## Through the page
+
+test "Ann pins a note, and Bo reads up to it and replies" with scenarios, test_tabs {
+  play(() => {
+    couple = ann_and_bo_agree()
+    (ann, bo) = (couple.ann.open_tab("/"), couple.bo.open_tab("/"))
+    ann.click("Notes with Bo")
+    ann.type("Your note", "A twist!")
+    ann.click("Pin note")
+    expect ann.is_visible("Your page 100") and ann.is_visible("Still sealed for Bo")
+
+    wait(4s)
+    expect bo.texts(css(".badge")) == ["1 sealed"]
+    bo.click("Notes with Ann")
+    expect bo.is_visible("Your page 160") and bo.is_visible("It opens in 40 pages.")
+    expect not bo.screen().contains("twist") and not bo.is_visible("Reply")
+    bo.type("Your page in Emma", "160")
+    bo.click("Update your page in Emma")
+    expect bo.is_visible("A twist!") and bo.is_visible("New")
+    expect bo.value("Pin it to your page") == "160"
+
+    bo.click("Reply at Your page 160")
+    bo.type("Your reply", "I gasped.")
+    bo.click("Send reply")
+    wait(4s)
+    expect ann.texts(css("ol h2, .note strong, .note .text"))
+      == ["Your page 100", "You", "A twist!", "Bo", "I gasped."]
+    expect not ann.is_visible("Still sealed for Bo")
+    bo.click("My shelf")
+    expect bo.count(css(".badge")) == 0
+  })
+}
+
+test "the shelf counts a partner's new and sealed notes, and not the reader's own"
+    with scenarios, test_tabs {
+  play(() => {
+    Couple { ann, bo, pairing_id, .. } = ann_and_bo_agree()
+    for page in [75, 76, 300] { _ = ann.send(Server.notes.pin(pairing_id, 300, page, "Hm")) }
+    for page in [1, 480] { _ = bo.send(Server.notes.pin(pairing_id, 480, page, "Oh")) }
+    expect bo.open_tab("/").texts(css(".badge")) == ["1 new", "2 sealed"]
+  })
+}
+
+test "a note is pinned once, whatever the network does" with scenarios, test_tabs {
+  play(() => {
+    Couple { ann, pairing_id, .. } = ann_and_bo_agree()
+    tab = ann.open_tab("/partners/{pairing_id}")
+    tab.type("Your note", "A twist!")
+    tab.set_network(each(:lost_request(1), :lost_reply(1), :repeat(5s)))
+    tab.click("Pin note")
+    wait(45s)
+    expect texts(ann, pairing_id) == ["A twist!"] and tab.value("Your note") == ""
+  })
+}
+
+test "a reader rewords a note, stops reading together, and deletes it" with scenarios, test_tabs {
+  play(() => {
+    Couple { ann, pairing_id, .. } = ann_and_bo_agree()
+    _ = ann.send(Server.notes.pin(pairing_id, 300, 10, "Helo"))
+    tab = ann.open_tab("/partners/{pairing_id}")
+    tab.click("Change this note")
+    tab.click("Reword")
+    tab.type("New wording", "Hello")
+    tab.click("Save")
+    tab.click("Stop reading together")
+    tab.click("Stop")
+    expect tab.is_visible("Hello")
+      and not tab.is_visible("Pin note")
+      and not tab.is_visible("Reply")
+    tab.click("Change this note")
+    tab.click("Delete…")
+    tab.click("Delete")
+    expect tab.is_visible("The margins are empty so far.")
   })
 }

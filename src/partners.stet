@@ -16,6 +16,7 @@ pub type Standing = asked_by_me | asked_by_them | partners | apart
 pub data Partnership {
   key id: Text,
   book_id: Text,
+  title: Text,
   name: Text,
   standing: Standing,
   progress: Progress?,
@@ -48,6 +49,7 @@ fn shown(db: State, user: User, id: Str, pairing: Pairing, today: Date) -> Partn
   Partnership {
     id,
     book_id: pairing.book_id,
+    title: db.book(pairing.book_id).details.title,
     name: account.name_of(db, other_id),
     standing: standing(pairing.stage, made_last_move: pairing.moved_by == user.id),
     progress: access.their_reading(db, user, pairing).map(reading => reading.progress(today)),

@@ -7,6 +7,7 @@ import ./book_screen
 import ./catalog_screen
 import ./layout { Layout }
 import ./library_screen
+import ./margin_screen
 import ./people_screen
 import ./reset_screens
 import ./shelf_screen

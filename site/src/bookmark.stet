@@ -9,6 +9,7 @@ pub view ProgressBar(position: Position) {
   </div>
 }
 
+// The field starts empty, so that a stray press on an old screen can't take the reader back.
 pub view PageForm(book_id: Text, title: Str, position: Position) {
   <form
     class="row"
@@ -17,13 +18,13 @@ pub view PageForm(book_id: Text, title: Str, position: Position) {
       form.reset()
     }
   >
-    <span>"I'm on page"</span>
+    <span>"Now on page"</span>
     <input
       name="page"
       aria-label="Your page in {title}"
       inputmode="numeric"
       autocomplete="off"
-      value={position.page}
+      placeholder="{position.page}"
       required
     />
     <span class="muted">"of {position.pages}"</span>

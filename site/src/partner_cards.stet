@@ -62,8 +62,31 @@ view NextStep(partnership: Partnership) {
           "Cancel"
         </button>
       }
-      :partners => <span class="status success">"Partners"</span>
-      :apart => <span class="status">"No longer partners"</span>
+      :partners => <NotesLink partnership={partnership}/>
+      :apart => {
+        <NotesLink partnership={partnership}/>
+        <small class="muted">"No longer partners"</small>
+      }
     }
   </div>
+}
+
+view NotesLink(partnership: Partnership) {
+  <a
+    class="button"
+    href="/partners/{partnership.id}"
+    aria-label="Open notes with {partnership.name}"
+  >
+    "Open notes"
+  </a>
+  <NoteBadges partnership={partnership}/>
+}
+
+pub view NoteBadges(partnership: Partnership) {
+  if partnership.new_count > 0 {
+    <span class="badge primary">"{partnership.new_count} new"</span>
+  }
+  if partnership.sealed_count > 0 {
+    <span class="badge"><Icon name={icons.lock}/>"{partnership.sealed_count} sealed"</span>
+  }
 }

@@ -10,3 +10,5 @@
 h2 a { color: inherit; text-decoration: none }
 h2 a:hover { text-decoration: underline }
 .outlook { font-weight: 500 }
+.companion { min-height: 2.9rem; padding-top: 0.9rem; border-top: 1px solid var(--border) }
+.companion a { margin-inline-end: auto }

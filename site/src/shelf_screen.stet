@@ -1,12 +1,13 @@
 // The first screen, which has the books that a reader has started.
+import avatar { Avatar }
+import ../../src/partners { Partnership }
 import ../../src/shelf { ShelfEntry }
 import ./bookmark { PageForm, ProgressBar }
 import ./cover { Cover }
 import ./how_it_works { HowItWorks }
 import ./layout { Shell }
-import ./partner_cards { InvitationBanner }
+import ./partner_cards { InvitationBanner, NoteBadges }
 import ./words
-import ../../src/partners
 
 view ShelfScreen() at "/" in Shell {
   live entries = await Server.shelf.list()
@@ -25,11 +26,16 @@ view ShelfScreen() at "/" in Shell {
     <div class="card stack"><h2>"Your shelf is waiting for its first book"</h2><HowItWorks/></div>
   }
   <ul class="shelf">
-    for entry in @entries.sorted_by(it => it.position.is_the_end()) { <ShelfCard entry={entry}/> }
+    for entry in @entries.sorted_by(it => it.position.is_the_end()) {
+      <ShelfCard
+        entry={entry}
+        partnerships={@partnerships.filter(it => it.book_id == entry.book_id)}
+      />
+    }
   </ul>
 }
 
-view ShelfCard(entry: ShelfEntry) {
+view ShelfCard(entry: ShelfEntry, partnerships: List<Partnership>) {
   <li class="card stack">
     <div class="with-cover">
       <Cover book={entry.book}/>
@@ -45,5 +51,26 @@ view ShelfCard(entry: ShelfEntry) {
     if not entry.position.is_the_end() {
       <PageForm book_id={entry.book_id} title={entry.book.title} position={entry.position}/>
     }
+    <Companions
+      entry={entry}
+      partnerships={partnerships.filter(it => it.standing is :partners | :asked_by_me)}
+    />
   </li>
+}
+
+view Companions(entry: ShelfEntry, partnerships: List<Partnership>) {
+  for partnership in partnerships {
+    <div class="row companion">
+      <Avatar name={partnership.name}/>
+      if partnership.standing == :partners {
+        <a href="/partners/{partnership.id}">"Notes with {partnership.name}"</a>
+        <NoteBadges partnership={partnership}/>
+      } else {
+        <span class="muted">"Waiting for {partnership.name} to answer"</span>
+      }
+    </div>
+  }
+  if partnerships.is_empty() and not entry.position.is_the_end() {
+    <div class="row companion"><a href="/books/{entry.book_id}">"Find a reading partner"</a></div>
+  }
 }
