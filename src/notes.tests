@@ -222,3 +222,27 @@ test "a reader rewords a note, stops reading together, and deletes it" with scen
     expect tab.is_visible("The margins are empty so far.")
   })
 }
+
+test "the track draws both readers and their notes by fraction" with scenarios, test_tabs {
+  play(() => {
+    Couple { ann, bo, pairing_id, .. } = ann_and_bo_agree()
+    _ = ann.send(Server.notes.pin(pairing_id, 300, 240, "Late"))
+    _ = bo.send(Server.notes.pin(pairing_id, 480, 300, "Earlier"))
+    tab = ann.open_tab("/partners/{pairing_id}")
+    drawn = [
+      (".mine .read", "33.3%"),
+      (".theirs .read", "25"),
+      (".mine .pin", "80"),
+      (".theirs .pin.closed", "62.5%"),
+    ]
+    for (part, extent) in drawn {
+      expect (tab.attribute(css(part), "style") else "").contains(extent)
+    }
+
+    expect tab.texts(css(".caption span")) == [
+      "Paperback, page 100 of 300", "Likely to finish Mar 21, 2027",
+      "Paperback, page 120 of 480", "Likely to finish Mar 31, 2027",
+    ]
+    expect tab.texts(css("ol h2")) == ["Your page 188", "Your page 240"]
+  })
+}

@@ -1,13 +1,14 @@
 // The margin that two partners share: their notes, and the forms for reading on and writing more.
 import widgets/dialog
-import ../../src/books
 import ../../src/notes
 import ../../src/partners { Partnership }
+import ../../src/reading { Progress }
 import ../../src/shelf
 import ./bookmark { PageForm }
 import ./layout { Shell }
 import ./note_forms { PinForm }
 import ./note_list { NoteList }
+import ./track { Track }
 
 view MarginScreen(id: Text) at "/partners/{id}" in Shell {
   live partnership = await Server.partners.one(id)
@@ -26,6 +27,9 @@ view MarginScreen(id: Text) at "/partners/{id}" in Shell {
     <p class="alert">
       "You two aren't reading together now. Any notes that are left still open as you reach them."
     </p>
+  } else if @mine is some(entry) and @partnership.progress is some(theirs) {
+    progress = Progress { format: entry.format, position: entry.position, outlook: entry.outlook }
+    <Track mine={progress} partner={@partnership.name} theirs={theirs} all={@shared_notes}/>
   }
   <div class="margin">
     <aside class="stack">
