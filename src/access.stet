@@ -1,8 +1,10 @@
 // Who may see and do what. Queries and mutations get their rows from these functions, and don't
 // test the user themselves.
 import calls
+import time { Date }
 import server/backend { User }
 import server/private_rows
+import ../share/position { Position }
 import ./note { Note, NoteText }
 import ./pairing { Pairing }
 import ./reading { Reading }
@@ -21,6 +23,10 @@ pub fn find_own_reading(db: State, user: User, book_id: Str) -> Reading? {
 
 pub fn own_reading(db: State, user: User, book_id: Str) -> Reading {
   find_own_reading(db, user, book_id) else fail calls.not_found("That book isn't on your shelf.")
+}
+
+pub fn own_diary(db: State, user: User, book_id: Str) -> List<(Date, Position)> {
+  db.diary.all().under((user.id, book_id)).map(row => (row.key().2, row.value().position))
 }
 
 // The reading of the pairing's other reader, if they share it with the user. Sending an invitation

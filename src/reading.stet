@@ -12,6 +12,9 @@ pub data Reading {
   is_looking: Bool = true,  // for a partner
 }
 
+// The last position that a reader gave on some day.
+pub data DayOfReading { position: Position }
+
 // Whether the book's other readers can see this one, and invite them.
 pub fn Reading.is_available(self) -> Bool { @is_looking and not @position.is_the_end() }
 

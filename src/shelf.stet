@@ -7,7 +7,7 @@ import ./access
 import ./book { BookDetails }
 import ./calendar
 import ./partners
-import ./reading { Format, Outlook, Reading }
+import ./reading { DayOfReading, Format, Outlook, Reading }
 import ./state { State }
 
 pub data ShelfEntry {
@@ -20,6 +20,8 @@ pub data ShelfEntry {
   pages_a_day: F64?,
   is_looking: Bool,
 }
+
+pub data DiaryEntry { day: Date, position: Position }
 
 // What a reader says about their copy, when they start a book or correct it.
 pub data Edition { format: Format, pages: PageCount, page: PageNumber, started_on: Date }
@@ -36,6 +38,10 @@ export query list(user: User, db: State, now: Now, zone: ServerZone) -> List<She
 export query find(user: User, db: State, now: Now, zone: ServerZone, book_id: Text) -> ShelfEntry? {
   reading = try access.find_own_reading(db, user, book_id)
   shown(db, book_id, reading, calendar.today(now, zone))
+}
+
+export query diary(user: User, db: State, book_id: Text) -> List<DiaryEntry> {
+  access.own_diary(db, user, book_id).map(((day, position)) => DiaryEntry { day, position })
 }
 
 fn shown(db: State, book_id: Str, reading: Reading, today: Date) -> ShelfEntry {
@@ -117,10 +123,12 @@ export mutation remove(user: User, edit db: State, book_id: Text, seen: Seen<Pos
   seen.check_unchanged(access.own_reading(db, user, book_id).position)
   partners.leave_all(edit db, user, book_id)
   db.readings.remove((user.id, book_id))
+  for (day, _) in access.own_diary(db, user, book_id) { db.diary.remove((user.id, book_id, day)) }
 }
 
 fn save(edit db: State, user: User, book_id: Str, reading: Reading) {
   db.readings.put((user.id, book_id), reading)
+  db.diary.put((user.id, book_id, reading.moved_on), DayOfReading { position: reading.position })
 }
 
 fn edition_of(reading: Reading) -> Edition {

@@ -158,3 +158,24 @@ test "a reader corrects their edition, finishes, and takes the book off their sh
     expect tab.is_visible("Start reading")
   })
 }
+
+test "the chart has each day's last page, and runs on to the estimated date"
+    with scenarios, test_tabs {
+  play(() => {
+    emma = listed("Emma")
+    ann = reader_of(emma, "ann", 40, 200)
+    ann.send(Server.shelf.turn_to(emma, 200, 50))
+    wait(24h)
+    ann.send(Server.shelf.turn_to(emma, 200, 120))
+    wait(24h)
+
+    // 120 pages in 12 days makes the whole book 20 days, so each day is 50 units wide.
+    tab = ann.open_tab("/books/{emma}")
+    expect tab.attribute(css(".so-far"), "points") == "0,1000 500,750 550,400 600,400"
+    expect tab.attribute(css(".ahead"), "points") == "600,400 1000,0"
+    expect tab.texts(css("figcaption small")) == ["Feb 19, 2027", "Mar 11, 2027"]
+
+    ann.send(Server.shelf.remove(emma, Seen.of(place(120, 200))))
+    expect ann.send(Server.shelf.diary(emma)).is_empty()
+  })
+}

@@ -1,6 +1,7 @@
 // What the server saves, and the rules that it follows. Rows are held in memory, and each change is
 // synced to a log on disk before the reply is sent.
 import calls
+import time { Date }
 import server/members
 import server/private_rows { Private }
 import server/saved_state
@@ -8,7 +9,7 @@ import server/store
 import ./book { Book }
 import ./note { Note, NoteText }
 import ./pairing { Pairing }
-import ./reading { Reading }
+import ./reading { DayOfReading, Reading }
 import ./roles { Role }
 
 // A form shows the message that follows each `where`.
@@ -27,6 +28,9 @@ pub type State {
 
   // By reader and book.
   pub readings: store.Table<(Text, Text), Reading, store.InMemory, ReadingIndexes> = store.Table(),
+
+  // By reader, book and day.
+  pub diary: store.Table<(Text, Text, Date), DayOfReading> = store.Table(),
 
   // By id.
   pub pairings: store.Table<Text, Pairing, store.InMemory, PairingIndexes> = store.Table(),
@@ -96,7 +100,7 @@ pub State is saved_state.Stored {
   // also proves that no mutation can break its rule.
   fn rules(before: State, after: State, edit tx: saved_state.Tx) {
     // A new table won't compile until it's listed here.
-    State { names, disabled_since, books, readings, pairings, notes, note_texts } = after
+    State { names, disabled_since, books, readings, diary, pairings, notes, note_texts } = after
     is_librarian = tx.role >= Role.librarian.rank()
 
     only_own_name = names.all_changes(before.names, (member_id, _, _) => member_id == tx.user_id)
@@ -120,6 +124,7 @@ pub State is saved_state.Stored {
     proved require kept_books
 
     only_own_progress = readings.all_changes(before.readings, (key, _, _) => key.0 == tx.user_id)
+      and diary.all_changes(before.diary, (key, _, _) => key.0 == tx.user_id)
     kept_progress = tx.keeps_rule("nobody can change another reader's progress", only_own_progress)
     proved require kept_progress
 

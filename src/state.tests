@@ -71,10 +71,12 @@ test "a book is never deleted" {
 
 test "nobody can change another reader's progress" {
   role = each(Role.reader, Role.librarian, Role.admin)
+  day = DayOfReading { position: place(1, 300) }
   expect is_allowed("ann", db => db.readings.put(("ann", "emma"), on_page(20)))
   expect not is_allowed("bo", role, db => db.readings.put(("ann", "emma"), on_page(20)))
   expect not is_allowed("bo", role, db => db.readings.put(("cy", "emma"), on_page(20)))
   expect not is_allowed("bo", role, db => db.readings.remove(("ann", "emma")))
+  expect not is_allowed("bo", role, db => db.diary.put(("ann", "emma", march(1)), day))
 }
 
 test "readers are partners only when both have agreed" {

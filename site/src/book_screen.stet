@@ -13,6 +13,7 @@ import ../../src/partners
 view BookScreen(id: Text) at "/books/{id}" in Shell {
   live book = await Server.books.one(id)
   live mine = await Server.shelf.find(id)
+  live diary = await Server.shelf.diary(id)
   live today = await Server.shelf.current_date()
   live company = await Server.suggestions.for_book(id)
   live all_partnerships = await Server.partners.list()
@@ -21,7 +22,7 @@ view BookScreen(id: Text) at "/books/{id}" in Shell {
   <title>{@book.details.title}</title>
   <BookHeading book={@book}/>
   if @mine is some(entry) {
-    <ProgressPanel entry={entry}/>
+    <ProgressPanel entry={entry} diary={@diary} today={@today}/>
     if not @partnerships.is_empty() { <PartnerCards partnerships={@partnerships}/> }
     <FindPartner entry={entry} company={@company}/>
   } else if @book.is_withdrawn {

@@ -1,13 +1,15 @@
 // A reader's own progress, on a book's screen.
 import calls
 import locale
+import time { Date }
 import widgets/dialog
-import ../../src/shelf { ShelfEntry }
+import ../../src/shelf { DiaryEntry, ShelfEntry }
 import ./bookmark { PageForm, ProgressBar }
 import ./edition_forms { EditionDialog }
+import ./pace_chart { PaceChart }
 import ./words
 
-pub view ProgressPanel(entry: ShelfEntry) {
+pub view ProgressPanel(entry: ShelfEntry, diary: List<DiaryEntry>, today: Date) {
   var is_editing = false
 
   <section class="stack">
@@ -25,6 +27,7 @@ pub view ProgressPanel(entry: ShelfEntry) {
         <ProgressBar position={entry.position}/>
         <PageForm book_id={entry.book_id} title={entry.book.title} position={entry.position}/>
       </div>
+      <PaceChart entry={entry} diary={diary} today={today}/>
     </div>
   </section>
   if @is_editing {
