@@ -13,10 +13,13 @@
 }
 
 h1 { font-size: 2.1rem }
-h2 { font-size: 1.45rem }
-h3 { font-size: 1.2rem }
-h1, h2, h3 { overflow-wrap: anywhere }
+h2 { font-size: 1.55rem }
+h3 { font-size: 1.35rem }
+h1, h2, h3 { font-family: var(--font-heading); overflow-wrap: anywhere }
+main > section { border-top: 3px double var(--border); padding-top: 1.25rem }
 
+.columns { --gap: 2.5rem }
+.columns > * { --gap: 1rem }
 .brand { font-family: var(--font-heading); font-size: 1.2rem }
 .account-link { display: flex; align-items: center; gap: 0.5rem; color: inherit; text-decoration: none }
 .lead { font-family: var(--font-heading); font-size: 1.35rem; font-style: italic; color: var(--muted-foreground) }

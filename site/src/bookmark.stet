@@ -18,7 +18,7 @@ pub view PageForm(book_id: Text, title: Str, position: Position) {
       form.reset()
     }
   >
-    <span>"Now on page"</span>
+    <span>"On page"</span>
     <input
       name="page"
       aria-label="Your page in {title}"

@@ -21,6 +21,9 @@ pub view StartForm(book_id: Text, today: Date) {
       "If you're already partway through, give the day that you really started. Your pace is measured from then."
     </p>
     <button class="primary">"Start reading"</button>
+    <small class="muted">
+      "This book's other readers will see your name and progress. You can turn that off."
+    </small>
   </form>
 }
 

@@ -1,4 +1,4 @@
-input { width: min(18rem, 100%) }
+input { flex: 0 1 20rem; width: 20rem; min-width: 0 }
 
 .books {
   display: grid;
@@ -11,5 +11,5 @@ input { width: min(18rem, 100%) }
 .books a { display: block; color: inherit; text-decoration: none }
 .books :global(.cover) { transition: translate 0.15s }
 .books a:hover :global(.cover) { translate: 0 -4px }
-h2 { margin-top: 0.8rem; font-size: 1.1rem; line-height: 1.2 }
+h2 { margin-top: 0.8rem; font-size: 1.2rem; line-height: 1.2 }
 .row { --gap: 0.3rem; margin-top: 0.4rem }

@@ -8,6 +8,7 @@
   background: color-mix(in srgb, var(--ink) 5%, var(--card));
 }
 
+.note > * { margin: 0 }
 .mine { --ink: var(--primary-text) }
 .note strong { color: var(--ink) }
 .row { min-height: 2rem }

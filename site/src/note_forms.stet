@@ -36,9 +36,7 @@ pub view PinForm(partnership: Partnership, position: Position) {
       value={max(position.page, 1)}
       required
     />
-    <small class="muted">
-      "{partnership.name} can read it from the same point in their edition."
-    </small>
+    <small class="muted">"{partnership.name} will see it once they've read that far."</small>
     <button class="primary">"Pin note"</button>
   </form>
 }

@@ -6,7 +6,7 @@ import ./words
 
 pub view PartnerCards(partnerships: List<Partnership>) {
   <section class="stack">
-    <h2>"Reading together"</h2>
+    <h2>"Partners and invitations"</h2>
     <ul class="cards partners">
       for partnership in partnerships {
         <li class="card stack">

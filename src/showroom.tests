@@ -1,0 +1,100 @@
+// A library with realistic books, readers and notes, to take screenshots of with
+// `stet eval src/main.stet`.
+import test_tabs
+import server/scenarios { TestClient, wait }
+import ./account { joined, signed_in }
+import ./book { BookDetails, Cloth }
+import ./catalog
+import ./main { play }
+import ./notes
+import ./partners { invitation }
+import ./reading { Format, february }
+import ./shelf { Edition, paperback }
+
+pub data Showroom { maya: TestClient, book_ids: List<Text>, pairing_id: Text }
+
+const classics: [(Str, Str, Cloth, Str)] = [
+  (
+    "Jane Eyre",
+    "Charlotte Brontë",
+    :wine,
+    "An orphan becomes the governess at Thornfield Hall, where the master has a past and someone laughs in the night.",
+  ),
+  ("Middlemarch", "George Eliot", :forest, "A study of provincial life."),
+  ("Frankenstein", "Mary Shelley", :slate, ""),
+  ("Moby-Dick", "Herman Melville", :navy, ""),
+  ("The Strange Case of Dr Jekyll and Mr Hyde", "Robert Louis Stevenson", :plum, ""),
+  ("Things Fall Apart", "Chinua Achebe", :rust, ""),
+  ("One Hundred Years of Solitude", "Gabriel García Márquez", :ochre, ""),
+  ("To the Lighthouse", "Virginia Woolf", :teal, ""),
+]
+
+pub fn furnished() -> Showroom {
+  admin = signed_in("admin")
+  book_ids = classics.map(
+    ((title, author, cloth, blurb)) => admin.send(Server.catalog.add(BookDetails {
+      title,
+      author,
+      cloth,
+      blurb,
+    }))
+  )
+  jane = copy book_ids[0]
+  (maya, walter) =
+    (start(jane, "Maya", :paperback, 120, 512), start(jane, "Walter", :large_print, 440, 880))
+  _ = (start(jane, "Priya", :ebook, 260, 610), start(jane, "Tomas", :hardback, 210, 466))
+  _ = (
+    start(jane, "Ingrid", :paperback, 190, 512),
+    start(jane, "Kofi", :paperback, 40, 490),
+    start(jane, "Lena", :hardback, 0, 466),
+  )
+  _ = invitation(start(jane, "Noor", :paperback, 230, 512), jane, "maya")
+  maya.send(Server.shelf.start(book_ids[1], paperback(0, 853)))
+  maya.send(Server.shelf.start(book_ids[2], paperback(260, 260)))
+
+  pairing_id = invitation(maya, jane, "walter")
+  walter.send(Server.partners.accept(pairing_id))
+  red_room = maya.send(
+    Server.notes.pin(
+      pairing_id,
+      512,
+      18,
+      "The red room! I had forgotten how furious she is, and how right.",
+    )
+  )
+  _ = walter.send(
+    Server.notes.reply(red_room, "Ten years old, and already the most honest person in the house.")
+  )
+  for page in [135, 180, 214] {
+    wait(24h)
+    maya.send(Server.shelf.turn_to(jane, 512, page))
+  }
+
+  for page in [390, 436] {
+    _ = walter.send(Server.notes.pin(pairing_id, 880, page, "The fortune teller!"))
+  }
+
+  _ = maya.send(Server.notes.pin(pairing_id, 512, 512, "Reader, we finished it."))
+  Showroom { maya, book_ids, pairing_id }
+}
+
+fn start(book_id: Str, name: Str, format: Format, page: Int, pages: Int) -> TestClient {
+  reader = joined(name)
+  reader.send(Server.shelf.start(book_id, Edition {
+    format,
+    pages,
+    page,
+    started_on: february(22),
+  }))
+
+  reader
+}
+
+test "a reader who presses things at random breaks no screen" with scenarios, test_tabs {
+  set_time_limit(2m)
+  play(() => {
+    Showroom { maya, book_ids, pairing_id } = furnished()
+    addresses: List<Text> = ["/", "/books/{book_ids[0]}", "/partners/{pairing_id}"]
+    maya.open_tab(addresses[each(0..3)]).run_random_steps(40)
+  })
+}
