@@ -246,3 +246,17 @@ test "the track draws both readers and their notes by fraction" with scenarios, 
     expect tab.texts(css("ol h2")) == ["Your page 188", "Your page 240"]
   })
 }
+
+test "a mistyped page doesn't open notes until the reader confirms it" with scenarios, test_tabs {
+  play(() => {
+    Couple { ann, bo, pairing_id, .. } = ann_and_bo_agree()
+    _ = ann.send(Server.notes.pin(pairing_id, 300, 200, "A twist!"))
+    (tab, answer) =
+      (bo.open_tab("/partners/{pairing_id}"), each("Cancel", "Yes, I've read that far"))
+    tab.type("Your page in Emma", "412")
+    tab.click("Update your page in Emma")
+    expect tab.is_visible("Go from page 120 to page 412?") and texts(bo, pairing_id) == ["sealed"]
+    tab.click(answer)
+    expect tab.is_visible("A twist!") == (answer != "Cancel")
+  })
+}
