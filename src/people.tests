@@ -1,5 +1,5 @@
 import test_tabs { open_tab }
-import server/scenarios { TestClient, anonymous, checkpoint }
+import server/scenarios { TestClient, anonymous, checkpoint, wait }
 import ./account { mailed_code, signed_in }
 import ./main { play }
 import ./people
@@ -34,9 +34,13 @@ test "an admin invites someone as a librarian, demotes them, and disables them"
 
     ann = signed_in("ann")
     expect ann.send(Server.people.list()).size == 2
-    office.click("Make ann@example.com reader")
+    wait(4s)
+    office.click("Change ann@example.com")
+    office.click("Make reader")
     expect ann.send(Server.people.list()) fails e and e.kind is :forbidden
-    office.click("Disable ann@example.com")
+    office.click("Change ann@example.com")
+    office.click("Disable")
+    expect office.is_visible("Disabled")
     expect ann.send(Server.people.list()) fails e and e.kind is :signed_out
   })
 }
