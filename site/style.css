@@ -20,6 +20,8 @@ main > section { border-top: 3px double var(--border); padding-top: 1.25rem }
 
 .columns { --gap: 2.5rem }
 .columns > * { --gap: 1rem }
+.starting { align-items: center }
+.stats dt + dd { font-size: clamp(1.5rem, 4vw, 2rem) }
 .brand { font-family: var(--font-heading); font-size: 1.2rem }
 .account-link { display: flex; align-items: center; gap: 0.5rem; color: inherit; text-decoration: none }
 .lead { font-family: var(--font-heading); font-size: 1.35rem; font-style: italic; color: var(--muted-foreground) }

@@ -1,14 +1,15 @@
 // One book, with the reader's progress in it, or else the form that starts it.
 import ../../src/books { ListedBook }
+import ../../src/partners
 import ../../src/shelf
+import ../../src/suggestions
 import ./cover { Cover }
 import ./edition_forms { StartForm }
 import ./find_partner { FindPartner }
+import ./how_it_works { HowItWorks }
 import ./layout { Shell }
 import ./partner_cards { PartnerCards }
 import ./progress_panel { ProgressPanel }
-import ../../src/suggestions
-import ../../src/partners
 
 view BookScreen(id: Text) at "/books/{id}" in Shell {
   live book = await Server.books.one(id)
@@ -28,7 +29,9 @@ view BookScreen(id: Text) at "/books/{id}" in Shell {
   } else if @book.is_withdrawn {
     <p class="empty">"The librarian has withdrawn this book."</p>
   } else {
-    <StartForm book_id={id} today={@today}/>
+    <section class="columns starting">
+      <StartForm book_id={id} today={@today}/><HowItWorks/>
+    </section>
   }
 }
 
@@ -39,7 +42,13 @@ view BookHeading(book: ListedBook) {
       <hgroup><h1>{book.details.title}</h1><p class="lead">{book.details.author}</p></hgroup>
       if not book.details.blurb.is_blank() { <p class="blurb">{book.details.blurb}</p> }
       <p>
-        <span class="badge">"{book.reader_count.with_noun("person", "people")} reading now"</span>
+        <span class="badge">
+          if book.reader_count == 0 {
+            "Nobody is reading it now"
+          } else {
+            "{book.reader_count.with_noun("person", "people")} reading now"
+          }
+        </span>
       </p>
     </div>
   </div>

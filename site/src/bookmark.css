@@ -5,4 +5,4 @@ input { flex: none; width: 4.5rem; text-align: center }
 input:not(:focus)::placeholder { color: var(--foreground) }
 
 /* Stet puts a refusal right after the field, which would be in the middle of the sentence. */
-form > :global([role=alert]) { order: 1; flex-basis: 100% }
+form > :global([role=alert]) { order: 1; flex-basis: 100%; color: var(--destructive) }

@@ -9,7 +9,7 @@ import ./words
 
 pub view StartForm(book_id: Text, today: Date) {
   // allow(unchecked-edit): Today's date is only a suggestion for a new reading.
-  <form class="card short-form" on.submit={await Server.shelf.start(book_id, form)}>
+  <form class="card" on.submit={await Server.shelf.start(book_id, form)}>
     <h2>"Which edition do you have?"</h2>
     <div class="field-pairs">
       <label>"Format" <select name="format" value="paperback"><FormatOptions/></select></label>

@@ -21,7 +21,6 @@ view MarginScreen(id: Text) at "/partners/{id}" in Shell {
     <h1>
       <a href="/books/{@partnership.book_id}">{@partnership.title}</a>" with {@partnership.name}"
     </h1>
-    if @partnership.standing == :partners { <LeaveButton partnership={@partnership}/> }
   </header>
   if @partnership.standing != :partners {
     <p class="alert">
@@ -44,11 +43,14 @@ view MarginScreen(id: Text) at "/partners/{id}" in Shell {
     </aside>
     <NoteList all={@shared_notes} partnership={@partnership} mine={@mine?.position}/>
   </div>
+  if @partnership.standing == :partners {
+    <footer class="row"><LeaveButton partnership={@partnership}/></footer>
+  }
 }
 
 view LeaveButton(partnership: Partnership) {
   <button
-    class="ghost"
+    class="small end"
     on.click={
       is_sure = await dialog.confirm(
         "Stop reading with {partnership.name}?",

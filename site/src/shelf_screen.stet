@@ -61,7 +61,7 @@ view ShelfCard(entry: ShelfEntry, partnerships: List<Partnership>) {
 view Companions(entry: ShelfEntry, partnerships: List<Partnership>) {
   for partnership in partnerships {
     <div class="row companion">
-      <Avatar name={partnership.name}/>
+      <Avatar class="wide-only" name={partnership.name}/>
       if partnership.standing == :partners {
         <a href="/partners/{partnership.id}">"Notes with {partnership.name}"</a>
         <NoteBadges partnership={partnership}/>
