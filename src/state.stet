@@ -7,6 +7,7 @@ import server/private_rows { Private }
 import server/saved_state
 import server/store
 import ./book { Book }
+import ./changes
 import ./note { Note, NoteText }
 import ./pairing { Pairing }
 import ./reading { DayOfReading, Reading }
@@ -68,12 +69,6 @@ pub NoteIndexes is store.Indexes<Text, Note> {
   fn add_keys(edit self, _id: Text, note: Note) { @pairing.add(note.pairing_id) }
 }
 
-// Whether this is the note's author, and they're still a partner in its pairing.
-fn State.may_write(self, user_id: Str, note: Note) -> Bool {
-  shared = @pairings.get(note.pairing_id) else return false
-  note.author_id == user_id and shared.stage == :agreed and shared.includes(user_id)
-}
-
 pub fn State.book(self, id: Str) -> Book {
   @books.get(id) else fail calls.not_found("There's no such book.")
 }
@@ -86,7 +81,7 @@ pub const store_options: saved_state.Options = saved_state.Options {
     token_transport: :cookie,
     names: :confirmed_emails,
     // So that an admin who leaves can be removed by another. Any admin can then demote or disable
-    // the rest, so say that in your README.
+    // the rest.
     top_role: Role.admin.rank(),
   },
 }
@@ -99,8 +94,18 @@ pub State is saved_state.Stored {
   // This runs after every change, and nothing is saved if a rule is broken. Each `proved require`
   // also proves that no mutation can break its rule.
   fn rules(before: State, after: State, edit tx: saved_state.Tx) {
-    // A new table won't compile until it's listed here.
-    State { names, disabled_since, books, readings, diary, pairings, notes, note_texts } = after
+    // A new table won't compile until it's listed here. changes.stet tests those that say `_`.
+    State {
+      names,
+      disabled_since,
+      books,
+      readings: _,
+      diary: _,
+      pairings: _,
+      notes: _,
+      note_texts: _,
+    } = after
+
     is_librarian = tx.role >= Role.librarian.rank()
 
     only_own_name = names.all_changes(before.names, (member_id, _, _) => member_id == tx.user_id)
@@ -123,58 +128,33 @@ pub State is saved_state.Stored {
     kept_books = tx.keeps_rule("a book is never deleted", books_remain)
     proved require kept_books
 
-    only_own_progress = readings.all_changes(before.readings, (key, _, _) => key.0 == tx.user_id)
-      and diary.all_changes(before.diary, (key, _, _) => key.0 == tx.user_id)
-    kept_progress = tx.keeps_rule("nobody can change another reader's progress", only_own_progress)
+    kept_progress = tx.keeps_rule(
+      "nobody can change another reader's progress",
+      changes.moves_only_own_progress(before, after, tx.user_id),
+    )
     proved require kept_progress
 
-    moves_are_allowed = pairings.all_changes(before.pairings, (_, old_pairing, new_pairing) => {
-      pairing.is_allowed_change(tx.user_id, old_pairing, new_pairing)
-    })
-
-    kept_moves =
-      tx.keeps_rule("only its two readers move a pairing, a step at a time", moves_are_allowed)
+    kept_moves = tx.keeps_rule(
+      "only its two readers move a pairing, a step at a time",
+      changes.moves_pairings_by_the_rules(before, after, tx.user_id),
+    )
     proved require kept_moves
 
-    // This doesn't use the table of moves, so it would catch a mistake there.
-    both_consent = pairings.all_changes(before.pairings, (_, old_pairing, new_pairing) => {
-      new_pairing?.stage != :agreed
-        or (old_pairing is some(asked)
-          and asked.stage == :invited
-          and asked.other_than(asked.moved_by) == tx.user_id)
-    })
-
-    kept_consent = tx.keeps_rule("readers are partners only when both have agreed", both_consent)
+    kept_consent = tx.keeps_rule(
+      "readers are partners only when both have agreed",
+      changes.pairs_only_by_consent(before, after, tx.user_id),
+    )
     proved require kept_consent
-
-    only_partners_write = notes.all_changes(before.notes, (_, old_note, new_note) => {
-      (none, some(added)) = (old_note, new_note) else return true
-      after.may_write(tx.user_id, added)
-    })
-
-    only_partners_word = note_texts.all_changes(before.note_texts, (id, _, new_text) => {
-      new_text is none or (notes.get(id) is some(worded) and after.may_write(tx.user_id, worded))
-    })
 
     kept_writers = tx.keeps_rule(
       "only a partner writes or rewords a note, and only their own",
-      only_partners_write and only_partners_word,
+      changes.writes_only_as_a_partner(before, after, tx.user_id),
     )
     proved require kept_writers
 
-    notes_stay = notes.all_changes(before.notes, (_, old_note, new_note) => {
-      previous = old_note else return true
-      next = new_note else return previous.author_id == tx.user_id
-      next == Note { ..previous, is_read: next.is_read }
-    })
-
-    texts_stay = note_texts.all_changes(
-      before.note_texts,
-      (id, _, new_text) => new_text is not none or not notes.has(id),
-    )
     kept_notes = tx.keeps_rule(
       "a note stays where it was pinned, until its author deletes it",
-      notes_stay and texts_stay,
+      changes.keeps_notes_in_place(before, after, tx.user_id),
     )
     proved require kept_notes
   }

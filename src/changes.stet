@@ -1,0 +1,55 @@
+// Questions about one change to the saved data, from which `State.rules` makes its rules.
+import ./note { Note }
+import ./pairing
+import ./state { State }
+
+pub fn moves_only_own_progress(before: State, after: State, user_id: Str) -> Bool {
+  after.readings.all_changes(before.readings, (key, _, _) => key.0 == user_id)
+    and after.diary.all_changes(before.diary, (key, _, _) => key.0 == user_id)
+}
+
+pub fn moves_pairings_by_the_rules(before: State, after: State, user_id: Str) -> Bool {
+  after.pairings.all_changes(before.pairings, (_, old_pairing, new_pairing) => {
+    pairing.is_allowed_change(user_id, old_pairing, new_pairing)
+  })
+}
+
+// This doesn't use the table of moves, so it would catch a mistake there.
+pub fn pairs_only_by_consent(before: State, after: State, user_id: Str) -> Bool {
+  after.pairings.all_changes(before.pairings, (_, old_pairing, new_pairing) => {
+    if new_pairing?.stage != :agreed { return true }
+    asked = old_pairing else return false
+    asked.stage == :invited
+      and user_id != asked.moved_by
+      and (user_id == asked.first_id or user_id == asked.second_id)
+  })
+}
+
+pub fn writes_only_as_a_partner(before: State, after: State, user_id: Str) -> Bool {
+  new_notes_pass = after.notes.all_changes(before.notes, (id, old_note, _) => {
+    old_note is not none or may_write(after, user_id, id)
+  })
+
+  new_notes_pass and after.note_texts.all_changes(before.note_texts, (id, _, new_text) => {
+    new_text is none or may_write(after, user_id, id)
+  })
+}
+
+// Whether this is the note's author, and they're still a partner in its pairing.
+fn may_write(db: State, user_id: Str, note_id: Str) -> Bool {
+  note = db.notes.get(note_id) else return false
+  shared = db.pairings.get(note.pairing_id) else return false
+  note.author_id == user_id and shared.stage == :agreed and shared.includes(user_id)
+}
+
+pub fn keeps_notes_in_place(before: State, after: State, user_id: Str) -> Bool {
+  notes_stay = after.notes.all_changes(before.notes, (_, old_note, new_note) => {
+    previous = old_note else return true
+    next = new_note else return previous.author_id == user_id
+    next == Note { ..previous, is_read: next.is_read }
+  })
+
+  notes_stay and after.note_texts.all_changes(before.note_texts, (id, _, new_text) => {
+    new_text is not none or not after.notes.has(id)
+  })
+}
