@@ -123,7 +123,7 @@ export mutation remove(user: User, edit db: State, book_id: Text, seen: Seen<Pos
   seen.check_unchanged(access.own_reading(db, user, book_id).position)
   partners.leave_all(edit db, user, book_id)
   db.readings.remove((user.id, book_id))
-  for (day, _) in access.own_diary(db, user, book_id) { db.diary.remove((user.id, book_id, day)) }
+  _ = db.diary.remove_range(:under((user.id, book_id)))
 }
 
 fn save(edit db: State, user: User, book_id: Str, reading: Reading) {
