@@ -1,4 +1,4 @@
-import calls { Edit }
+import calls { Edit, Seen }
 import server/access_test { Customer }
 import server/scenarios { TestClient, anonymous }
 import server/two_worlds
@@ -6,10 +6,10 @@ import ./account { joined, signed_in }
 import ./books
 import ./catalog { listed }
 import ./main { play }
-import ./partners { Couple, ann_and_bo_agree }
+import ./notes
+import ./partners { Couple, ann_and_bo_agree, invitation }
 import ./people { invited }
 import ./shelf { paperback, reader_of }
-import ./notes
 
 // This fails if a user can see or change what's another's, or use what's only for staff. It finds
 // each export by itself, so only what's meant to be shared is listed here.
@@ -19,7 +19,6 @@ test "each route keeps users apart" with scenarios {
     :shared("/_calls/account/join"),
     :shared("/_calls/reset/*"),
     :shared("/_calls/books/*"),  // Everyone sees each book, and how many are reading it.
-    :shared("/_calls/suggestions/for_book"),  // It shows those who are looking for a partner.
   ])
 }
 
@@ -60,9 +59,17 @@ test "nothing that a partner one page short can do tells them what a note says" 
     bo.send(Server.shelf.turn_to(emma, 480, 479))
     _ = worlds.secretly_either(
       owner: ann,
-      outsiders: [bo, reader_of(emma, "Cy", 300, 300), signed_in("admin")],
+      outsiders: [copy bo, reader_of(emma, "Cy", 300, 300), signed_in("admin")],
       () => ann.post_call(Server.notes.pin(pairing_id, 300, 300, "She marries him!")),
       () => ann.post_call(Server.notes.pin(pairing_id, 300, 300, "It was all a dream, alas.")),
+    )
+
+    // These compare a guess with the saved text, so their refusals could confirm it.
+    id = copy bo.send(Server.notes.list(pairing_id))[0].id
+    _ = bo.post_call(Server.notes.reword(id, Edit.of("She marries him!", "Does she?")))
+    _ = bo.post_call(Server.notes.delete(id, Seen.of("She marries him!")))
+    _ = bo.send(
+      Server.shelf.change_edition(emma, Edit.of(paperback(479, 480), paperback(99_998, 99_999)))
     )
   })
 }
@@ -85,13 +92,35 @@ fn set_up_users(name: Str) -> Customer {
     reader.send(Server.shelf.start(book_id, paperback(100, 300)))
   }
 
+  leaver.send(Server.shelf.set_looking(book_id, false))
   Customer {
-    people: [user],
-    staff: [copy admin, copy clerk],  // They may see every user's data.
+    people: gather_company(user, name, book_id),
+    staff: [copy admin, copy clerk],
     staff_only: ["/_calls/people/*", "/_calls/catalog/*"],
     refused: [(signed_out, "/_calls/account/my_name"), (clerk, only_for_admins)],
     leavers: [(leaver, admin.new_call(Server.people.set_disabled(leaver_id, true)))],
   }
+}
+
+// Gives the user a partner with notes both ways, and an open invitation each way. Everyone then
+// stops looking, since a reader who is looking is meant to be seen and invited. Returns those
+// readers.
+fn gather_company(user: TestClient, name: Str, book_id: Str) -> List<TestClient> {
+  (partner, asker, asked) = (
+    reader_of(book_id, "partner-{name}", 100, 300),
+    reader_of(book_id, "asker-{name}", 100, 300),
+    reader_of(book_id, "asked-{name}", 100, 300),
+  )
+  pairing_id = invitation(partner, book_id, name)
+  user.send(Server.partners.accept(pairing_id))
+  for writer in [copy user, copy partner] {
+    _ = writer.send(Server.notes.pin(pairing_id, 300, 50, "A note about {name}"))
+  }
+
+  _ = (invitation(asker, book_id, name), invitation(user, book_id, "asked-{name}"))
+  company: List<TestClient> = [copy user, partner, asker, asked]
+  for reader in company { reader.send(Server.shelf.set_looking(book_id, false)) }
+  company
 }
 
 // Both users read the first book, since that's where one's data could reach the other. The second
