@@ -39,3 +39,17 @@ The brief leaves these open. Each says what the app does today.
 - Only its author can reword or delete a note, and it never moves from where it was pinned.
 
 ## Other rules
+- A reader is available while they're looking for a partner, haven't finished, and aren't disabled. Starting a book turns looking on.
+- Three readers are suggested. The other available ones, including those with no estimate, can still be invited.
+- Two readers who invite each other have agreed.
+- After two partners part, neither can write or reword a note. The ones that they wrote still open as they're reached, and their authors can still delete them.
+- Taking a book off your shelf forgets your progress, ends its partnerships, cancels the invitations that you sent and declines those that you got. Others' notes are sealed until you start it again.
+- A sealed note shows who wrote it and which of your pages opens it. Its time is sent too, and its length isn't.
+- A note can be pinned to any page from 1 to the last, even ahead of its author. It keeps its fraction if they change editions.
+- A reply is pinned at exactly its note's fraction, and only an open note can be answered.
+- A partner's note is new from when it opens until you visit your notes with them, and again if it's reworded.
+- Updating your page asks first if the leap is over a quarter of the book and you have sealed notes in it.
+- An edition has 1 to 99,999 pages, and a note has up to 2,000 characters.
+- A starting day can be any from the year 2000 until today. A pace too slow to finish by the year 9999 gives no estimate.
+- A title and author can be listed only once, whatever their case.
+- A withdrawn book leaves the library and takes no new readers. Those who have it carry on.
