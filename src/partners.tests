@@ -177,3 +177,21 @@ test "the switch hides a reader from the others" with scenarios, test_tabs {
     expect tab.is_visible("There's nobody else to invite just now.")
   })
 }
+
+test "with two books on the go, each screen has the right partner and edition"
+    with scenarios, test_tabs {
+  play(() => {
+    (Couple { ann, .. }, persuasion) = (ann_and_bo_agree(), listed("Persuasion"))
+    ann.send(Server.shelf.start(persuasion, paperback(7, 250)))
+    ann.send(
+      Server.partners.accept(invitation(reader_of(persuasion, "Cy", 1, 200), persuasion, "ann"))
+    )
+
+    tab = ann.open_tab("/")
+    expect tab.texts(css(".shelf a")) == ["Emma", "Notes with Bo", "Persuasion", "Notes with Cy"]
+    tab.click("Persuasion")
+    expect tab.texts(css(".partners strong")) == ["Cy"]
+    tab.click("Open notes with Cy")
+    expect tab.title() == "Persuasion with Cy" and tab.is_visible("Paperback, page 7 of 250")
+  })
+}
