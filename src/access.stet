@@ -7,6 +7,7 @@ import server/private_rows
 import ../share/position { Position }
 import ./note { Note, NoteText }
 import ./pairing { Pairing }
+import ./promises
 import ./reading { Reading }
 import ./state { State }
 
@@ -57,12 +58,28 @@ pub fn pairing_with(db: State, user: User, book_id: Str, reader_id: Str) -> (Tex
 
 // The readings of those whom the user may invite to a book, each with its reader's id.
 pub fn readers_to_invite(db: State, user: User, book_id: Str) -> List<(Text, Reading)> {
-  rows = db.readings.all_with_key(it => it.unfinished_book, book_id)
-  readers = rows.map(row => (row.key().0, row.value()))
+  claim result.all_distinct(it => it.0)
+  claim every (id, reading) in result {
+    promises.may_invite(db, user.id, book_id, id) and db.readings.row((id, book_id)) == reading
+  }
+  claim every id: Text {
+    if promises.may_invite(db, user.id, book_id, id) { result.any(it => it.0 == id) }
+  }
+
+  rows = db.readings.all_with_key(it => it.unfinished_book, book_id).to_list()
+  prove rows.all_distinct(it => it.0)
+  prove every (key, reading) in rows { key.1 == book_id and db.readings.row(key) == reading }
+  prove every id: Text {
+    if promises.is_available_to(db, user.id, book_id, id) { rows.any(it => it.0 == (id, book_id)) }
+  }
+  readers = rows.map(((key, reading)) => (key.0, reading))
+  prove readers.all_distinct(it => it.0)
   readers.filter(((reader_id, _)) => may_invite(db, user, book_id, reader_id))
 }
 
 pub fn may_invite(db: State, user: User, book_id: Str, reader_id: Str) -> Bool {
+  claim result == promises.may_invite(db, user.id, book_id, reader_id)
+
   if not is_available_to(db, user, book_id, reader_id) { return false }
   (_, earlier) = pairing_with(db, user, book_id, reader_id) else return true
   earlier.may_move(user.id, :invited)

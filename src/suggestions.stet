@@ -1,15 +1,46 @@
 // Whom a reader could invite to read a book with them.
+import time { Date }
 import server/backend { Now, ServerZone, User }
 import ./access
 import ./account
 import ./calendar
 import ./matching { Candidate, Suggestion }
+import ./promises
 import ./state { State }
 
 // `others` is everyone else who could be invited, including those who have no estimated date.
 pub data Company { suggested: List<Suggestion> = [], others: List<Candidate> = [] }
 
 export query for_book(user: User, db: State, now: Now, zone: ServerZone, book_id: Text) -> Company {
+  spec day = calendar.today(now, zone)
+
+  // Each reader who is suggested is a different one that the user may invite. Both have an
+  // estimate, and the gap that's shown is the one between their dates.
+  claim succeeds
+    and result.suggested.size <= 3
+    and result.suggested.all_distinct(it => it.candidate.id)
+  claim succeeds and every chosen in result.suggested {
+    promises.may_invite(db, user.id, book_id, chosen.candidate.id)
+      and gap(db, day, book_id, user.id, chosen.candidate.id) == some(chosen.days_later)
+  }
+
+  claim succeeds and every i in 1..result.suggested.size {
+    result.suggested[i - 1].days_later.abs() <= result.suggested[i].days_later.abs()
+  }
+
+  // Anyone else that the user may invite is among the others. If both have an estimate, then three
+  // readers were suggested, and none of them is further away.
+  claim succeeds and every id: Text {
+    if promises.may_invite(db, user.id, book_id, id)
+        and not result.suggested.any(it => it.candidate.id == id) {
+      result.others.any(it => it.id == id)
+        and if gap(db, day, book_id, user.id, id) is some(days) {
+          result.suggested.size == 3
+            and every chosen in result.suggested { chosen.days_later.abs() <= days.abs() }
+        }
+    }
+  }
+
   today = calendar.today(now, zone)
   mine = access.find_own_reading(db, user, book_id) else return Company {}
   candidates = access.readers_to_invite(db, user, book_id).map(((id, reading)) => {
@@ -20,4 +51,11 @@ export query for_book(user: User, db: State, now: Now, zone: ServerZone, book_id
   suggested = matching.suggest(my_date, candidates)
   others = candidates.filter(other => not suggested.any(it => it.candidate.id == other.id))
   Company { suggested, others }
+}
+
+// How many days after the user a reader is likely to finish, or none if either has no estimate.
+spec fn gap(db: State, today: Date, book_id: Str, user_id: Str, reader_id: Str) -> Int? {
+  :due(mine) = (try db.readings.row((user_id, book_id))).outlook(today) else return none
+  :due(theirs) = (try db.readings.row((reader_id, book_id))).outlook(today) else return none
+  theirs.day_number() - mine.day_number()
 }

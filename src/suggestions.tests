@@ -34,6 +34,32 @@ test "the three nearest dates are suggested, whether they're earlier or later" w
   })
 }
 
+test "of four readers who tie, three are suggested and the fourth can still be invited"
+    with scenarios {
+  play(() => {
+    emma = listed("Emma")
+    for (name, pages) in [("Bo", 280), ("Cy", 320), ("Di", 280), ("Ed", 320)] {
+      _ = reader_of(emma, name, 100, pages)
+    }
+
+    company = reader_of(emma, "Ann", 100, 300).send(Server.suggestions.for_book(emma))
+    expect company.suggested.map(it => it.days_later.abs()) == [2, 2, 2]
+    everyone = company.suggested.map(it => it.candidate) + company.others
+    expect everyone.map(it => it.name).sorted() == ["Bo", "Cy", "Di", "Ed"]
+  })
+}
+
+test "a spare place goes to a date that's centuries off, and never to a reader with no estimate"
+    with scenarios {
+  play(() => {
+    emma = listed("Emma")
+    _ = (reader_of(emma, "Bo", 1, 99_999), reader_of(emma, "Cy", 0, 300))
+
+    // At ten days a page, Bo has 999,980 days to go, and Ann has 20.
+    expect suggested_to(reader_of(emma, "Ann", 100, 300), emma) == ["Bo 999960"]
+  })
+}
+
 test "nobody is suggested who has been invited, has stopped looking or has been disabled"
     with scenarios {
   play(() => {
