@@ -137,16 +137,11 @@ pub fn own_note(db: State, user: User, id: Str) -> (Note, NoteText) {
 // Returns none if the note is sealed, or isn't meant for the user. A claim in main.stet makes this
 // the only way to a note's text.
 pub fn note_text(db: State, user: User, id: Str) -> NoteText? {
-  // This spells the rule out, so that it can't share a mistake with the helpers that the code uses.
   claim (result is not none)
     == (db.note_texts.has(id)
       and db.notes.get(id) is some(pinned)
-      and db.pairings.get(pinned.pairing_id) is some(pair)
-      and (user.id == pair.first_id or user.id == pair.second_id)
-      and (user.id == pinned.author_id
-        or (db.readings.get((user.id, pair.book_id)) is some(mine)
-          and mine.position.page * pinned.position.pages
-            >= pinned.position.page * mine.position.pages)))
+      and promises.is_open_to(db, user.id, pinned))
+  claim if result is some(text) { promises.is_text_of(db, id, text) }
 
   if not is_open_to(db, user, try db.notes.get(id)) { return none }
   stored = try db.note_texts.get(id)

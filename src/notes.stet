@@ -5,6 +5,7 @@ import server/private_rows { Private }
 import ../share/position { PageCount, PageNumber, Position }
 import ./access
 import ./note { Note, NoteText }
+import ./promises
 import ./shelf
 import ./state { State }
 
@@ -20,6 +21,30 @@ pub data ShownNote {
 
 // A pair's notes in the order of the book, and oldest first at any one place.
 export query list(user: User, db: State, pairing_id: Text) -> List<ShownNote> {
+  claim succeeds == promises.is_in_pair(db, user.id, pairing_id)
+
+  // Each one is a note of this pair's, with its own place and time. It has a text just when it's
+  // open, and that's its own text.
+  claim if succeeds {
+    every it in result {
+      db.notes.row(it.id) is some(note)
+        and note.pairing_id == pairing_id
+        and it.is_mine == (note.author_id == user.id)
+        and it.position == note.position
+        and it.written_at == note.written_at
+        and (it.text is not none)
+          == (db.note_texts.has(it.id) and promises.is_open_to(db, user.id, note))
+        and if it.text is some(text) { promises.is_text_of(db, it.id, text) }
+    }
+  }
+
+  // None is left out, or listed twice.
+  claim if succeeds {
+    result.all_distinct(it => it.id) and every id: Text {
+      if db.notes.row(id)?.pairing_id == pairing_id { result.any(it => it.id == id) }
+    }
+  }
+
   var shown = access.notes(db, user, pairing_id).map(((id, note)) => ShownNote {
     id,
     is_mine: note.author_id == user.id,

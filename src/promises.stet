@@ -1,9 +1,16 @@
 // NOTES.md's rules, as facts about the saved rows, for claims to name. They call none of the code
 // that they judge, so that the two can't share a mistake.
+import server/private_rows { Private }
+import ./note { Note, NoteText }
 import ./pairing { Pairing }
 import ./state { State }
 
 // ## Partners
+
+pub spec fn is_in_pair(db: State, user_id: Str, pairing_id: Str) -> Bool {
+  db.pairings.row(pairing_id) is some(pair)
+    and (user_id == pair.first_id or user_id == pair.second_id)
+}
 
 pub spec fn is_between(pair: Pairing, book_id: Str, one_id: Str, other_id: Str) -> Bool {
   pair.book_id == book_id
@@ -29,4 +36,19 @@ pub spec fn may_invite(db: State, user_id: Str, book_id: Str, reader_id: Str) ->
       pair.stage == :canceled or (pair.stage is :declined | :ended and pair.moved_by == user_id)
     }
   }
+}
+
+// ## Notes
+
+// Whether the user wrote this note, or is at a fraction of the book that's at least the note's.
+pub spec fn is_open_to(db: State, user_id: Str, note: Note) -> Bool {
+  db.pairings.row(note.pairing_id) is some(pair)
+    and (user_id == pair.first_id or user_id == pair.second_id)
+    and (user_id == note.author_id
+      or (db.readings.row((user_id, pair.book_id)) is some(mine)
+        and mine.position.page * note.position.pages >= note.position.page * mine.position.pages))
+}
+
+pub spec fn is_text_of(db: State, note_id: Str, text: NoteText) -> Bool {
+  db.note_texts.row(note_id) is some(saved) and saved == Private(saved.owner, text)
 }
