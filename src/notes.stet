@@ -68,6 +68,16 @@ export mutation pin(
   page: PageNumber,
   text: NoteText,
 ) -> Text {
+  // A partner can pin a note to any page of their own edition, and that's where it's saved.
+  claim succeeds
+    == (promises.is_partner_in(old db, user.id, pairing_id)
+      and (old db).pairings.row(pairing_id) is some(pair)
+      and (old db).readings.row((user.id, pair.book_id))?.position.pages == pages
+      and 1 <= page <= pages)
+  claim if succeeds {
+    adds_note(old db, db, result, user.id, pairing_id, page, pages, text)
+  }
+
   pairing = access.pairing_to_write_in(db, user, pairing_id)
 
   // Someone who hasn't opened the book has already reached page 0.
@@ -76,7 +86,7 @@ export mutation pin(
   }
 
   position = shelf.position_in(access.own_reading(db, user, pairing.book_id), page, pages)
-  add(edit db, edit tx, pairing_id, position, text)
+  add(edit db, edit tx, user, pairing_id, position, text)
 }
 
 // A reply goes at exactly the note's position, which may be between two pages of the writer's
@@ -88,8 +98,18 @@ export mutation reply(
   note_id: Text,
   text: NoteText,
 ) -> Text {
+  spec answered = (old db).notes.row(note_id)
+
+  claim succeeds
+    == (answered is some(it)
+      and promises.is_partner_in(old db, user.id, it.pairing_id)
+      and promises.is_open_to(old db, user.id, it))
+  claim if succeeds and answered is some(it) {
+    adds_note(old db, db, result, user.id, it.pairing_id, it.position.page, it.position.pages, text)
+  }
+
   note = access.note_to_answer(db, user, note_id)
-  add(edit db, edit tx, note.pairing_id, note.position, text)
+  add(edit db, edit tx, user, note.pairing_id, note.position, text)
 }
 
 export mutation reword(
@@ -98,6 +118,14 @@ export mutation reword(
   note_id: Text,
   change: Edit<NoteText>,
 ) -> NoteText {
+  // What was typed becomes this note's text, and no other's.
+  claim if succeeds {
+    access.note_text(old db, user, note_id) is some(was)
+      and result == change.over(was)
+      and promises.is_text_of(db, note_id, result)
+      and promises.changes_only_note(old db, db, note_id)
+  }
+
   (note, old_text) = access.own_note(db, user, note_id)
   _ = access.pairing_to_write_in(db, user, note.pairing_id)
   text = change.over(old_text)
@@ -110,6 +138,12 @@ export mutation reword(
 }
 
 export mutation delete(user: User, edit db: State, note_id: Text, seen: Seen<NoteText>) {
+  claim if succeeds {
+    db.notes.row(note_id) is none
+      and db.note_texts.row(note_id) is none
+      and promises.changes_only_note(old db, db, note_id)
+  }
+
   (_, text) = access.own_note(db, user, note_id)
   seen.check_unchanged(text)
   db.notes.remove(note_id)
@@ -126,9 +160,37 @@ export mutation mark_read(user: User, edit db: State, pairing_id: Text, note_ids
   }
 }
 
-fn add(edit db: State, edit tx: Tx, pairing_id: Str, position: Position, text: NoteText) -> Text {
+fn add(
+  edit db: State,
+  edit tx: Tx,
+  user: User,
+  pairing_id: Str,
+  position: Position,
+  text: NoteText,
+) -> Text {
   id = tx.new_id()
-  db.notes.insert(id, Note { pairing_id, author_id: tx.user_id, position, written_at: tx.now })
-  db.note_texts.insert(id, Private(tx.user_id, text))
+  db.notes.insert(id, Note { pairing_id, author_id: user.id, position, written_at: tx.now })
+  db.note_texts.insert(id, Private(user.id, text))
   id
+}
+
+// Whether the only difference is one new note, which has all of these.
+spec fn adds_note(
+  before: State,
+  after: State,
+  id: Str,
+  author_id: Str,
+  pairing_id: Str,
+  page: Int,
+  pages: Int,
+  text: NoteText,
+) -> Bool {
+  before.notes.row(id) is none
+    and after.notes.row(id) is some(saved)
+    and saved.author_id == author_id
+    and saved.pairing_id == pairing_id
+    and saved.position.page == page
+    and saved.position.pages == pages
+    and promises.is_text_of(after, id, text)
+    and promises.changes_only_note(before, after, id)
 }

@@ -5,11 +5,23 @@ import ./note { Note, NoteText }
 import ./pairing { Pairing }
 import ./state { State }
 
+// ## Progress
+
+pub spec fn is_on_page(db: State, reader_id: Str, book_id: Str, page: Int, pages: Int) -> Bool {
+  db.readings.row((reader_id, book_id)) is some(saved)
+    and saved.position.page == page
+    and saved.position.pages == pages
+}
+
 // ## Partners
 
 pub spec fn is_in_pair(db: State, user_id: Str, pairing_id: Str) -> Bool {
   db.pairings.row(pairing_id) is some(pair)
     and (user_id == pair.first_id or user_id == pair.second_id)
+}
+
+pub spec fn is_partner_in(db: State, user_id: Str, pairing_id: Str) -> Bool {
+  is_in_pair(db, user_id, pairing_id) and db.pairings.row(pairing_id)?.stage == :agreed
 }
 
 pub spec fn is_between(pair: Pairing, book_id: Str, one_id: Str, other_id: Str) -> Bool {
@@ -51,4 +63,11 @@ pub spec fn is_open_to(db: State, user_id: Str, note: Note) -> Bool {
 
 pub spec fn is_text_of(db: State, note_id: Str, text: NoteText) -> Bool {
   db.note_texts.row(note_id) is some(saved) and saved == Private(saved.owner, text)
+}
+
+// Whether the only difference is in one note and its text.
+pub spec fn changes_only_note(before: State, after: State, id: Str) -> Bool {
+  identical(after, State { ..before, notes: after.notes, note_texts: after.note_texts })
+    and after.notes.differs_only_at(before.notes, id)
+    and after.note_texts.differs_only_at(before.note_texts, id)
 }

@@ -7,6 +7,7 @@ import ./access
 import ./book { BookDetails }
 import ./calendar
 import ./partners
+import ./promises
 import ./reading { DayOfReading, Format, Outlook, Reading }
 import ./state { State }
 
@@ -65,6 +66,13 @@ export mutation start(
   book_id: Text,
   edition: Edition,
 ) {
+  claim succeeds
+    == ((old db).books.row(book_id)?.is_withdrawn == false
+      and (old db).readings.row((user.id, book_id)) is none
+      and is_possible(edition, calendar.today(now, zone)))
+  claim if succeeds { has_edition(db, user.id, book_id, edition) }
+  claim db.readings.differs_only_at(old db.readings, (user.id, book_id))
+
   if db.book(book_id).is_withdrawn { fail calls.invalid("The librarian has withdrawn this book.") }
   if access.find_own_reading(db, user, book_id) is not none {
     fail calls.invalid("This book is already on your shelf.")
@@ -87,6 +95,17 @@ export mutation turn_to(
   pages: PageCount,
   page: PageNumber,
 ) {
+  spec was = (old db).readings.row((user.id, book_id))
+
+  // A reader can turn to any page of their edition, and that's the page that's saved.
+  claim succeeds == (was?.position.pages == pages and page <= pages)
+  claim if succeeds { promises.is_on_page(db, user.id, book_id, page, pages) }
+
+  // It doesn't restart their pace, show them to others, or touch another book.
+  claim db.readings.row((user.id, book_id))?.started_on == was?.started_on
+  claim db.readings.row((user.id, book_id))?.is_looking == was?.is_looking
+  claim db.readings.differs_only_at(old db.readings, (user.id, book_id))
+
   reading = access.own_reading(db, user, book_id)
   position = position_in(reading, page, pages)
   save(edit db, user, book_id, reading.moved_to(position, calendar.today(now, zone)))
@@ -100,6 +119,18 @@ export mutation change_edition(
   book_id: Text,
   change: Edit<Edition>,
 ) -> Edition {
+  spec was = (old db).readings.row((user.id, book_id))
+
+  claim if succeeds {
+    was is some(earlier)
+      and result == change.over(edition_of(earlier))
+      and is_possible(result, calendar.today(now, zone))
+      and has_edition(db, user.id, book_id, result)
+  }
+
+  claim db.readings.row((user.id, book_id))?.is_looking == was?.is_looking
+  claim db.readings.differs_only_at(old db.readings, (user.id, book_id))
+
   today = calendar.today(now, zone)
   reading = access.own_reading(db, user, book_id)
   edition = change.over(edition_of(reading))
@@ -115,6 +146,15 @@ export mutation change_edition(
 }
 
 export mutation set_looking(user: User, edit db: State, book_id: Text, is_looking: Bool) {
+  spec was = (old db).readings.row((user.id, book_id))
+
+  claim succeeds == (was is not none)
+  claim if was is some(it) {
+    db.readings.row((user.id, book_id)) == Reading { ..it, is_looking }
+  }
+
+  claim db.readings.differs_only_at(old db.readings, (user.id, book_id))
+
   reading = access.own_reading(db, user, book_id)
   save(edit db, user, book_id, Reading { ..reading, is_looking })
 }
@@ -163,4 +203,15 @@ fn check_start(started_on: Date, today: Date) {
   if started_on.year < 2000 {
     fail calls.invalid("Enter a year from 2000 on.", field: "started_on")
   }
+}
+
+spec fn is_possible(edition: Edition, today: Date) -> Bool {
+  edition.page <= edition.pages and edition.started_on.year >= 2000 and edition.started_on <= today
+}
+
+spec fn has_edition(db: State, reader_id: Str, book_id: Str, edition: Edition) -> Bool {
+  promises.is_on_page(db, reader_id, book_id, edition.page, edition.pages)
+    and db.readings.row((reader_id, book_id)) is some(saved)
+    and saved.format == edition.format
+    and saved.started_on == edition.started_on
 }
