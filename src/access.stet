@@ -15,7 +15,12 @@ import ./state { State }
 
 // The user's readings, each with its book's id.
 pub fn own_readings(db: State, user: User) -> List<(Text, Reading)> {
-  db.readings.all().under(user.id).map(row => (row.key().1, row.value()))
+  claim every (book_id, reading) in result { db.readings.row((user.id, book_id)) == reading }
+  claim every book_id: Text {
+    if db.readings.row((user.id, book_id)) is not none { result.any(it => it.0 == book_id) }
+  }
+
+  db.readings.all().under(user.id).to_list().map(((key, reading)) => (key.1, reading))
 }
 
 pub fn find_own_reading(db: State, user: User, book_id: Str) -> Reading? {
@@ -27,7 +32,7 @@ pub fn own_reading(db: State, user: User, book_id: Str) -> Reading {
 }
 
 pub fn own_diary(db: State, user: User, book_id: Str) -> List<(Date, Position)> {
-  db.diary.all().under((user.id, book_id)).map(row => (row.key().2, row.value().position))
+  db.diary.all().under((user.id, book_id)).to_list().map(((key, day)) => (key.2, day.position))
 }
 
 // The reading of the pairing's other reader, if they share it with the user. Sending an invitation
@@ -44,6 +49,11 @@ pub fn their_reading(db: State, user: User, shared: Pairing) -> Reading? {
 
 // The user's pairings at every stage, each with its id.
 pub fn own_pairings(db: State, user: User) -> List<(Text, Pairing)> {
+  claim every (id, pair) in result { db.pairings.row(id) == pair }
+  claim every id: Text {
+    promises.is_in_pair(db, user.id, id) == result.any(it => it.0 == id)
+  }
+
   db.pairings.all_with_key(it => it.reader, user.id).to_list()
 }
 
@@ -62,6 +72,7 @@ pub fn readers_to_invite(db: State, user: User, book_id: Str) -> List<(Text, Rea
   claim every (id, reading) in result {
     promises.may_invite(db, user.id, book_id, id) and db.readings.row((id, book_id)) == reading
   }
+
   claim every id: Text {
     if promises.may_invite(db, user.id, book_id, id) { result.any(it => it.0 == id) }
   }
@@ -72,6 +83,7 @@ pub fn readers_to_invite(db: State, user: User, book_id: Str) -> List<(Text, Rea
   prove every id: Text {
     if promises.is_available_to(db, user.id, book_id, id) { rows.any(it => it.0 == (id, book_id)) }
   }
+
   readers = rows.map(((key, reading)) => (key.0, reading))
   prove readers.all_distinct(it => it.0)
   readers.filter(((reader_id, _)) => may_invite(db, user, book_id, reader_id))

@@ -6,6 +6,7 @@ import ./access
 import ./account
 import ./calendar
 import ./pairing { Pairing, Stage }
+import ./promises
 import ./reading { Progress }
 import ./state { State }
 
@@ -28,6 +29,19 @@ pub data Partnership {
 // The user's partners and open invitations, in all of their books. A former partner is listed too,
 // if they have notes to look back on.
 export query list(user: User, db: State, now: Now, zone: ServerZone) -> List<Partnership> {
+  claim if succeeds {
+    every it in result { shows_fairly(db, user.id, it, calendar.today(now, zone)) }
+  }
+
+  claim if succeeds {
+    every id: Text {
+      if promises.is_in_pair(db, user.id, id)
+          and db.pairings.row(id)?.stage is some(:invited | :agreed) {
+        result.any(it => it.id == id)
+      }
+    }
+  }
+
   today = calendar.today(now, zone)
   all = access.own_pairings(db, user).map(((id, pairing)) => shown(db, user, id, pairing, today))
   all.filter(it => it.standing != :apart or it.note_count > 0)
@@ -40,10 +54,31 @@ export query one(
   zone: ServerZone,
   pairing_id: Text,
 ) -> Partnership {
+  claim if succeeds {
+    result.id == pairing_id and shows_fairly(db, user.id, result, calendar.today(now, zone))
+  }
+
   shown(db, user, pairing_id, access.pairing(db, user, pairing_id), calendar.today(now, zone))
 }
 
+// Whether this is one of the user's own pairings, and has only the progress that they may see. A
+// partner's is never held back, and nor is that of a reader who has invited them.
+spec fn shows_fairly(db: State, user_id: Str, it: Partnership, today: Date) -> Bool {
+  pair = db.pairings.row(it.id) else return false
+  other_id = if user_id == pair.first_id { pair.second_id } else { pair.first_id }
+  is_owed = pair.stage == :agreed or (pair.stage == :invited and pair.moved_by != user_id)
+  promises.is_between(pair, it.book_id, user_id, other_id)
+    and if it.progress is some(progress) {
+      promises.is_fairly_shown(db, user_id, it.book_id, other_id, progress, today)
+    } else {
+      not is_owed or db.readings.row((other_id, it.book_id)) is none
+    }
+}
+
 fn shown(db: State, user: User, id: Str, pairing: Pairing, today: Date) -> Partnership {
+  proved require db.pairings.row(id) == pairing
+  claim if succeeds { result.id == id and shows_fairly(db, user.id, result, today) }
+
   other_id = pairing.other_than(user.id)
   notes = access.notes(db, user, id).map(((_, note)) => note)
   Partnership {

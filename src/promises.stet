@@ -1,8 +1,10 @@
 // NOTES.md's rules, as facts about the saved rows, for claims to name. They call none of the code
-// that they judge, so that the two can't share a mistake.
+// that they judge, so that the two can't share a mistake. `Reading.outlook` has its own claims.
+import time { Date }
 import server/private_rows { Private }
 import ./note { Note, NoteText }
 import ./pairing { Pairing }
+import ./reading { Progress }
 import ./state { State }
 
 // ## Progress
@@ -11,6 +13,31 @@ pub spec fn is_on_page(db: State, reader_id: Str, book_id: Str, page: Int, pages
   db.readings.row((reader_id, book_id)) is some(saved)
     and saved.position.page == page
     and saved.position.pages == pages
+}
+
+// Your progress in a book is shown only to you, to your partners in it, to those you've invited,
+// and, while you're looking for a partner, to its other readers.
+pub spec fn may_see_progress(db: State, user_id: Str, book_id: Str, reader_id: Str) -> Bool {
+  user_id == reader_id or is_available_to(db, user_id, book_id, reader_id) or any id: Text {
+    db.pairings.row(id) is some(pair)
+      and is_between(pair, book_id, user_id, reader_id)
+      and (pair.stage == :agreed or (pair.stage == :invited and pair.moved_by == reader_id))
+  }
+}
+
+// Whether this is that reader's real progress, and the user may see it.
+pub spec fn is_fairly_shown(
+  db: State,
+  user_id: Str,
+  book_id: Str,
+  reader_id: Str,
+  shown: Progress,
+  today: Date,
+) -> Bool {
+  may_see_progress(db, user_id, book_id, reader_id)
+    and db.readings.row((reader_id, book_id)) is some(saved)
+    and shown
+      == Progress { format: saved.format, position: saved.position, outlook: saved.outlook(today) }
 }
 
 // ## Partners

@@ -32,16 +32,38 @@ export query current_date(_user: User, now: Now, zone: ServerZone) -> Date {
 }
 
 export query list(user: User, db: State, now: Now, zone: ServerZone) -> List<ShelfEntry> {
+  claim if succeeds {
+    every entry in result { is_own(db, user.id, entry, calendar.today(now, zone)) }
+  }
+
+  claim if succeeds {
+    every id: Text {
+      if db.readings.row((user.id, id)) is not none { result.any(it => it.book_id == id) }
+    }
+  }
+
   today = calendar.today(now, zone)
   access.own_readings(db, user).map(((book_id, reading)) => shown(db, book_id, reading, today))
 }
 
 export query find(user: User, db: State, now: Now, zone: ServerZone, book_id: Text) -> ShelfEntry? {
+  claim if succeeds {
+    (result is none) == (db.readings.row((user.id, book_id)) is none)
+  }
+
+  claim if succeeds and result is some(entry) {
+    entry.book_id == book_id and is_own(db, user.id, entry, calendar.today(now, zone))
+  }
+
   reading = try access.find_own_reading(db, user, book_id)
   shown(db, book_id, reading, calendar.today(now, zone))
 }
 
 export query diary(user: User, db: State, book_id: Text) -> List<DiaryEntry> {
+  claim succeeds and every entry in result {
+    db.diary.row((user.id, book_id, entry.day))?.position == entry.position
+  }
+
   access.own_diary(db, user, book_id).map(((day, position)) => DiaryEntry { day, position })
 }
 
@@ -203,6 +225,13 @@ fn check_start(started_on: Date, today: Date) {
   if started_on.year < 2000 {
     fail calls.invalid("Enter a year from 2000 on.", field: "started_on")
   }
+}
+
+// Whether this has the user's own saved place in the book, and the estimate for it.
+spec fn is_own(db: State, user_id: Str, entry: ShelfEntry, today: Date) -> Bool {
+  db.readings.row((user_id, entry.book_id)) is some(saved)
+    and entry.position == saved.position
+    and entry.outlook == saved.outlook(today)
 }
 
 spec fn is_possible(edition: Edition, today: Date) -> Bool {

@@ -41,6 +41,11 @@ export query for_book(user: User, db: State, now: Now, zone: ServerZone, book_id
     }
   }
 
+  // Nobody is listed whose progress the user may not see.
+  claim succeeds and every it in result.suggested.map(chosen => chosen.candidate) + result.others {
+    promises.is_fairly_shown(db, user.id, book_id, it.id, it.progress, day)
+  }
+
   today = calendar.today(now, zone)
   mine = access.find_own_reading(db, user, book_id) else return Company {}
   candidates = access.readers_to_invite(db, user, book_id).map(((id, reading)) => {
