@@ -118,6 +118,20 @@ pub fn pairing_to_write_in(db: State, user: User, id: Str) -> Pairing {
 
 // Both readers may know who wrote each of their notes, when, and where it's pinned.
 pub fn notes(db: State, user: User, pairing_id: Str) -> List<(Text, Note)> {
+  claim succeeds == promises.is_in_pair(db, user.id, pairing_id)
+
+  // It has each of the pair's notes once, and no other.
+  claim if succeeds { result.all_distinct(it => it.0) }
+  claim if succeeds {
+    every (id, note) in result { db.notes.row(id) == note and note.pairing_id == pairing_id }
+  }
+
+  claim if succeeds {
+    every id: Text {
+      if db.notes.row(id)?.pairing_id == pairing_id { result.any(it => it.0 == id) }
+    }
+  }
+
   _ = pairing(db, user, pairing_id)
   db.notes.all_with_key(it => it.pairing, pairing_id).to_list()
 }

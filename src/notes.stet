@@ -32,6 +32,7 @@ export query list(user: User, db: State, pairing_id: Text) -> List<ShownNote> {
         and it.is_mine == (note.author_id == user.id)
         and it.position == note.position
         and it.written_at == note.written_at
+        and it.is_new == promises.is_new_to(db, user.id, note)
         and (it.text is not none)
           == (db.note_texts.has(it.id) and promises.is_open_to(db, user.id, note))
         and if it.text is some(text) { promises.is_text_of(db, it.id, text) }

@@ -30,7 +30,7 @@ pub data Partnership {
 // if they have notes to look back on.
 export query list(user: User, db: State, now: Now, zone: ServerZone) -> List<Partnership> {
   claim if succeeds {
-    every it in result { shows_fairly(db, user.id, it, calendar.today(now, zone)) }
+    every it in result { shows_fairly(db, user, it, calendar.today(now, zone)) }
   }
 
   claim if succeeds {
@@ -55,29 +55,15 @@ export query one(
   pairing_id: Text,
 ) -> Partnership {
   claim if succeeds {
-    result.id == pairing_id and shows_fairly(db, user.id, result, calendar.today(now, zone))
+    result.id == pairing_id and shows_fairly(db, user, result, calendar.today(now, zone))
   }
 
   shown(db, user, pairing_id, access.pairing(db, user, pairing_id), calendar.today(now, zone))
 }
 
-// Whether this is one of the user's own pairings, and has only the progress that they may see. A
-// partner's is never held back, and nor is that of a reader who has invited them.
-spec fn shows_fairly(db: State, user_id: Str, it: Partnership, today: Date) -> Bool {
-  pair = db.pairings.row(it.id) else return false
-  other_id = if user_id == pair.first_id { pair.second_id } else { pair.first_id }
-  is_owed = pair.stage == :agreed or (pair.stage == :invited and pair.moved_by != user_id)
-  promises.is_between(pair, it.book_id, user_id, other_id)
-    and if it.progress is some(progress) {
-      promises.is_fairly_shown(db, user_id, it.book_id, other_id, progress, today)
-    } else {
-      not is_owed or db.readings.row((other_id, it.book_id)) is none
-    }
-}
-
 fn shown(db: State, user: User, id: Str, pairing: Pairing, today: Date) -> Partnership {
   proved require db.pairings.row(id) == pairing
-  claim if succeeds { result.id == id and shows_fairly(db, user.id, result, today) }
+  claim if succeeds { result.id == id and shows_fairly(db, user, result, today) }
 
   other_id = pairing.other_than(user.id)
   notes = access.notes(db, user, id).map(((_, note)) => note)
@@ -181,4 +167,30 @@ table explanation(stage: Stage) -> Str {
   :declined => "That invitation has been declined."
   :agreed   => "That invitation has been accepted, so you're now partners."
   :ended    => "You two have stopped reading together."
+}
+
+spec fn shows_fairly(db: State, user: User, it: Partnership, today: Date) -> Bool {
+  has_fair_progress(db, user.id, it, today) and counts_own_notes(db, user, it)
+}
+
+// Whether the counts are of this pair's notes alone, which `access.notes` is proved to return.
+spec fn counts_own_notes(db: State, user: User, it: Partnership) -> Bool {
+  access.notes(db, user, it.id) returns notes
+    and it.note_count == notes.size
+    and it.sealed_count == notes.count(((_, note)) => not promises.is_open_to(db, user.id, note))
+    and it.new_count == notes.count(((_, note)) => promises.is_new_to(db, user.id, note))
+}
+
+// Whether this is one of the user's own pairings, and has only the progress that they may see. A
+// partner's is never held back, and nor is that of a reader who has invited them.
+spec fn has_fair_progress(db: State, user_id: Str, it: Partnership, today: Date) -> Bool {
+  pair = db.pairings.row(it.id) else return false
+  other_id = if user_id == pair.first_id { pair.second_id } else { pair.first_id }
+  is_owed = pair.stage == :agreed or (pair.stage == :invited and pair.moved_by != user_id)
+  promises.is_between(pair, it.book_id, user_id, other_id)
+    and if it.progress is some(progress) {
+      promises.is_fairly_shown(db, user_id, it.book_id, other_id, progress, today)
+    } else {
+      not is_owed or db.readings.row((other_id, it.book_id)) is none
+    }
 }

@@ -88,6 +88,10 @@ pub spec fn is_open_to(db: State, user_id: Str, note: Note) -> Bool {
         and mine.position.page * note.position.pages >= note.position.page * mine.position.pages))
 }
 
+pub spec fn is_new_to(db: State, user_id: Str, note: Note) -> Bool {
+  is_open_to(db, user_id, note) and user_id != note.author_id and not note.is_read
+}
+
 pub spec fn is_text_of(db: State, note_id: Str, text: NoteText) -> Bool {
   db.note_texts.row(note_id) is some(saved) and saved == Private(saved.owner, text)
 }
