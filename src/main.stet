@@ -13,12 +13,17 @@ import server/http
 import server/private_rows
 import server/saved_state
 import ./access
+import ./notes
 import ./people
+import ./privacy  // so that it's proved
 import ./routes
 import ./state { database }
 
 // No other code can look at a saved note's text.
 claim never uses private_rows.read_as except [access.note_text]
+
+// And only these exports ask it for one. privacy.stet has a proof for each.
+claim never uses access.note_text except [notes.list, notes.reword, notes.delete]
 
 fn main() {
   system.private_file_modes()  // so that this machine's other users can't read what it saves
