@@ -53,3 +53,29 @@ pub fn keeps_notes_in_place(before: State, after: State, user_id: Str) -> Bool {
     new_text is not none or not after.notes.has(id)
   })
 }
+
+pub fn marks_read_only_what_was_reached(before: State, after: State, user_id: Str) -> Bool {
+  after.notes.all_changes(before.notes, (_, old_note, new_note) => {
+    next = new_note else return true
+    not next.is_read or old_note?.is_read == true or has_reached_as_partner(after, user_id, next)
+  })
+}
+
+// A former partner counts, since the notes that they were left still open.
+fn has_reached_as_partner(db: State, user_id: Str, note: Note) -> Bool {
+  shared = db.pairings.get(note.pairing_id) else return false
+  theirs = db.readings.get((user_id, shared.book_id)) else return false
+  user_id != note.author_id and shared.includes(user_id) and theirs.position.has_reached(note.position)
+}
+
+// `writes_only_as_a_partner` says who may reword it.
+pub fn marks_unread_just_when_reworded(before: State, after: State) -> Bool {
+  only_then = after.notes.all_changes(before.notes, (id, old_note, new_note) => {
+    became_unread = old_note?.is_read == true and new_note?.is_read == false
+    not became_unread or after.note_texts.get(id) != before.note_texts.get(id)
+  })
+
+  only_then and after.note_texts.all_changes(before.note_texts, (id, _, _) => {
+    after.notes.get(id)?.is_read != true
+  })
+}

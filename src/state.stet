@@ -157,5 +157,17 @@ pub State is saved_state.Stored {
       changes.keeps_notes_in_place(before, after, tx.user_id),
     )
     proved require kept_notes
+
+    kept_read = tx.keeps_rule(
+      "only a partner who has reached a note marks it as read",
+      changes.marks_read_only_what_was_reached(before, after, tx.user_id),
+    )
+    proved require kept_read
+
+    kept_unread = tx.keeps_rule(
+      "a note becomes unread just when it's reworded",
+      changes.marks_unread_just_when_reworded(before, after),
+    )
+    proved require kept_unread
   }
 }

@@ -26,16 +26,21 @@ fn note_by(author_id: Str, pairing_id: Str = "ann-bo", page: Int = 50) -> Note {
   Note { pairing_id, author_id, position: place(page, 300), written_at: Moment.epoch() }
 }
 
-// Ann is Bo's partner, has invited Cy, and was turned down by Di.
+// Ann is Bo's partner, has invited Cy, and was turned down by Di. Bo has just reached her note
+// "hello", has read "earlier", and is short of "later". Cy has finished.
 fn sample_state() -> State {
   var sample = State {}
   sample.books.insert("emma", book_called("Emma"))
   sample.readings.insert(("ann", "emma"), on_page(10))
+  sample.readings.insert(("bo", "emma"), on_page(50))
+  sample.readings.insert(("cy", "emma"), on_page(300))
   sample.pairings.insert("ann-bo", ann_and("bo", :agreed, "bo"))
   sample.pairings.insert("ann-cy", ann_and("cy", :invited, "ann"))
   sample.pairings.insert("ann-di", ann_and("di", :declined, "di"))
   sample.notes.insert("hello", note_by("ann"))
-  sample.note_texts.insert("hello", Private("ann", "Hello"))
+  sample.notes.insert("earlier", Note { ..note_by("ann", page: 5), is_read: true })
+  sample.notes.insert("later", note_by("ann", page: 51))
+  for id in ["hello", "earlier", "later"] { sample.note_texts.insert(id, Private("ann", "Hello")) }
   sample
 }
 
@@ -74,7 +79,7 @@ test "nobody can change another reader's progress" {
   day = DayOfReading { position: place(1, 300) }
   expect is_allowed("ann", db => db.readings.put(("ann", "emma"), on_page(20)))
   expect not is_allowed("bo", role, db => db.readings.put(("ann", "emma"), on_page(20)))
-  expect not is_allowed("bo", role, db => db.readings.put(("cy", "emma"), on_page(20)))
+  expect not is_allowed("bo", role, db => db.readings.put(("di", "emma"), on_page(20)))
   expect not is_allowed("bo", role, db => db.readings.remove(("ann", "emma")))
   expect not is_allowed("bo", role, db => db.diary.put(("ann", "emma", march(1)), day))
 }
@@ -111,4 +116,29 @@ test "a note stays where it was pinned, until its author deletes it" {
   expect is_allowed("ann", db => db.notes.remove("hello"))
   expect not is_allowed("bo", db => db.notes.remove("hello"))
   expect not is_allowed("bo", db => db.note_texts.remove("hello"))
+}
+
+fn set_read(edit db: State, id: Str, is_read: Bool) {
+  _ = db.notes.update(id, saved => { saved.is_read = is_read })
+}
+
+test "only a partner who has reached a note marks it as read" {
+  expect is_allowed("bo", db => set_read(edit db, "hello", true))
+  expect not is_allowed("bo", db => set_read(edit db, "later", true))
+  expect not is_allowed("cy", :admin, db => set_read(edit db, "hello", true))
+  expect not is_allowed("ann", db => db.notes.put("new", Note { ..note_by("ann"), is_read: true }))
+  expect not is_allowed("ann", db => {
+    db.readings.put(("ann", "emma"), on_page(300))
+    set_read(edit db, "hello", true)
+  })
+}
+
+test "a note becomes unread just when it's reworded" {
+  expect is_allowed("ann", db => {
+    db.note_texts.put("earlier", Private("ann", "Hi"))
+    set_read(edit db, "earlier", false)
+  })
+
+  expect not is_allowed("ann", db => db.note_texts.put("earlier", Private("ann", "Hi")))
+  expect not is_allowed(each("ann", "bo", "cy"), db => set_read(edit db, "earlier", false))
 }
