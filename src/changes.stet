@@ -43,14 +43,21 @@ fn may_write(db: State, user_id: Str, note_id: Str) -> Bool {
 }
 
 pub fn keeps_notes_in_place(before: State, after: State, user_id: Str) -> Bool {
-  notes_stay = after.notes.all_changes(before.notes, (_, old_note, new_note) => {
+  after.notes.all_changes(before.notes, (_, old_note, new_note) => {
     previous = old_note else return true
     next = new_note else return previous.author_id == user_id
     next == Note { ..previous, is_read: next.is_read }
   })
+}
 
-  notes_stay and after.note_texts.all_changes(before.note_texts, (id, _, new_text) => {
-    new_text is not none or not after.notes.has(id)
+pub fn keeps_texts_with_notes(before: State, after: State) -> Bool {
+  texts_follow = after.notes.all_changes(before.notes, (id, old_note, new_note) => {
+    is_edit = old_note is not none and new_note is not none
+    is_edit or after.note_texts.has(id) == (new_note is not none)
+  })
+
+  texts_follow and after.note_texts.all_changes(before.note_texts, (id, _, new_text) => {
+    after.notes.has(id) == (new_text is not none)
   })
 }
 

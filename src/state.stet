@@ -169,5 +169,11 @@ pub State is saved_state.Stored {
       changes.marks_unread_just_when_reworded(before, after),
     )
     proved require kept_unread
+
+    kept_texts = tx.keeps_rule(
+      "a note and its text are saved and deleted together",
+      changes.keeps_texts_with_notes(before, after),
+    )
+    proved require kept_texts
   }
 }

@@ -100,11 +100,21 @@ test "only its two readers move a pairing, a step at a time" {
   expect not is_allowed("lib", :admin, db => db.pairings.put("ann-bo", ann_and("bo", :ended, "bo")))
 }
 
+fn add_note(edit db: State, note: Note) {
+  db.notes.insert("new", note)
+  db.note_texts.insert("new", Private(note.author_id, "Hello"))
+}
+
+fn delete_note(edit db: State, id: Str) {
+  db.notes.remove(id)
+  db.note_texts.remove(id)
+}
+
 test "only a partner writes or rewords a note, and only their own" {
-  expect is_allowed("bo", db => db.notes.put("new", note_by("bo")))
-  expect not is_allowed("bo", db => db.notes.put("new", note_by("ann")))
-  expect not is_allowed("cy", db => db.notes.put("new", note_by("cy")))
-  expect not is_allowed("ann", db => db.notes.put("new", note_by("ann", "ann-cy")))
+  expect is_allowed("bo", db => add_note(edit db, note_by("bo")))
+  expect not is_allowed("bo", db => add_note(edit db, note_by("ann")))
+  expect not is_allowed("cy", db => add_note(edit db, note_by("cy")))
+  expect not is_allowed("ann", db => add_note(edit db, note_by("ann", "ann-cy")))
   expect is_allowed("ann", db => db.note_texts.put("hello", Private("ann", "Hi")))
   expect not is_allowed("bo", db => db.note_texts.put("hello", Private("bo", "Hi")))
 }
@@ -113,9 +123,14 @@ test "a note stays where it was pinned, until its author deletes it" {
   expect is_allowed("bo", db => db.notes.put("hello", Note { ..note_by("ann"), is_read: true }))
   expect not is_allowed(each("ann", "bo"), db => db.notes.put("hello", note_by("ann", page: 1)))
   expect not is_allowed("bo", db => db.notes.put("hello", note_by("bo")))
-  expect is_allowed("ann", db => db.notes.remove("hello"))
-  expect not is_allowed("bo", db => db.notes.remove("hello"))
-  expect not is_allowed("bo", db => db.note_texts.remove("hello"))
+  expect is_allowed("ann", db => delete_note(edit db, "hello"))
+  expect not is_allowed("bo", db => delete_note(edit db, "hello"))
+}
+
+test "a note and its text are saved and deleted together" {
+  expect not is_allowed("ann", db => db.notes.put("new", note_by("ann")))
+  expect not is_allowed("ann", db => db.notes.remove("hello"))
+  expect not is_allowed(each("ann", "bo"), db => db.note_texts.remove("hello"))
 }
 
 fn set_read(edit db: State, id: Str, is_read: Bool) {
@@ -126,7 +141,7 @@ test "only a partner who has reached a note marks it as read" {
   expect is_allowed("bo", db => set_read(edit db, "hello", true))
   expect not is_allowed("bo", db => set_read(edit db, "later", true))
   expect not is_allowed("cy", :admin, db => set_read(edit db, "hello", true))
-  expect not is_allowed("ann", db => db.notes.put("new", Note { ..note_by("ann"), is_read: true }))
+  expect not is_allowed("ann", db => add_note(edit db, Note { ..note_by("ann"), is_read: true }))
   expect not is_allowed("ann", db => {
     db.readings.put(("ann", "emma"), on_page(300))
     set_read(edit db, "hello", true)
