@@ -72,7 +72,9 @@ pub fn marks_read_only_what_was_reached(before: State, after: State, user_id: St
 fn has_reached_as_partner(db: State, user_id: Str, note: Note) -> Bool {
   shared = db.pairings.get(note.pairing_id) else return false
   theirs = db.readings.get((user_id, shared.book_id)) else return false
-  user_id != note.author_id and shared.includes(user_id) and theirs.position.has_reached(note.position)
+  user_id != note.author_id
+    and shared.includes(user_id)
+    and theirs.position.has_reached(note.position)
 }
 
 // `writes_only_as_a_partner` says who may reword it.

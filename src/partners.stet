@@ -95,6 +95,22 @@ export mutation invite(
   book_id: Text,
   reader_id: Text,
 ) -> Text {
+  // An invitation shows the user's progress, so it has to go to the reader and book that they
+  // chose.
+  claim if succeeds {
+    db.pairings.row(result) is some(pair)
+      and promises.is_between(pair, book_id, user.id, reader_id)
+      and (moves_only(old db, db, result, :invited) or moves_only(old db, db, result, :agreed))
+  }
+
+  spec is_welcome = promises.may_invite(old db, user.id, book_id, reader_id)
+  claim if is_welcome { succeeds and db.pairings.row(result)?.stage == :invited }
+
+  // Otherwise, one of them had already invited the other.
+  claim if succeeds and not is_welcome {
+    (old db).pairings.row(result)?.stage is some(:invited | :agreed)
+  }
+
   existing = access.pairing_with(db, user, book_id, reader_id)
   if existing is some((id, pairing)) and pairing.stage is :invited | :agreed {
     if pairing.may_move(user.id, :agreed) { move(edit db, user, id, :agreed) }
@@ -124,18 +140,26 @@ export mutation invite(
 }
 
 export mutation accept(user: User, edit db: State, pairing_id: Text) {
+  claim if succeeds { moves_only(old db, db, pairing_id, :agreed) }
+
   move(edit db, user, pairing_id, :agreed)
 }
 
 export mutation decline(user: User, edit db: State, pairing_id: Text) {
+  claim if succeeds { moves_only(old db, db, pairing_id, :declined) }
+
   move(edit db, user, pairing_id, :declined)
 }
 
 export mutation cancel(user: User, edit db: State, pairing_id: Text) {
+  claim if succeeds { moves_only(old db, db, pairing_id, :canceled) }
+
   move(edit db, user, pairing_id, :canceled)
 }
 
 export mutation leave(user: User, edit db: State, pairing_id: Text) {
+  claim if succeeds { moves_only(old db, db, pairing_id, :ended) }
+
   move(edit db, user, pairing_id, :ended)
 }
 
@@ -167,6 +191,13 @@ table explanation(stage: Stage) -> Str {
   :declined => "That invitation has been declined."
   :agreed   => "That invitation has been accepted, so you're now partners."
   :ended    => "You two have stopped reading together."
+}
+
+// Whether this pairing is now at `stage`, and nothing else has changed.
+spec fn moves_only(before: State, after: State, id: Str, stage: Stage) -> Bool {
+  after.pairings.row(id)?.stage == stage
+    and after.pairings.differs_only_at(before.pairings, id)
+    and identical(after, State { ..before, pairings: after.pairings })
 }
 
 spec fn shows_fairly(db: State, user: User, it: Partnership, today: Date) -> Bool {
