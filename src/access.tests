@@ -1,15 +1,17 @@
 import calls { Edit, Seen }
 import server/access_test { Customer }
-import server/scenarios { TestClient, anonymous }
+import server/scenarios { TestClient, anonymous, checkpoint }
 import server/two_worlds
-import ./account { joined, signed_in }
+import ./account { joined, mailed_code, signed_in }
 import ./books
 import ./catalog { listed }
 import ./main { play }
 import ./notes
 import ./partners { Couple, ann_and_bo_agree, invitation }
 import ./people { invited }
-import ./shelf { paperback, reader_of }
+import ./reading { Format }
+import ./shelf { Edition, paperback, reader_of }
+import ./reset
 
 // This fails if a user can see or change what's another's, or use what's only for staff. It finds
 // each export by itself, so only what's meant to be shared is listed here.
@@ -28,12 +30,17 @@ test "only staff can tell what a member's email address is" with scenarios {
   set_time_limit(5m)
   two_worlds.run(play, worlds => {
     (admin, (bo, _)) = (signed_in("admin"), invited("bo"))
+    emma = listed("Emma")
+    bo.send(Server.shelf.start(emma, paperback(100, 300)))
+    outsiders = [bo, anonymous()]
     _ = worlds.secretly_either(
       owner: admin,
-      outsiders: [bo, anonymous()],
+      outsiders: outsiders,
       () => admin.post_call(Server.people.invite("Ann", "ann@example.com", :reader)),
       () => admin.post_call(Server.people.invite("Ann", "amy@example.com", :reader)),
     )
+
+    for outsider in outsiders { switch_edition(outsider, emma, 200, 600) }
   })
 }
 
@@ -43,12 +50,18 @@ test "nobody but a partner can tell the page of a reader who isn't looking" with
     Couple { ann, bo, emma, pairing_id } = ann_and_bo_agree()
     ann.send(Server.partners.leave(pairing_id))
     ann.send(Server.shelf.set_looking(emma, false))
+    outsiders = [bo, reader_of(emma, "Cy", 100, 300), signed_in("admin")]
     _ = worlds.secretly_either(
       owner: ann,
-      outsiders: [bo, reader_of(emma, "Cy", 100, 300), signed_in("admin")],
+      outsiders: outsiders,
       () => ann.post_call(Server.shelf.turn_to(emma, 300, 110)),
       () => ann.post_call(Server.shelf.turn_to(emma, 300, 290)),
     )
+
+    for outsider in outsiders {
+      switch_edition(outsider, emma, 400, 600)
+      use_a_reset_link(outsider)
+    }
   })
 }
 
@@ -57,21 +70,47 @@ test "nothing that a partner one page short can do tells them what a note says" 
   two_worlds.run(play, worlds => {
     Couple { ann, bo, emma, pairing_id } = ann_and_bo_agree()
     bo.send(Server.shelf.turn_to(emma, 480, 479))
+    (cy, admin) = (reader_of(emma, "Cy", 300, 300), signed_in("admin"))
     _ = worlds.secretly_either(
       owner: ann,
-      outsiders: [copy bo, reader_of(emma, "Cy", 300, 300), signed_in("admin")],
+      outsiders: [copy bo, copy cy, copy admin],
       () => ann.post_call(Server.notes.pin(pairing_id, 300, 300, "She marries him!")),
       () => ann.post_call(Server.notes.pin(pairing_id, 300, 300, "It was all a dream, alas.")),
     )
 
-    // These compare a guess with the saved text, so their refusals could confirm it.
     id = copy bo.send(Server.notes.list(pairing_id))[0].id
-    _ = bo.post_call(Server.notes.reword(id, Edit.of("She marries him!", "Does she?")))
-    _ = bo.post_call(Server.notes.delete(id, Seen.of("She marries him!")))
-    _ = bo.send(
-      Server.shelf.change_edition(emma, Edit.of(paperback(479, 480), paperback(99_998, 99_999)))
-    )
+    for outsider in [copy bo, copy cy, copy admin] {
+      guess_at_note(outsider, id, "She marries him!")
+      use_a_reset_link(outsider)
+    }
+
+    switch_edition(bo, emma, 99_998, 99_999)
+    for outsider in [cy, admin] { switch_edition(outsider, emma, 600, 600) }
   })
+}
+
+// two_worlds can't make up the arguments for the next three, so each outsider sends them by hand.
+
+// These compare a guess with the saved text, so their refusals could confirm it.
+fn guess_at_note(outsider: TestClient, note_id: Str, guess: Str) {
+  expect outsider.send(Server.notes.reword(note_id, Edit.of(guess, "Does she?"))) fails _
+  expect outsider.send(Server.notes.delete(note_id, Seen.of(guess))) fails _
+}
+
+fn switch_edition(outsider: TestClient, book_id: Str, page: Int, pages: Int) {
+  entry = outsider.send(Server.shelf.find(book_id)) catch _ { none }
+  was = paperback(entry?.position.page else 0, entry?.position.pages else 300)
+  change = Edit.of(was, paperback(page, pages))
+  reply = outsider.post_call(Server.shelf.change_edition(book_id, change))
+  expect (reply.status() == 200) == (entry is not none)
+}
+
+// The link is for a spare account, since their own would sign them out.
+fn use_a_reset_link(outsider: TestClient) {
+  spare: Text = "spare-{outsider.name.lower_ascii()}"
+  (_, since) = (joined(spare), checkpoint())
+  outsider.send(Server.reset.send_link("{spare}@example.com"))
+  outsider.send(Server.reset.set_password(mailed_code(spare, since), "another-password"))
 }
 
 // List what a lower role may use after `except`, so that a route that's added later is refused too.
@@ -90,6 +129,13 @@ fn set_up_users(name: Str) -> Customer {
   book_id = copy user.send(Server.books.list())[0].id
   for reader in [copy user, copy leaver] {
     reader.send(Server.shelf.start(book_id, paperback(100, 300)))
+  }
+
+  // The test can't guess that an edit may change the format.
+  var edition = paperback(100, 300)
+  for format in [Format.large_print, :ebook, :paperback] {
+    change = Edit.of(edition, Edition { ..edition, format })
+    edition = user.send(Server.shelf.change_edition(book_id, change))
   }
 
   leaver.send(Server.shelf.set_looking(book_id, false))
