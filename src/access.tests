@@ -1,4 +1,5 @@
 import calls { Edit, Seen }
+import json
 import server/access_test { Customer }
 import server/scenarios { TestClient, anonymous, checkpoint }
 import server/two_worlds
@@ -65,6 +66,91 @@ test "nobody but a partner can tell the page of a reader who isn't looking" with
   })
 }
 
+// The ways to know Ann that give Bo no right to her progress.
+type Tie = he_is_waiting | she_declined | he_canceled | she_canceled | he_declined | in_another_book
+
+// Returns their pairing's id.
+fn form_tie(tie: Tie, ann: TestClient, bo: TestClient, emma: Str) -> Text {
+  id = match tie {
+    :he_is_waiting | :she_declined | :he_canceled => invitation(bo, emma, "ann")
+    :she_canceled | :he_declined => invitation(ann, emma, "bo")
+    :in_another_book => {
+      persuasion = listed("Persuasion")
+      for reader in [copy ann, copy bo] {
+        reader.send(Server.shelf.start(persuasion, paperback(10, 200)))
+      }
+
+      invitation(bo, persuasion, "ann")
+    }
+  }
+
+  match tie {
+    :he_is_waiting => {}
+    :she_declined => ann.send(Server.partners.decline(id))
+    :he_canceled => bo.send(Server.partners.cancel(id))
+    :she_canceled => ann.send(Server.partners.cancel(id))
+    :he_declined => bo.send(Server.partners.decline(id))
+    :in_another_book => {
+      ann.send(Server.partners.accept(id))
+      _ = bo.send(Server.notes.pin(id, 200, 100, "Halfway"))
+    }
+  }
+
+  id
+}
+
+test "an invitation that wasn't accepted, or a partnership in another book, shows no hidden page"
+    with scenarios {
+  set_time_limit(10m)
+  tie = each(Tie.all)
+  two_worlds.run(play, worlds => {
+    emma = listed("Emma")
+    (ann, bo) = (reader_of(emma, "Ann", 100, 300), reader_of(emma, "Bo", 120, 480))
+    id = form_tie(tie, ann, bo, emma)
+    ann.send(Server.shelf.set_looking(emma, false))
+    _ = worlds.secretly_either(
+      owner: ann,
+      outsiders: [copy bo],
+      () => ann.post_call(Server.shelf.turn_to(emma, 300, 110)),
+      () => ann.post_call(Server.shelf.turn_to(emma, 300, 290)),
+    )
+
+    // He tries each move that won't end the tie, in case its refusal says too much.
+    _ = (bo.post_call(Server.partners.accept(id)), bo.post_call(Server.partners.decline(id)))
+    if tie != :he_is_waiting { _ = bo.post_call(Server.partners.cancel(id)) }
+    if tie != :in_another_book { _ = bo.post_call(Server.partners.leave(id)) }
+    make_every_move_with_cy(bo, emma)
+    switch_edition(bo, emma, 400, 600)
+    use_a_reset_link(bo)
+  })
+}
+
+test "nobody outside a pair can tell that it has a note, even its author's other partner"
+    with scenarios {
+  set_time_limit(10m)
+  two_worlds.run(play, worlds => {
+    Couple { ann, emma, pairing_id, .. } = ann_and_bo_agree()
+    cy = reader_of(emma, "Cy", 300, 300)
+    with_cy = invitation(cy, emma, "ann")
+    ann.send(Server.partners.accept(with_cy))
+    _ = ann.send(Server.notes.pin(with_cy, 300, 50, "Just for Cy"))
+    outsiders = [cy, signed_in("admin")]
+    pinned = worlds.secretly(
+      owner: ann,
+      outsiders: outsiders,
+      () => ann.post_call(Server.notes.pin(pairing_id, 300, 50, "Just for Bo")),
+    )
+
+    id = json.decode<Text>(pinned.body)
+    for outsider in outsiders {
+      expect outsider.send(Server.notes.reply(id, "May I?")) fails _
+      guess_at_note(outsider, id, "Just for Bo")
+      switch_edition(outsider, emma, 600, 600)
+      use_a_reset_link(outsider)
+    }
+  })
+}
+
 test "nothing that a partner one page short can do tells them what a note says" with scenarios {
   set_time_limit(5m)
   two_worlds.run(play, worlds => {
@@ -89,7 +175,19 @@ test "nothing that a partner one page short can do tells them what a note says" 
   })
 }
 
-// two_worlds can't make up the arguments for the next three, so each outsider sends them by hand.
+// two_worlds can't make up the arguments for the next four, so the outsiders send them by hand.
+
+fn make_every_move_with_cy(bo: TestClient, book_id: Str) {
+  cy = reader_of(book_id, "Cy", 100, 300)
+  id = invitation(cy, book_id, "bo")
+  bo.send(Server.partners.accept(id))
+  note_id = bo.send(Server.notes.pin(id, 480, 240, "Halfway"))
+  _ = bo.send(Server.notes.reword(note_id, Edit.of("Halfway", "Midway")))
+  bo.send(Server.notes.delete(note_id, Seen.of("Midway")))
+  bo.send(Server.partners.leave(id))
+  bo.send(Server.partners.cancel(invitation(bo, book_id, "cy")))
+  bo.send(Server.partners.decline(invitation(cy, book_id, "bo")))
+}
 
 // These compare a guess with the saved text, so their refusals could confirm it.
 fn guess_at_note(outsider: TestClient, note_id: Str, guess: Str) {
