@@ -46,6 +46,10 @@ export query list(user: User, db: State, pairing_id: Text) -> List<ShownNote> {
     }
   }
 
+  claim if succeeds {
+    every i in 1..result.size { result[i].position.has_reached(result[i - 1].position) }
+  }
+
   var shown = access.notes(db, user, pairing_id).map(((id, note)) => ShownNote {
     id,
     is_mine: note.author_id == user.id,

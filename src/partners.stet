@@ -165,6 +165,12 @@ export mutation leave(user: User, edit db: State, pairing_id: Text) {
 
 // For a reader who gives up a book, so that nobody is left waiting for them.
 pub fn leave_all(edit db: State, user: User, book_id: Str) {
+  claim if succeeds { promises.has_no_company(db, user.id, book_id) }
+  claim every id: Text {
+    promises.is_live(old db, user.id, book_id, id)
+      or db.pairings.row(id) == (old db).pairings.row(id)
+  }
+
   for (id, pairing) in access.own_pairings(db, user) {
     if pairing.book_id != book_id { continue }
     match standing(pairing.stage, made_last_move: pairing.moved_by == user.id) {

@@ -77,6 +77,18 @@ pub spec fn may_invite(db: State, user_id: Str, book_id: Str, reader_id: Str) ->
   }
 }
 
+// Whether the user has no partner in a book, and no open invitation either way.
+pub spec fn has_no_company(db: State, user_id: Str, book_id: Str) -> Bool {
+  every id: Text { not is_live(db, user_id, book_id, id) }
+}
+
+pub spec fn is_live(db: State, user_id: Str, book_id: Str, pairing_id: Str) -> Bool {
+  is_in_pair(db, user_id, pairing_id)
+    and db.pairings.row(pairing_id) is some(pair)
+    and pair.book_id == book_id
+    and pair.stage is :invited | :agreed
+}
+
 // ## Notes
 
 // Whether the user wrote this note, or is at a fraction of the book that's at least the note's.

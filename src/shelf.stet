@@ -182,6 +182,13 @@ export mutation set_looking(user: User, edit db: State, book_id: Text, is_lookin
 }
 
 export mutation remove(user: User, edit db: State, book_id: Text, seen: Seen<Position>) {
+  // Their progress is forgotten, and nobody is left waiting for them or reading with them.
+  claim if succeeds {
+    db.readings.row((user.id, book_id)) is none and promises.has_no_company(db, user.id, book_id)
+  }
+
+  claim db.readings.differs_only_at(old db.readings, (user.id, book_id))
+
   seen.check_unchanged(access.own_reading(db, user, book_id).position)
   partners.leave_all(edit db, user, book_id)
   db.readings.remove((user.id, book_id))
