@@ -217,6 +217,11 @@ const only_for_admins = """
   /_calls/people/set_disabled
   """
 
+const not_for_visitors = """
+  /_calls/* except /_calls/account/join /_calls/account/sign_in /_calls/reset/* /_calls/session
+  /_calls/sign_out
+  """
+
 // This is called for each of two users, on one server. If the test can't make an export work, it
 // prints a line to add here, and a release waits for that.
 fn set_up_users(name: Str) -> Customer {
@@ -229,20 +234,28 @@ fn set_up_users(name: Str) -> Customer {
     reader.send(Server.shelf.start(book_id, paperback(100, 300)))
   }
 
-  // The test can't guess that an edit may change the format.
+  leaver.send(Server.shelf.set_looking(book_id, false))
+  company = gather_company(user, name, book_id)
+  try_each_format(user, book_id)
+  Customer {
+    people: company,
+    staff: [copy admin, copy clerk],
+    staff_only: ["/_calls/people/*", "/_calls/catalog/*"],
+    refused: [
+      (signed_out, not_for_visitors),
+      (anonymous(), not_for_visitors),
+      (clerk, only_for_admins),
+    ],
+    leavers: [(leaver, admin.new_call(Server.people.set_disabled(leaver_id, true)))],
+  }
+}
+
+// The test can't guess that an edit may change the format.
+fn try_each_format(user: TestClient, book_id: Str) {
   var edition = paperback(100, 300)
   for format in [Format.large_print, :ebook, :paperback] {
     change = Edit.of(edition, Edition { ..edition, format })
     edition = user.send(Server.shelf.change_edition(book_id, change))
-  }
-
-  leaver.send(Server.shelf.set_looking(book_id, false))
-  Customer {
-    people: gather_company(user, name, book_id),
-    staff: [copy admin, copy clerk],
-    staff_only: ["/_calls/people/*", "/_calls/catalog/*"],
-    refused: [(signed_out, "/_calls/account/my_name"), (clerk, only_for_admins)],
-    leavers: [(leaver, admin.new_call(Server.people.set_disabled(leaver_id, true)))],
   }
 }
 

@@ -1,4 +1,5 @@
 import calls { Edit, Seen }
+import json
 import test_tabs { css }
 import server/scenarios { TestClient, kill, start, wait }
 import ../share/position { place }
@@ -84,6 +85,24 @@ test "a note has to be on a page of its author's edition" with scenarios {
       expect ann.send(Server.notes.pin(pairing_id, pages, page, "Hm")) fails e
         and e.message.contains(reason)
     }
+  })
+}
+
+test "a note has 1 to 2,000 characters, whatever a browser sends" with scenarios {
+  play(() => {
+    Couple { ann, pairing_id, .. } = ann_and_bo_agree()
+    longest = "é".repeat(2_000)
+    for (text, status) in [(Text(" "), 400), ("{longest}é", 400), (copy longest, 200)] {
+      body = json.object()
+        .text("pairing_id", pairing_id)
+        .int("pages", 300)
+        .int("page", 1)
+        .text("text", text)
+        .finish()
+      expect ann.post("/_calls/notes/pin", body).status() == status
+    }
+
+    expect texts(ann, pairing_id) == [longest]
   })
 }
 

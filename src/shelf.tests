@@ -1,3 +1,4 @@
+import json
 import test_tabs { css }
 import server/scenarios { TestClient, wait }
 import ../share/position { place }
@@ -72,6 +73,25 @@ test "an impossible page or starting day is refused, in a new edition or a chang
       expect ann.send(Server.shelf.start(persuasion, edition)) fails e and e.message == reason
       expect ann.send(Server.shelf.change_edition(emma, change)) fails e and e.message == reason
     }
+  })
+}
+
+test "an edition has 1 to 99,999 pages, whatever a browser sends" with scenarios {
+  play(() => {
+    (emma, ann) = (listed("Emma"), joined("ann"))
+    for (page, pages, status) in [
+      (0, 0, 400), (0, 100_000, 400), (-1, 300, 400), (1, 99_999, 200),
+    ] {
+      edition = json.object()
+        .text("format", "ebook")
+        .text("started_on", "2000-01-01")
+        .int("page", page)
+        .int("pages", pages)
+      body = json.object().text("book_id", emma).object("edition", edition).finish()
+      expect ann.post("/_calls/shelf/start", body).status() == status
+    }
+
+    expect only_entry(ann).position == place(1, 99_999)
   })
 }
 
