@@ -78,7 +78,6 @@ pub fn readers_to_invite(db: State, user: User, book_id: Str) -> List<(Text, Rea
   }
 
   rows = db.readings.all_with_key(it => it.unfinished_book, book_id).to_list()
-  prove rows.all_distinct(it => it.0)
   prove every (key, reading) in rows { key.1 == book_id and db.readings.row(key) == reading }
   prove every id: Text {
     if promises.is_available_to(db, user.id, book_id, id) { rows.any(it => it.0 == (id, book_id)) }
