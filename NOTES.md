@@ -6,6 +6,7 @@ The brief leaves these open. Each says what the app does today.
 - **Does a note close again if its reader goes back?** Yes. Only the page that they're on now counts, so correcting a mistyped page hides what it opened.
 - **What if someone lies about their page?** The app believes them. They spoil the book only for themselves.
 - **What is "pace so far"?** The pages read, divided by the days from the day that the reader started until today. It's measurable once they've read a page and that first day is over. So the date of someone who stops reading slips later, and is never in the past.
+- **Should a book's count of readers include those who aren't looking?** It does, until they finish. So where few are reading a book, someone who watches the count can tell that a hidden reader has finished it or given it up, though not their page before that.
 - **Can a reader have several partners for one book?** Yes. Each pair has its own notes.
 - **Whose "today" is it?** The library's, which is the server's time zone.
 
@@ -37,11 +38,14 @@ The brief leaves these open. Each says what the app does today.
 - A note's text stays hidden until the partner's fraction of the book is at least as great as the note's, compared without rounding.
 - Nobody outside the pair ever sees a note.
 - Only its author can reword or delete a note, and it never moves from where it was pinned.
+- A note and its text are saved and deleted together.
+- Only the reader that a note was left for can mark it as read, once they've reached it. Only rewording makes it unread again.
 
 ## Other rules
 - A reader is available while they're looking for a partner, haven't finished, and aren't disabled. Starting a book turns looking on.
 - Three readers are suggested. The other available ones, including those with no estimate, can still be invited.
 - Two readers who invite each other have agreed.
+- If both partners leave, the first to do so is the one who left, and may invite the other again.
 - After two partners part, neither can write or reword a note. The ones that they wrote still open as they're reached, and their authors can still delete them.
 - Taking a book off your shelf forgets your progress, ends its partnerships, cancels the invitations that you sent and declines those that you got. Others' notes are sealed until you start it again.
 - A sealed note shows who wrote it and which of your pages opens it. Its time is sent too, and its length isn't.
