@@ -1,8 +1,9 @@
 import test_tabs { css, open_tab }
 import server/scenarios { anonymous }
-import ./account { join_by_form }
+import ./account { join_by_form, joined, signed_in }
 import ./catalog { listed }
 import ./main { play }
+import ./people { id_of }
 import ./shelf { reader_of }
 
 test "a visitor has to join before they see the library" with scenarios, test_tabs {
@@ -24,5 +25,26 @@ test "the library is in order, counts who is still reading, and can be searched"
     expect tab.texts(css(".books .badge")) == ["On your shelf", "2 reading"]
     tab.type("Search", "bronte")
     expect tab.texts(css(".books h2")) == ["Villette"]
+  })
+}
+
+test "a book doesn't give away that a hidden reader has finished it" with scenarios {
+  play(() => {
+    emma = listed("Emma")
+    (ann, watcher) = (reader_of(emma, "ann", 100, 300), joined("bo"))
+    ann.send(Server.shelf.set_looking(emma, false))
+    before = watcher.send(Server.books.one(emma))
+    ann.send(Server.shelf.turn_to(emma, 300, 300))
+    expect watcher.send(Server.books.one(emma)) == before
+  })
+}
+
+test "a book doesn't count a reader who has been disabled" with scenarios {
+  play(() => {
+    (emma, admin) = (listed("Emma"), signed_in("admin"))
+    unread = admin.send(Server.books.list())
+    _ = reader_of(emma, "ann", 100, 300)
+    admin.send(Server.people.set_disabled(id_of(admin, "ann"), true))
+    expect admin.send(Server.books.list()) == unread
   })
 }
