@@ -3,6 +3,7 @@ import json
 import server/access_test { Customer }
 import server/scenarios { TestClient, anonymous, checkpoint }
 import server/two_worlds
+import ../share/position { place }
 import ./account { joined, mailed_code, signed_in }
 import ./books
 import ./catalog { listed }
@@ -63,6 +64,29 @@ test "nobody but a partner can tell the page of a reader who isn't looking" with
       switch_edition(outsider, emma, 400, 600)
       use_a_reset_link(outsider)
     }
+  })
+}
+
+type Ending = last_page | shorter_edition | gives_up
+
+test "no outsider can tell that a reader who isn't looking has finished or given up"
+    with scenarios {
+  set_time_limit(10m)
+  ending = each(Ending.all)
+  two_worlds.run(play, worlds => {
+    emma = listed("Emma")
+    (ann, bo) = (reader_of(emma, "Ann", 100, 300), reader_of(emma, "Bo", 120, 480))
+    ann.send(Server.shelf.set_looking(emma, false))
+    shortening = Edit.of(paperback(100, 300), paperback(100, 100))
+    _ = worlds.secretly(owner: ann, outsiders: [copy bo], () => match ending {
+      :last_page => ann.post_call(Server.shelf.turn_to(emma, 300, 300))
+      :shorter_edition => ann.post_call(Server.shelf.change_edition(emma, shortening))
+      :gives_up => ann.post_call(Server.shelf.remove(emma, Seen.of(place(100, 300))))
+    })
+
+    make_every_move_with_cy(bo, emma)
+    switch_edition(bo, emma, 400, 600)
+    use_a_reset_link(bo)
   })
 }
 
