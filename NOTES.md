@@ -6,14 +6,14 @@ The brief leaves these open. Each says what the app does today.
 - **Does a note close again if its reader goes back?** Yes. Only the page that they're on now counts, so correcting a mistyped page hides what it opened.
 - **What if someone lies about their page?** The app believes them. They spoil the book only for themselves.
 - **What is "pace so far"?** The pages read, divided by the days from the day that the reader started until today. It's measurable once they've read a page and that first day is over. So the date of someone who stops reading slips later, and is never in the past.
-- **Should a book's count of readers include those who aren't looking?** It does, until they finish. So where few are reading a book, someone who watches the count can tell that a hidden reader has finished it or given it up, though not their page before that.
+- **Should a book's count of readers include those who aren't looking?** It doesn't, and it says "looking for a partner". If it counted everyone, someone who watched it could tell when a hidden reader finished or gave up.
 - **Can a reader have several partners for one book?** Yes. Each pair has its own notes.
 - **Whose "today" is it?** The library's, which is the server's time zone.
 
 ## Rules that always hold
 ### Who may see and do what
 - **A visitor** can join, sign in or reset a password, and sees nothing else.
-- **A reader** sees the books, and how many people are reading each. They keep their own progress, invite others who are reading the same book, and leave notes for their partners.
+- **A reader** sees the books, and how many readers are available in each. They keep their own progress, invite others who are reading the same book, and leave notes for their partners.
 - **A librarian** is a reader who also lists, edits and withdraws books, and invites or disables readers. They see no more of anyone's progress or notes than a reader does.
 - **An admin** is a librarian who also gives out roles.
 

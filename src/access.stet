@@ -98,8 +98,18 @@ pub fn may_invite(db: State, user: User, book_id: Str, reader_id: Str) -> Bool {
 
 fn is_available_to(db: State, user: User, book_id: Str, reader_id: Str) -> Bool {
   reader_id != user.id
-    and not db.disabled_since.has(reader_id)
     and db.readings.has((user.id, book_id))
+    and is_available(db, book_id, reader_id)
+}
+
+// Anyone who is signed in may know this much about a book's readers.
+pub fn available_count(db: State, book_id: Str) -> Int {
+  keys = db.readings.all_with_key(it => it.unfinished_book, book_id).keys()
+  keys.count(key => is_available(db, book_id, key.0))
+}
+
+fn is_available(db: State, book_id: Str, reader_id: Str) -> Bool {
+  not db.disabled_since.has(reader_id)
     and db.readings.get((reader_id, book_id)) is some(theirs)
     and theirs.is_available()
 }

@@ -22,7 +22,7 @@ test "each route keeps users apart" with scenarios {
   access_test.run(play_with_books, set_up_users, [
     :shared("/_calls/account/join"),
     :shared("/_calls/reset/*"),
-    :shared("/_calls/books/*"),  // Everyone sees each book, and how many are reading it.
+    :shared("/_calls/books/*"),  // Everyone sees each book, and how many want a partner in it.
   ])
 }
 

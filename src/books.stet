@@ -5,12 +5,13 @@ import ./access
 import ./book { Book, BookDetails }
 import ./state { State }
 
-// `reader_count` leaves out those who have finished.
+// `available_count` is of those who are looking for a partner. A count of every reader would drop
+// when a hidden one finished.
 pub data ListedBook {
   key id: Text,
   details: BookDetails,
   is_withdrawn: Bool,
-  reader_count: Int,
+  available_count: Int,
   is_on_shelf: Bool,
 }
 
@@ -31,7 +32,7 @@ fn shown(db: State, user: User, id: Str, book: Book) -> ListedBook {
     id,
     details: book.details,
     is_withdrawn: book.is_withdrawn,
-    reader_count: db.readings.count_by(it => it.unfinished_book, id),
+    available_count: access.available_count(db, id),
     is_on_shelf: access.find_own_reading(db, user, id) is not none,
   }
 }

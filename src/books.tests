@@ -15,14 +15,14 @@ test "a visitor has to join before they see the library" with scenarios, test_ta
   })
 }
 
-test "the library is in order, counts who is still reading, and can be searched"
+test "the library is in order, counts who is looking for a partner, and can be searched"
     with scenarios, test_tabs {
   play(() => {
     (_, emma) = (listed("Villette", "Charlotte Brontë"), listed("Emma"))
     _ = (reader_of(emma, "bo", 0, 300), reader_of(emma, "cy", 300, 300))
     tab = reader_of(emma, "ann", 10, 300).open_tab("/books")
     expect tab.texts(css(".books h2")) == ["Emma", "Villette"]
-    expect tab.texts(css(".books .badge")) == ["On your shelf", "2 reading"]
+    expect tab.texts(css(".books .badge")) == ["On your shelf", "2 looking for a partner"]
     tab.type("Search", "bronte")
     expect tab.texts(css(".books h2")) == ["Villette"]
   })

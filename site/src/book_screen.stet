@@ -43,10 +43,10 @@ view BookHeading(book: ListedBook) {
       if not book.details.blurb.is_blank() { <p class="blurb">{book.details.blurb}</p> }
       <p>
         <span class="badge">
-          if book.reader_count == 0 {
-            "Nobody is reading it now"
+          if book.available_count == 0 {
+            "Nobody is looking for a partner"
           } else {
-            "{book.reader_count.with_noun("person", "people")} reading now"
+            "{book.available_count.with_noun("reader", "readers")} looking for a partner"
           }
         </span>
       </p>

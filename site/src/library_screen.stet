@@ -41,7 +41,9 @@ view BookTile(book: ListedBook) {
     <small class="muted">{book.details.author}</small>
     <div class="row">
       if book.is_on_shelf { <span class="badge primary">"On your shelf"</span> }
-      if book.reader_count > 0 { <span class="badge">"{book.reader_count} reading"</span> }
+      if book.available_count > 0 {
+        <span class="badge">"{book.available_count} looking for a partner"</span>
+      }
     </div>
   </li>
 }
