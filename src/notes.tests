@@ -106,6 +106,33 @@ test "a note has 1 to 2,000 characters, whatever a browser sends" with scenarios
   })
 }
 
+test "a reader can write 500 notes a day, and keep 1,000 with one partner" with scenarios {
+  set_time_limit(5m)
+  play(() => {
+    Couple { ann, bo, pairing_id, .. } = ann_and_bo_agree()
+    pinning = Server.notes.pin(pairing_id, 300, 1, "Hm")
+    first_id = ann.send(pinning)
+    writing = [copy pinning, Server.notes.reply(first_id, "Oh")]
+    for i in 1..500 { _ = ann.send(writing[i % 2]) }
+    for call in writing {
+      expect ann.send(call) fails e and e.message.contains("500 notes")
+    }
+
+    wait(24h)
+    for i in 0..500 { _ = ann.send(writing[i % 2]) }
+    wait(24h)
+    for call in writing {
+      expect ann.send(call) fails e and e.message.contains("1,000 notes")
+    }
+
+    // Ann hasn't used up Bo's room, and can make more of her own.
+    _ = bo.send(writing[1])
+    ann.send(Server.notes.delete(first_id, Seen.of("Hm")))
+    _ = ann.send(pinning)
+    expect bo.send(Server.notes.list(pairing_id)).size == 1_001
+  })
+}
+
 test "a note is saved once and stays sealed, through crashes and a restart" with scenarios {
   set_time_limit(5m)
   play(() => {
