@@ -1,5 +1,6 @@
 // Questions about one change to the saved data, from which `State.rules` makes its rules.
-import ./note { Note }
+import time
+import ./note { Note, max_notes_a_day, max_notes_in_pairing }
 import ./pairing
 import ./state { State }
 
@@ -40,6 +41,16 @@ fn may_write(db: State, user_id: Str, note_id: Str) -> Bool {
   note = db.notes.get(note_id) else return false
   shared = db.pairings.get(note.pairing_id) else return false
   note.author_id == user_id and shared.stage == :agreed and shared.includes(user_id)
+}
+
+pub fn adds_notes_within_limits(before: State, after: State) -> Bool {
+  after.notes.all_changes(before.notes, (_, old_note, new_note) => {
+    if old_note is not none { return true }
+    added = new_note else return true
+    in_pairing = after.notes.count_by(it => it.author_in_pairing, (added.author_id, added.pairing_id))
+    on_day = after.notes.count_by(it => it.author_on_day, (added.author_id, time.date(added.written_at)))
+    in_pairing <= max_notes_in_pairing and on_day <= max_notes_a_day
+  })
 }
 
 pub fn keeps_notes_in_place(before: State, after: State, user_id: Str) -> Bool {

@@ -4,6 +4,11 @@ import ../share/position { Position }
 pub type NoteText = Text
   where not it.is_blank() and it.char_count() <= 2_000, "Write a note of up to 2,000 characters."
 
+// These are for each author. They keep a pair's notes small enough to send, and one reader from
+// filling the server.
+pub const max_notes_in_pairing = 1_000
+pub const max_notes_a_day = 500
+
 // `position` has its own page count, so a note stays in place when its author changes editions.
 // `is_read` is whether their partner has seen its text.
 pub data Note {

@@ -63,10 +63,19 @@ pub PairingIndexes is store.Indexes<Text, Pairing> {
   }
 }
 
-pub data NoteIndexes { pairing: store.Index<Text> }
+// The day is UTC's, since an index can't depend on the server's time zone.
+pub data NoteIndexes {
+  pairing: store.Index<Text>,
+  author_in_pairing: store.Index<(Text, Text)>,
+  author_on_day: store.Index<(Text, Date)>,
+}
 
 pub NoteIndexes is store.Indexes<Text, Note> {
-  fn add_keys(edit self, _id: Text, note: Note) { @pairing.add(note.pairing_id) }
+  fn add_keys(edit self, _id: Text, note: Note) {
+    @pairing.add(note.pairing_id)
+    @author_in_pairing.add((note.author_id, note.pairing_id))
+    @author_on_day.add((note.author_id, time.date(note.written_at)))
+  }
 }
 
 pub fn State.book(self, id: Str) -> Book {
@@ -175,5 +184,11 @@ pub State is saved_state.Stored {
       changes.keeps_texts_with_notes(before, after),
     )
     proved require kept_texts
+
+    kept_limits = tx.keeps_rule(
+      "nobody adds a note beyond their limits",
+      changes.adds_notes_within_limits(before, after),
+    )
+    proved require kept_limits
   }
 }

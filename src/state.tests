@@ -133,6 +133,23 @@ test "a note and its text are saved and deleted together" {
   expect not is_allowed(each("ann", "bo"), db => db.note_texts.remove("hello"))
 }
 
+// Has Bo write this many notes on each of a run of days.
+fn add_notes_daily(edit db: State, counts: [Int]) {
+  for day, count in counts {
+    note = Note { ..note_by("bo"), written_at: Moment.epoch() + 24h * day }
+    for i in 0..count {
+      db.notes.insert("{day}-{i}", note)
+      db.note_texts.insert("{day}-{i}", Private("bo", "Hello"))
+    }
+  }
+}
+
+test "nobody adds a note beyond their limits" {
+  expect is_allowed("bo", db => add_notes_daily(edit db, [500, 500]))
+  expect not is_allowed("bo", db => add_notes_daily(edit db, [501]))
+  expect not is_allowed("bo", db => add_notes_daily(edit db, [500, 500, 1]))
+}
+
 fn set_read(edit db: State, id: Str, is_read: Bool) {
   _ = db.notes.update(id, saved => { saved.is_read = is_read })
 }
