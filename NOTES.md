@@ -8,6 +8,7 @@ The brief leaves these open. Each says what the app does today.
 - **What is "pace so far"?** The pages read, divided by the days from the day that the reader started until today. It's measurable once they've read a page and that first day is over. So the date of someone who stops reading slips later, and is never in the past.
 - **Should a book's count of readers include those who aren't looking?** It doesn't, and it says "looking for a partner". If it counted everyone, someone who watched it could tell when a hidden reader finished or gave up.
 - **Can a reader have several partners for one book?** Yes. Each pair has its own notes.
+- **How many notes may a reader write?** 500 a day, counted by UTC, and 1,000 in each pair. Deleted ones don't count. Anyone can join, so someone with many email addresses could still fill the server in time.
 - **Whose "today" is it?** The library's, which is the server's time zone.
 
 ## Rules that always hold

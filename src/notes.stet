@@ -1,10 +1,11 @@
 // The notes that partners leave each other.
 import calls { Edit, Seen }
+import time
 import server/backend { Tx, User }
 import server/private_rows { Private }
 import ../share/position { PageCount, PageNumber, Position }
 import ./access
-import ./note { Note, NoteText }
+import ./note { Note, NoteText, max_notes_a_day, max_notes_in_pairing }
 import ./promises
 import ./shelf
 import ./state { State }
@@ -78,7 +79,8 @@ export mutation pin(
     == (promises.is_partner_in(old db, user.id, pairing_id)
       and (old db).pairings.row(pairing_id) is some(pair)
       and (old db).readings.row((user.id, pair.book_id))?.position.pages == pages
-      and 1 <= page <= pages)
+      and 1 <= page <= pages
+      and promises.has_room(old db, user.id, pairing_id, old tx.now))
   claim if succeeds {
     adds_note(old db, db, result, user.id, pairing_id, page, pages, text)
   }
@@ -108,7 +110,8 @@ export mutation reply(
   claim succeeds
     == (answered is some(it)
       and promises.is_partner_in(old db, user.id, it.pairing_id)
-      and promises.is_open_to(old db, user.id, it))
+      and promises.is_open_to(old db, user.id, it)
+      and promises.has_room(old db, user.id, it.pairing_id, old tx.now))
   claim if succeeds and answered is some(it) {
     adds_note(old db, db, result, user.id, it.pairing_id, it.position.page, it.position.pages, text)
   }
@@ -157,6 +160,8 @@ export mutation delete(user: User, edit db: State, note_id: Text, seen: Seen<Not
 
 // The page names the notes that it has shown, since more may have come or opened meanwhile.
 export mutation mark_read(user: User, edit db: State, pairing_id: Text, note_ids: List<Text>) {
+  claim every id: Text { (db.notes.row(id) is none) == ((old db).notes.row(id) is none) }
+
   shown = Set.of(note_ids)
   for (id, note) in access.notes(db, user, pairing_id) {
     if shown.has(id) and access.is_new_to(db, user, note) {
@@ -173,10 +178,23 @@ fn add(
   position: Position,
   text: NoteText,
 ) -> Text {
+  check_room(db, user, pairing_id, tx.now)
   id = tx.new_id()
   db.notes.insert(id, Note { pairing_id, author_id: user.id, position, written_at: tx.now })
   db.note_texts.insert(id, Private(user.id, text))
   id
+}
+
+fn check_room(db: State, user: User, pairing_id: Str, now: Moment) {
+  if db.notes.count_by(it => it.author_in_pairing, (user.id, pairing_id)) >= max_notes_in_pairing {
+    fail calls.invalid(
+      "You've written {max_notes_in_pairing.with_commas()} notes here. Delete one to make room."
+    )
+  }
+
+  if db.notes.count_by(it => it.author_on_day, (user.id, time.date(now))) >= max_notes_a_day {
+    fail calls.invalid("You can write {max_notes_a_day} notes a day. Try again this time tomorrow.")
+  }
 }
 
 // Whether the only difference is one new note, which has all of these.
