@@ -38,6 +38,17 @@ test "the estimate follows the reader's page, and the days that pass" with scena
   })
 }
 
+test "correcting a finished book's page count keeps the day that it was finished" with scenarios {
+  play(() => {
+    emma = listed("Emma")
+    ann = reader_of(emma, "ann", 300, 300)
+    wait(72h)
+    correction = Edit.of(paperback(300, 300), paperback(310, 310))
+    _ = ann.send(Server.shelf.change_edition(emma, correction))
+    expect only_entry(ann).outlook == :finished(march(1))
+  })
+}
+
 test "nothing that another reader or an admin does to their shelf changes Ann's" with scenarios {
   play(() => {
     emma = listed("Emma")
