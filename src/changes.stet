@@ -9,6 +9,14 @@ pub fn moves_only_own_progress(before: State, after: State, user_id: Str) -> Boo
     and after.diary.all_changes(before.diary, (key, _, _) => key.0 == user_id)
 }
 
+pub fn keeps_finishing_days(before: State, after: State) -> Bool {
+  after.readings.all_changes(before.readings, (_, old_reading, new_reading) => {
+    (some(previous), some(next)) = (old_reading, new_reading) else return true
+    stays_finished = previous.position.is_the_end() and next.position.is_the_end()
+    not stays_finished or next.moved_on == previous.moved_on
+  })
+}
+
 pub fn moves_pairings_by_the_rules(before: State, after: State, user_id: Str) -> Bool {
   after.pairings.all_changes(before.pairings, (_, old_pairing, new_pairing) => {
     pairing.is_allowed_change(user_id, old_pairing, new_pairing)

@@ -57,6 +57,8 @@ pub fn Reading.outlook(self, today: Date) -> Outlook {
       and (days_to_go - 1) * pages_read < pages_left * days_so_far <= days_to_go * pages_read
   }
 
+  claim if pages_left == 0 { result == :finished(@moved_on) } else { result is not :finished(_) }
+
   if @position.is_the_end() { return :finished(@moved_on) }
   Position { page, pages } = @position
   days = @days_until(today)

@@ -143,6 +143,12 @@ pub State is saved_state.Stored {
     )
     proved require kept_progress
 
+    kept_finish = tx.keeps_rule(
+      "a book keeps its finishing day for as long as it's finished",
+      changes.keeps_finishing_days(before, after),
+    )
+    proved require kept_finish
+
     kept_moves = tx.keeps_rule(
       "only its two readers move a pairing, a step at a time",
       changes.moves_pairings_by_the_rules(before, after, tx.user_id),

@@ -84,6 +84,13 @@ test "nobody can change another reader's progress" {
   expect not is_allowed("bo", role, db => db.diary.put(("ann", "emma", march(1)), day))
 }
 
+test "a book keeps its finishing day for as long as it's finished" {
+  page = each(299, 300)
+  later = Reading { ..on_page(page), moved_on: march(2) }
+  expect is_allowed("cy", db => db.readings.put(("cy", "emma"), later)) == (page == 299)
+  expect is_allowed("bo", db => db.readings.put(("bo", "emma"), later))
+}
+
 test "readers are partners only when both have agreed" {
   expect is_allowed("cy", db => db.pairings.put("ann-cy", ann_and("cy", :agreed, "cy")))
   mover = each("ann", "cy")
