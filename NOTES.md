@@ -25,6 +25,7 @@ The brief leaves these open. Each says what the app does today.
 ### Progress
 - Nobody can change another reader's progress.
 - Nobody is past the last page of their edition.
+- A book keeps its finishing day for as long as it's finished.
 - A reader with no measurable pace gets no estimated date.
 - Your progress in a book is shown only to your partners in it, to those you've invited, and, while you're looking for a partner, to its other readers.
 

@@ -18,9 +18,10 @@ pub data DayOfReading { position: Position }
 // Whether the book's other readers can see this one, and invite them.
 pub fn Reading.is_available(self) -> Bool { @is_looking and not @position.is_the_end() }
 
-// Saying the same page again changes nothing, so a finished book keeps its date.
+// The same place isn't a move, even in another edition, so a finished book keeps its date.
 pub fn Reading.moved_to(self, position: Position, today: Date) -> Reading {
-  if position == @position { self } else { Reading { ..self, position, moved_on: today } }
+  is_same_place = position.has_reached(@position) and @position.has_reached(position)
+  Reading { ..self, position, moved_on: if is_same_place { @moved_on } else { today } }
 }
 
 pub type Outlook = no_pace | due(Date) | finished(Date)
