@@ -160,7 +160,9 @@ export mutation delete(user: User, edit db: State, note_id: Text, seen: Seen<Not
 
 // The page names the notes that it has shown, since more may have come or opened meanwhile.
 export mutation mark_read(user: User, edit db: State, pairing_id: Text, note_ids: List<Text>) {
-  claim every id: Text { (db.notes.row(id) is none) == ((old db).notes.row(id) is none) }
+  claim every id: Text {
+    (db.notes.row(id) is none) == ((old db).notes.row(id) is none)
+  }
 
   shown = Set.of(note_ids)
   for (id, note) in access.notes(db, user, pairing_id) {

@@ -306,3 +306,16 @@ test "a mistyped page doesn't open notes until the reader confirms it" with scen
     expect tab.is_visible("A twist!") == (answer != "Cancel")
   })
 }
+
+test "a page that's mistyped while changing editions doesn't open notes unasked"
+    with scenarios, test_tabs {
+  play(() => {
+    Couple { ann, bo, emma, pairing_id } = ann_and_bo_agree()
+    _ = ann.send(Server.notes.pin(pairing_id, 300, 200, "A twist!"))
+    tab = bo.open_tab("/books/{emma}")
+    tab.click("Change edition")
+    tab.type("Page you're on", "412")
+    tab.click("Save")
+    expect texts(bo, pairing_id) == ["sealed"]
+  })
+}
