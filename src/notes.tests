@@ -1,6 +1,6 @@
 import calls { Edit, Seen }
 import json
-import test_tabs { css }
+import test_tabs { BrowserTab, css }
 import server/scenarios { TestClient, kill, start, wait }
 import ../share/position { place }
 import ./account { signed_in }
@@ -317,5 +317,51 @@ test "a page that's mistyped while changing editions doesn't open notes unasked"
     tab.type("Page you're on", "412")
     tab.click("Save")
     expect texts(bo, pairing_id) == ["sealed"]
+  })
+}
+
+type PlaceForm = page_form | edition_dialog | start_form
+
+// Has Bo, who is on page 120 of 480, give a new place on the book's screen.
+fn give_place(tab: BrowserTab, form: PlaceForm, page: Int, pages: Int) {
+  match form {
+    :page_form => {
+      tab.type("Your page in Emma", "{page}")
+      return tab.click("Update your page in Emma")
+    }
+    :edition_dialog => tab.click("Change edition")
+    :start_form => {
+      tab.click("Take off my shelf")
+      tab.click("Take it off")
+    }
+  }
+
+  tab.type("Pages in your edition", "{pages}")
+  tab.type("Page you're on", "{page}")
+  tab.click(if form == :start_form { "Start reading" } else { "Save" })
+}
+
+test "every form that moves a reader with sealed notes asks just when it's by over a quarter"
+    with scenarios, test_tabs {
+  // Each of these pages is exactly a quarter of the book further on. Starting again goes from 0.
+  (form, quarter_on, pages) = each(
+    (PlaceForm.page_form, 240, 480),
+    (PlaceForm.edition_dialog, 240, 480),
+    (PlaceForm.edition_dialog, 90, 180),
+    (PlaceForm.edition_dialog, 450, 900),
+    (PlaceForm.start_form, 50, 200),
+  )
+  (is_over, says_yes) = each((false, false), (true, false), (true, true))
+  page = if is_over { quarter_on + 1 } else { quarter_on }
+  play(() => {
+    Couple { ann, bo, emma, pairing_id } = ann_and_bo_agree()
+    _ = ann.send(Server.notes.pin(pairing_id, 300, 300, "A twist!"))
+    tab = bo.open_tab("/books/{emma}")
+    give_place(tab, form, page, pages)
+    yes = "Yes, I've read that far"
+    expect tab.is_visible(yes) == is_over
+    if says_yes { tab.click(yes) } else { tab.press("escape") }
+    has_moved = bo.send(Server.shelf.find(emma))?.position == place(page, pages)
+    expect has_moved == (says_yes or not is_over)
   })
 }
