@@ -363,5 +363,6 @@ test "every form that moves a reader with sealed notes asks just when it's by ov
     if says_yes { tab.click(yes) } else { tab.press("escape") }
     has_moved = bo.send(Server.shelf.find(emma))?.position == place(page, pages)
     expect has_moved == (says_yes or not is_over)
+    expect not tab.screen().contains("may not have been saved")
   })
 }

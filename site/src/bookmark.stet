@@ -1,8 +1,7 @@
 // Where a reader is in a book, and the form that moves them on.
-import widgets/dialog
 import ../../share/position { PageNumber, Position }
-import ../../src/partners
 import ../../src/shelf
+import ./leap
 
 pub view ProgressBar(position: Position) {
   <div class="bar">
@@ -13,23 +12,11 @@ pub view ProgressBar(position: Position) {
 
 // The field starts empty, so that a stray press on an old screen can't take the reader back.
 pub view PageForm(book_id: Text, title: Str, position: Position) {
-  live partnerships = Server.partners.list()
-
-  // A slip such as 412 for 142 would open notes that can't be unread, so a big leap is confirmed.
   fn turn_to(page: PageNumber) {
-    is_big_leap = page <= position.pages and (page - position.page) * 4 > position.pages
-    may_open_notes =
-      @partnerships?.any(it => it.book_id == book_id and it.sealed_count > 0) else true
-    if is_big_leap and may_open_notes {
-      is_sure = await dialog.confirm(
-        "Go from page {position.page} to page {page}?",
-        detail: "That's a big leap, and any sealed notes on the way will open.",
-        accept: "Yes, I've read that far",
-      )
-      if not is_sure { return }
+    pages = position.pages
+    if await leap.confirm(book_id, position, page, pages) {
+      await Server.shelf.turn_to(book_id, pages, page)
     }
-
-    await Server.shelf.turn_to(book_id, position.pages, page)
   }
 
   <form

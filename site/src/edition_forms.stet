@@ -1,15 +1,27 @@
 // The forms in which a reader describes their copy of a book.
+import calls { Edit }
 import editing { Draft }
+import form_state
 import time { Date }
 import widgets/dialog
+import ../../share/position { Position }
 import ../../src/reading { Format }
 import ../../src/shelf { Edition, ShelfEntry }
 import ./layout { Field }
+import ./leap
 import ./words
 
 pub view StartForm(book_id: Text, today: Date) {
+  // Someone who has read this book before may still have sealed notes in it.
+  fn start(edition: Edition) {
+    unopened = Position { page: 0, pages: edition.pages }
+    if await leap.confirm(book_id, unopened, edition.page, edition.pages) {
+      await Server.shelf.start(book_id, edition)
+    }
+  }
+
   // allow(unchecked-edit): Today's date is only a suggestion for a new reading.
-  <form class="card" on.submit={await Server.shelf.start(book_id, form)}>
+  <form class="card" on.submit={await start(form)}>
     <h2>"Which edition do you have?"</h2>
     <div class="field-pairs">
       <label>"Format" <select name="format" value="paperback"><FormatOptions/></select></label>
@@ -37,14 +49,18 @@ pub view EditionDialog(entry: ShelfEntry, on.close) {
 
   var draft = Draft.of(@saved)
 
+  fn save(change: Edit<Edition>) -> Bool {
+    typed = form_state.typed(change)
+    is_sure = await leap.confirm(entry.book_id, entry.position, typed.page, typed.pages)
+    if is_sure { _ = await Server.shelf.change_edition(entry.book_id, change) }
+    is_sure
+  }
+
   <dialog.Dialog aria-label="Your edition" on.close={on.close()}>
     <form
       edits={edit @draft}
       key={entry.book_id}
-      on.submit={
-        await Server.shelf.change_edition(entry.book_id, form)
-        on.close()
-      }
+      on.submit={if await save(form) { on.close() }}
     >
       <h2>"Your edition"</h2>
       <div class="field-pairs">
