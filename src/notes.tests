@@ -366,3 +366,19 @@ test "every form that moves a reader with sealed notes asks just when it's by ov
     expect not tab.screen().contains("may not have been saved")
   })
 }
+
+test "a note that was typed for the last page isn't pinned early by a change of edition"
+    with scenarios, test_tabs {
+  play(() => {
+    Couple { ann, bo, emma, pairing_id } = ann_and_bo_agree()
+    tab = ann.open_tab("/partners/{pairing_id}")
+    tab.type("Your note", "She marries him!")
+    tab.type("Pin it to your page", "300")
+    to_ebook = Edit.of(paperback(100, 300), paperback(1_000, 3_000))
+    _ = ann.send(Server.shelf.change_edition(emma, to_ebook))
+    wait(5s)
+    tab.click("Pin note")
+    expect texts(bo, pairing_id) == []
+    expect tab.screen().contains("She marries him!")
+  })
+}
