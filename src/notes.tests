@@ -382,3 +382,23 @@ test "a note that was typed for the last page isn't pinned early by a change of 
     expect tab.screen().contains("She marries him!")
   })
 }
+
+test "a typed page is saved just when the page count hasn't changed since, in either form"
+    with scenarios, test_tabs {
+  (field, button) =
+    each(("Pin it to your page", "Pin note"), ("Your page in Emma", "Update your page in Emma"))
+  pages = each(200, 300, 900)
+  play(() => {
+    Couple { ann, emma, pairing_id, .. } = ann_and_bo_agree()
+    tab = ann.open_tab("/partners/{pairing_id}")
+    tab.type("Your note", "Hm")
+    tab.type(field, "120")
+    change = Edit.of(paperback(100, 300), paperback(101, pages))
+    _ = ann.send(Server.shelf.change_edition(emma, change))
+    wait(5s)
+    tab.click(button)
+    saved = ann.send(Server.notes.list(pairing_id)).map(it => it.position)
+      + ann.send(Server.shelf.list()).map(it => it.position)
+    expect saved.has(place(120, pages)) == (pages == 300)
+  })
+}
