@@ -55,6 +55,7 @@ The brief leaves these open. Each says what the app does today.
 - A reply is pinned at exactly its note's fraction, and only an open note can be answered.
 - A partner's note is new from when it opens until you visit your notes with them, and again if it's reworded.
 - Updating your page, changing editions or starting a book again asks first if the leap is over a quarter of the book and you have sealed notes in it.
+- If your page count changes while you're typing a page or a note, that form starts over, and the note's text is quoted for you to copy.
 - An edition has 1 to 99,999 pages, and a note has up to 2,000 characters.
 - A starting day can be any from the year 2000 until today. A pace too slow to finish by the year 9999 gives no estimate.
 - A title and author can be listed only once, whatever their case.

@@ -10,7 +10,8 @@ pub view ProgressBar(position: Position) {
   </div>
 }
 
-// The field starts empty, so that a stray press on an old screen can't take the reader back.
+// The field starts empty, so that a stray press on an old screen can't take the reader back. It's
+// emptied again if they change editions, where the page that they typed is another place.
 pub view PageForm(book_id: Text, title: Str, position: Position) {
   fn turn_to(page: PageNumber) {
     pages = position.pages
@@ -21,6 +22,7 @@ pub view PageForm(book_id: Text, title: Str, position: Position) {
 
   <form
     class="row"
+    key={position.pages}
     on.submit={
       await turn_to(form)
       form.reset()

@@ -7,10 +7,12 @@ import ../../src/notes
 import ../../src/partners { Partnership }
 import ./layout { Field }
 
+// It starts over if the reader changes editions, where the page that they typed is another place.
 pub view PinForm(partnership: Partnership, position: Position) {
   // allow(unchecked-edit): The reader's page is only a suggestion for a new note.
   <form
     class="card"
+    key={position.pages}
     on.submit={
       _ = await Server.notes.pin(partnership.id, position.pages, form)
       form.reset()
