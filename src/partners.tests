@@ -6,6 +6,7 @@ import ../share/position { place }
 import ./account { joined, signed_in }
 import ./catalog { listed }
 import ./main { play }
+import ./notes
 import ./people { id_of }
 import ./shelf { paperback, reader_of }
 
@@ -193,5 +194,17 @@ test "with two books on the go, each screen has the right partner and edition"
     expect tab.texts(css(".partners strong")) == ["Cy"]
     tab.click("Open notes with Cy")
     expect tab.title() == "Persuasion with Cy" and tab.is_visible("Paperback, page 7 of 250")
+  })
+}
+
+test "a reader who has taken a book off their shelf can still get to their notes"
+    with scenarios, test_tabs {
+  play(() => {
+    Couple { ann, emma, pairing_id, .. } = ann_and_bo_agree()
+    _ = ann.send(Server.notes.pin(pairing_id, 300, 200, "A twist!"))
+    ann.send(Server.shelf.remove(emma, Seen.of(place(100, 300))))
+    tab = ann.open_tab("/")
+    tab.click("Emma with Bo")
+    expect tab.is_visible("A twist!") and tab.is_visible("Change this note")
   })
 }
