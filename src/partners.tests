@@ -208,3 +208,26 @@ test "a reader who has taken a book off their shelf can still get to their notes
     expect tab.is_visible("A twist!") and tab.is_visible("Change this note")
   })
 }
+
+type Parting = none_yet | ann_leaves | ann_gives_up
+
+test "however a pair stands, each finds its notes from their shelf or a book that's on it"
+    with scenarios, test_tabs {
+  (parting, is_withdrawn) = (each(Parting.all), each(false, true))
+  play(() => {
+    Couple { ann, bo, emma, pairing_id } = ann_and_bo_agree()
+    _ = ann.send(Server.notes.pin(pairing_id, 300, 200, "A twist!"))
+    match parting {
+      :none_yet => {}
+      :ann_leaves => ann.send(Server.partners.leave(pairing_id))
+      :ann_gives_up => ann.send(Server.shelf.remove(emma, Seen.of(place(100, 300))))
+    }
+
+    signed_in("admin").send(Server.catalog.set_withdrawn(emma, is_withdrawn))
+    for reader in [ann, bo] {
+      tab = reader.open_tab("/")
+      if tab.count(css(".shelf h2 a")) > 0 { tab.click("Emma") }
+      expect tab.count(css("a[href='/partners/{pairing_id}']")) == 1
+    }
+  })
+}
