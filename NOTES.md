@@ -49,7 +49,7 @@ The brief leaves these open. Each says what the app does today.
 - Two readers who invite each other have agreed.
 - If both partners leave, the first to do so is the one who left, and may invite the other again.
 - After two partners part, neither can write or reword a note. The ones that they wrote still open as they're reached, and their authors can still delete them.
-- Taking a book off your shelf forgets your progress, ends its partnerships, cancels the invitations that you sent and declines those that you got. Others' notes are sealed until you start it again.
+- Taking a book off your shelf forgets your progress, ends its partnerships, cancels the invitations that you sent and declines those that you got. Your shelf still links to its notes, though others' are sealed until you start it again.
 - A sealed note shows who wrote it and which of your pages opens it. Its time is sent too, and its length isn't.
 - A note can be pinned to any page from 1 to the last, even ahead of its author. It keeps its fraction if they change editions.
 - A reply is pinned at exactly its note's fraction, and only an open note can be answered.

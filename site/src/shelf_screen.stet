@@ -12,6 +12,7 @@ import ./words
 view ShelfScreen() at "/" in Shell {
   live entries = await Server.shelf.list()
   live partnerships = await Server.partners.list()
+  live put_away = @partnerships.filter(it => not @entries.any(entry => entry.book_id == it.book_id))
 
   <title>"My shelf"</title>
   <header>
@@ -33,6 +34,19 @@ view ShelfScreen() at "/" in Shell {
       />
     }
   </ul>
+  if not @put_away.is_empty() { <PutAwayNotes partnerships={@put_away}/> }
+}
+
+// These are here and not on the book's screen, since nothing leads to that once it's withdrawn.
+view PutAwayNotes(partnerships: List<Partnership>) {
+  <section class="stack">
+    <h2>"Notes from books that you've put away"</h2>
+    <ul>
+      for partnership in partnerships {
+        <li><a href="/partners/{partnership.id}">"{partnership.title} with {partnership.name}"</a></li>
+      }
+    </ul>
+  </section>
 }
 
 view ShelfCard(entry: ShelfEntry, partnerships: List<Partnership>) {
