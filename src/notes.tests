@@ -236,19 +236,21 @@ test "the shelf counts a partner's new and sealed notes, and not the reader's ow
   })
 }
 
-test "a note that's reworded while a visit's mark is on its way is still new"
+test "a note that has been shown is new just if it's reworded, however late its mark comes"
     with scenarios, test_tabs {
   play(() => {
     Couple { ann, bo, pairing_id, .. } = ann_and_bo_agree()
     tab = bo.open_tab("/partners/{pairing_id}")
-    tab.set_network(:late_request(10s))
+    tab.set_network(each(:ok, :late_request(10s), :lost_request(3), :lost_reply(3), :repeat(10s)))
     id = ann.send(Server.notes.pin(pairing_id, 300, 10, "Hm"))
     wait(1s)
     expect tab.is_visible("Hm")
     tab.hide()
-    _ = ann.send(Server.notes.reword(id, Edit.of("Hm", "Aha")))
+    wording = each("Hm", "Aha")
+    _ = ann.send(Server.notes.reword(id, Edit.of("Hm", wording)))
     wait(20s)
-    expect bo.send(Server.partners.one(pairing_id)).new_count == 1
+    expect bo.send(Server.partners.one(pairing_id)).new_count
+      == if wording == "Aha" { 1 } else { 0 }
   })
 }
 
