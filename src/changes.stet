@@ -65,7 +65,7 @@ pub fn keeps_notes_in_place(before: State, after: State, user_id: Str) -> Bool {
   after.notes.all_changes(before.notes, (_, old_note, new_note) => {
     previous = old_note else return true
     next = new_note else return previous.author_id == user_id
-    next == Note { ..previous, is_read: next.is_read }
+    next == Note { ..previous, is_read: next.is_read, version: next.version }
   })
 }
 
@@ -96,14 +96,18 @@ fn has_reached_as_partner(db: State, user_id: Str, note: Note) -> Bool {
     and theirs.position.has_reached(note.position)
 }
 
-// `writes_only_as_a_partner` says who may reword it.
+// Its version changes just then too. `writes_only_as_a_partner` says who may reword it.
 pub fn marks_unread_just_when_reworded(before: State, after: State) -> Bool {
   only_then = after.notes.all_changes(before.notes, (id, old_note, new_note) => {
     became_unread = old_note?.is_read == true and new_note?.is_read == false
-    not became_unread or after.note_texts.get(id) != before.note_texts.get(id)
+    has_new_version = old_note is some(was) and new_note is some(next) and next.version != was.version
+    not (became_unread or has_new_version) or after.note_texts.get(id) != before.note_texts.get(id)
   })
 
   only_then and after.note_texts.all_changes(before.note_texts, (id, _, _) => {
-    after.notes.get(id)?.is_read != true
+    next = after.notes.get(id) else return true
+    if next.is_read { return false }
+    previous = before.notes.get(id) else return true
+    next.version > previous.version
   })
 }

@@ -10,11 +10,12 @@ pub const max_notes_in_pairing = 1_000
 pub const max_notes_a_day = 500
 
 // `position` has its own page count, so a note stays in place when its author changes editions.
-// `is_read` is whether their partner has seen its text.
+// `is_read` is whether their partner has seen its text, and `version` goes up with each rewording.
 pub data Note {
   pairing_id: Text,
   author_id: Text,
   position: Position,
   written_at: Moment,
   is_read: Bool = false,
+  version: Int = 0,
 }

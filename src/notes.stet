@@ -10,13 +10,14 @@ import ./promises
 import ./shelf
 import ./state { State }
 
-// `text` is none while the note is sealed.
+// `text` and `version` are none while the note is sealed.
 pub data ShownNote {
   key id: Text,
   is_mine: Bool,
   position: Position,
   written_at: Moment,
   text: NoteText?,
+  version: Int?,
   is_new: Bool,
 }
 
@@ -34,6 +35,8 @@ export query list(user: User, db: State, pairing_id: Text) -> List<ShownNote> {
         and it.position == note.position
         and it.written_at == note.written_at
         and it.is_new == promises.is_new_to(db, user.id, note)
+        and it.version
+          == (if promises.is_open_to(db, user.id, note) { some(note.version) } else { none })
         and (it.text is not none)
           == (db.note_texts.has(it.id) and promises.is_open_to(db, user.id, note))
         and if it.text is some(text) { promises.is_text_of(db, it.id, text) }
@@ -57,6 +60,7 @@ export query list(user: User, db: State, pairing_id: Text) -> List<ShownNote> {
     position: note.position,
     written_at: note.written_at,
     text: access.note_text(db, user, id),
+    version: if access.is_open_to(db, user, note) { note.version } else { none },
     is_new: access.is_new_to(db, user, note),
   })
 
@@ -138,7 +142,7 @@ export mutation reword(
   _ = access.pairing_to_write_in(db, user, note.pairing_id)
   text = change.over(old_text)
   if text != old_text {
-    db.notes.put(note_id, Note { ..note, is_read: false })
+    db.notes.put(note_id, Note { ..note, is_read: false, version: note.version + 1 })
     db.note_texts.put(note_id, Private(user.id, text))
   }
 
@@ -158,15 +162,26 @@ export mutation delete(user: User, edit db: State, note_id: Text, seen: Seen<Not
   db.note_texts.remove(note_id)
 }
 
-// The page names the notes that it has shown, since more may have come or opened meanwhile.
-export mutation mark_read(user: User, edit db: State, pairing_id: Text, note_ids: List<Text>) {
+pub data Wording { note_id: Text, version: Int }
+
+// The page names what it has shown, since notes may have come, opened or been reworded meanwhile.
+export mutation mark_read(user: User, edit db: State, pairing_id: Text, wordings: List<Wording>) {
   claim every id: Text {
     (db.notes.row(id) is none) == ((old db).notes.row(id) is none)
   }
 
-  shown = Set.of(note_ids)
+  // Nothing is marked that wasn't shown in the words that it has now.
+  claim every note_id: Text {
+    if (old db).notes.row(note_id) is some(was)
+        and not wordings.has(Wording { note_id, version: was.version }) {
+      db.notes.row(note_id) == was
+    }
+  }
+
+  shown = Set.of(wordings)
   for (id, note) in access.notes(db, user, pairing_id) {
-    if shown.has(id) and access.is_new_to(db, user, note) {
+    if shown.has(Wording { note_id: id, version: note.version })
+        and access.is_new_to(db, user, note) {
       _ = db.notes.update(id, saved => { saved.is_read = true })
     }
   }

@@ -184,8 +184,9 @@ test "a note is new from when it opens until it's been shown, and again if it's 
   play(() => {
     Couple { ann, bo, emma, pairing_id } = ann_and_bo_agree()
     ids = [10, 20, 100].map(page => ann.send(Server.notes.pin(pairing_id, 300, page, "Hm")))
-    ann.send(Server.notes.mark_read(pairing_id, ids))
-    bo.send(Server.notes.mark_read(pairing_id, ids[1..]))
+    wordings = ids.map(note_id => Wording { note_id, version: 0 })
+    ann.send(Server.notes.mark_read(pairing_id, wordings))
+    bo.send(Server.notes.mark_read(pairing_id, wordings[1..]))
     bo.send(Server.shelf.turn_to(emma, 480, 160))
     expect bo.send(Server.notes.list(pairing_id)).map(it => it.is_new) == [true, false, true]
     _ = ann.send(Server.notes.reword(ids[1], Edit.of("Hm", "Aha")))
@@ -251,6 +252,9 @@ test "a note that has been shown is new just if it's reworded, however late its 
     wait(20s)
     expect bo.send(Server.partners.one(pairing_id)).new_count
       == if wording == "Aha" { 1 } else { 0 }
+    tab.show()
+    wait(5s)
+    expect tab.is_visible(wording) and bo.send(Server.partners.one(pairing_id)).new_count == 0
   })
 }
 

@@ -112,6 +112,11 @@ fn add_note(edit db: State, note: Note) {
   db.note_texts.insert("new", Private(note.author_id, "Hello"))
 }
 
+fn reword_hello(edit db: State, writer_id: Str) {
+  db.notes.put("hello", Note { ..note_by("ann"), version: 1 })
+  db.note_texts.put("hello", Private(writer_id, "Hi"))
+}
+
 fn delete_note(edit db: State, id: Str) {
   db.notes.remove(id)
   db.note_texts.remove(id)
@@ -122,8 +127,8 @@ test "only a partner writes or rewords a note, and only their own" {
   expect not is_allowed("bo", db => add_note(edit db, note_by("ann")))
   expect not is_allowed("cy", db => add_note(edit db, note_by("cy")))
   expect not is_allowed("ann", db => add_note(edit db, note_by("ann", "ann-cy")))
-  expect is_allowed("ann", db => db.note_texts.put("hello", Private("ann", "Hi")))
-  expect not is_allowed("bo", db => db.note_texts.put("hello", Private("bo", "Hi")))
+  expect is_allowed("ann", db => reword_hello(edit db, "ann"))
+  expect not is_allowed("bo", db => reword_hello(edit db, "bo"))
 }
 
 test "a note stays where it was pinned, until its author deletes it" {
@@ -173,11 +178,14 @@ test "only a partner who has reached a note marks it as read" {
 }
 
 test "a note becomes unread just when it's reworded" {
-  expect is_allowed("ann", db => {
+  (is_read, version) = (each(false, true), each(0, 1))
+  may_reword = is_allowed("ann", db => {
     db.note_texts.put("earlier", Private("ann", "Hi"))
-    set_read(edit db, "earlier", false)
+    db.notes.put("earlier", Note { ..note_by("ann", page: 5), is_read, version })
   })
 
+  expect may_reword == (not is_read and version == 1)
+  expect not is_allowed("ann", db => db.notes.put("hello", Note { ..note_by("ann"), version: 1 }))
   expect not is_allowed("ann", db => db.note_texts.put("earlier", Private("ann", "Hi")))
   expect not is_allowed(each("ann", "bo", "cy"), db => set_read(edit db, "earlier", false))
 }

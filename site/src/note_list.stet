@@ -1,6 +1,7 @@
 // A pair's notes, gathered by the place where they're pinned.
+import tab
 import ../../share/position { Position }
-import ../../src/notes { ShownNote }
+import ../../src/notes { ShownNote, Wording }
 import ../../src/partners { Partnership }
 import ./note_card { OpenNote, SealedNote }
 import ./note_forms { ReplyForm }
@@ -23,16 +24,19 @@ fn threads(in_order: [ShownNote]) -> List<Thread> {
 
 // `mine` is the reader's own position, or none if the book is no longer on their shelf.
 pub view NoteList(all: List<ShownNote>, partnership: Partnership, mine: Position?) {
-  live new_ids = all.filter(note => note.is_new).map(note => note.id)
+  live unread = all.filter(note => note.is_new).filter_map(note => {
+    Wording { note_id: note.id, version: try note.version }
+  })
 
   // A note keeps its "New" badge for this visit, though it's marked as read at once.
   var badged_ids = Set<Text>()
 
   task mark_read {
-    restart on @new_ids
+    run while tab.visible
+    restart on @unread
 
-    for id in @new_ids { @badged_ids.add(id) }
-    if not @new_ids.is_empty() { await Server.notes.mark_read(partnership.id, @new_ids) }
+    for wording in @unread { @badged_ids.add(wording.note_id) }
+    if not @unread.is_empty() { await Server.notes.mark_read(partnership.id, @unread) }
   }
 
   <div>
