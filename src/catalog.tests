@@ -43,6 +43,19 @@ test "a book can't be listed twice, by adding it or by renaming another" with sc
   })
 }
 
+test "a stray space inside a title or an author doesn't list a book again" with scenarios {
+  play(() => {
+    _ = listed("Mansfield Park")
+    gap = each("  ", "\u{a0}", " \t")
+    for (title, author) in [
+      (Text("Mansfield{gap}Park"), Text("Jane Austen")),
+      (Text("Mansfield Park"), Text("Jane{gap}Austen")),
+    ] {
+      expect listed(title, author) fails e and e.message == "That book is already in the catalog."
+    }
+  })
+}
+
 test "a reader isn't offered the catalog, and can't use it" with scenarios, test_tabs {
   play(() => {
     (ann, emma) = (joined("ann"), listed("Emma"))
