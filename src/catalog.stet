@@ -51,5 +51,8 @@ fn check_not_listed_twice(db: State, id: Str, details: BookDetails) {
 }
 
 fn identity(details: BookDetails) -> (Text, Text) {
-  (unicode.name_key(details.title), unicode.name_key(details.author))
+  (spelling(details.title), spelling(details.author))
 }
+
+// A page shows any run of spaces as one.
+fn spelling(name: Str) -> Text { unicode.name_key(unicode.words(name).join(" ")) }
