@@ -40,7 +40,10 @@ pub fn writes_only_as_a_partner(before: State, after: State, user_id: Str) -> Bo
   })
 
   new_notes_pass and after.note_texts.all_changes(before.note_texts, (id, _, new_text) => {
-    new_text is none or may_write(after, user_id, id)
+    text = new_text else return true
+
+    // Code can copy a text without reading it, and a copy would open with its new note.
+    text.owner == user_id and may_write(after, user_id, id)
   })
 }
 

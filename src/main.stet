@@ -25,6 +25,9 @@ claim never uses private_rows.read_as except [access.note_text]
 // And only these exports ask it for one. privacy.stet has a proof for each.
 claim never uses access.note_text except [notes.list, notes.reword, notes.delete]
 
+// Saved texts can be compared, so code that could make one could test a guess.
+claim never uses private_rows.Private.new except [notes.pin, notes.reply, notes.reword]
+
 fn main() {
   system.private_file_modes()  // so that this machine's other users can't read what it saves
   host = settings.host("HOST") else "127.0.0.1"

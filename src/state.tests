@@ -131,6 +131,13 @@ test "only a partner writes or rewords a note, and only their own" {
   expect not is_allowed("bo", db => reword_hello(edit db, "bo"))
 }
 
+test "nobody saves another's text as a note of their own" {
+  expect not is_allowed("bo", db => {
+    db.notes.insert("new", note_by("bo"))
+    db.note_texts.insert("new", db.note_texts.get("later") else panic("it's in the sample"))
+  })
+}
+
 test "a note stays where it was pinned, until its author deletes it" {
   expect is_allowed("bo", db => db.notes.put("hello", Note { ..note_by("ann"), is_read: true }))
   expect not is_allowed(each("ann", "bo"), db => db.notes.put("hello", note_by("ann", page: 1)))
