@@ -207,7 +207,20 @@ spec fn moves_only(before: State, after: State, id: Str, stage: Stage) -> Bool {
 }
 
 spec fn shows_fairly(db: State, user: User, it: Partnership, today: Date) -> Bool {
-  has_fair_progress(db, user.id, it, today) and counts_own_notes(db, user, it)
+  has_fair_progress(db, user.id, it, today)
+    and has_true_standing(db, user.id, it)
+    and counts_own_notes(db, user, it)
+}
+
+// Whether this says rightly if the two are partners, and who has to answer an invitation.
+spec fn has_true_standing(db: State, user_id: Str, it: Partnership) -> Bool {
+  pair = db.pairings.row(it.id) else return false
+  match it.standing {
+    :asked_by_me => pair.stage == :invited and pair.moved_by == user_id
+    :asked_by_them => pair.stage == :invited and pair.moved_by != user_id
+    :partners => pair.stage == :agreed
+    :apart => pair.stage is :canceled | :declined | :ended
+  }
 }
 
 // Whether the counts are of this pair's notes alone, which `access.notes` is proved to return.

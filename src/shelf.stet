@@ -187,7 +187,20 @@ export mutation remove(user: User, edit db: State, book_id: Text, seen: Seen<Pos
     db.readings.row((user.id, book_id)) is none and promises.has_no_company(db, user.id, book_id)
   }
 
+  claim if succeeds {
+    every day: Date { db.diary.row((user.id, book_id, day)) is none }
+  }
+
+  // Their other books are left alone.
   claim db.readings.differs_only_at(old db.readings, (user.id, book_id))
+  claim every id: Text {
+    (old db).pairings.row(id)?.book_id == book_id
+      or db.pairings.row(id) == (old db).pairings.row(id)
+  }
+
+  claim every key: (Text, Text, Date) {
+    key.1 == book_id or db.diary.row(key) == (old db).diary.row(key)
+  }
 
   seen.check_unchanged(access.own_reading(db, user, book_id).position)
   partners.leave_all(edit db, user, book_id)
