@@ -74,8 +74,9 @@ test "no outsider can tell that a reader who isn't looking has finished or given
   set_time_limit(10m)
   ending = each(Ending.all)
   two_worlds.run(play, worlds => {
-    emma = listed("Emma")
-    (ann, bo) = (reader_of(emma, "Ann", 100, 300), reader_of(emma, "Bo", 120, 480))
+    Couple { ann, bo, emma, pairing_id } = ann_and_bo_agree()
+    _ = bo.send(Server.notes.pin(pairing_id, 480, 480, "What an ending"))
+    ann.send(Server.partners.leave(pairing_id))
     ann.send(Server.shelf.set_looking(emma, false))
     shortening = Edit.of(paperback(100, 300), paperback(100, 100))
     _ = worlds.secretly(owner: ann, outsiders: [copy bo], () => match ending {
