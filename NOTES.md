@@ -9,6 +9,10 @@ The brief leaves these open. Each says what the app does today.
 - **Should a book's count of readers include those who aren't looking?** It doesn't, and it says "looking for a partner". If it counted everyone, someone who watched it could tell when a hidden reader finished or gave up.
 - **Can a reader have several partners for one book?** Yes. Each pair has its own notes.
 - **How many notes may a reader write?** 500 a day, counted by UTC, and 1,000 in each pair. Deleted ones don't count. Anyone can join, so someone with many email addresses could still fill the server in time.
+- **Should disabling someone end their invitations and partnerships?** It doesn't, since they may be enabled again. So a reader can accept a disabled one, and isn't told why no notes come.
+- **Should someone whom you've turned down or left disappear?** They don't. They can be suggested to you again at once, and they see your progress while you're looking.
+- **Can a reader start a book hidden?** No. Its other readers see them until they turn looking off.
+- **Can two readers have the same name?** Yes, and nothing else says who an invitation is from, so one could pose as another.
 - **Whose "today" is it?** The library's, which is the server's time zone.
 
 ## Rules that always hold

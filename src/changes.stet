@@ -58,8 +58,10 @@ pub fn adds_notes_within_limits(before: State, after: State) -> Bool {
   after.notes.all_changes(before.notes, (_, old_note, new_note) => {
     if old_note is not none { return true }
     added = new_note else return true
-    in_pairing = after.notes.count_by(it => it.author_in_pairing, (added.author_id, added.pairing_id))
-    on_day = after.notes.count_by(it => it.author_on_day, (added.author_id, time.date(added.written_at)))
+    in_pairing =
+      after.notes.count_by(it => it.author_in_pairing, (added.author_id, added.pairing_id))
+    on_day =
+      after.notes.count_by(it => it.author_on_day, (added.author_id, time.date(added.written_at)))
     in_pairing <= max_notes_in_pairing and on_day <= max_notes_a_day
   })
 }
@@ -103,7 +105,8 @@ fn has_reached_as_partner(db: State, user_id: Str, note: Note) -> Bool {
 pub fn marks_unread_just_when_reworded(before: State, after: State) -> Bool {
   only_then = after.notes.all_changes(before.notes, (id, old_note, new_note) => {
     became_unread = old_note?.is_read == true and new_note?.is_read == false
-    has_new_version = old_note is some(was) and new_note is some(next) and next.version != was.version
+    has_new_version =
+      old_note is some(was) and new_note is some(next) and next.version != was.version
     not (became_unread or has_new_version) or after.note_texts.get(id) != before.note_texts.get(id)
   })
 

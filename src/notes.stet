@@ -166,6 +166,7 @@ pub data Wording { note_id: Text, version: Int }
 
 // The page names what it has shown, since notes may have come, opened or been reworded meanwhile.
 export mutation mark_read(user: User, edit db: State, pairing_id: Text, wordings: List<Wording>) {
+  // No note is added or deleted.
   claim every id: Text {
     (db.notes.row(id) is none) == ((old db).notes.row(id) is none)
   }

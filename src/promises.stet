@@ -104,7 +104,8 @@ pub spec fn is_new_to(db: State, user_id: Str, note: Note) -> Bool {
   is_open_to(db, user_id, note) and user_id != note.author_id and not note.is_read
 }
 
-// A reader can write 500 notes a day, and keep 1,000 in each pair.
+// A reader can write 500 notes a day, and keep 1,000 in each pair. This shares the two indexes with
+// the code, so notes.tests checks what they count.
 pub spec fn has_room(db: State, user_id: Str, pairing_id: Str, now: Moment) -> Bool {
   db.notes.count_by(it => it.author_on_day, (user_id, time.date(now))) < 500
     and db.notes.count_by(it => it.author_in_pairing, (user_id, pairing_id)) < 1_000

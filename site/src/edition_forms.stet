@@ -57,11 +57,7 @@ pub view EditionDialog(entry: ShelfEntry, on.close) {
   }
 
   <dialog.Dialog aria-label="Your edition" on.close={on.close()}>
-    <form
-      edits={edit @draft}
-      key={entry.book_id}
-      on.submit={if await save(form) { on.close() }}
-    >
+    <form edits={edit @draft} key={entry.book_id} on.submit={if await save(form) { on.close() }}>
       <h2>"Your edition"</h2>
       <div class="field-pairs">
         <label>"Format" <select value={edit @draft.format}><FormatOptions/></select></label>

@@ -24,9 +24,9 @@ fn threads(in_order: [ShownNote]) -> List<Thread> {
 
 // `mine` is the reader's own position, or none if the book is no longer on their shelf.
 pub view NoteList(all: List<ShownNote>, partnership: Partnership, mine: Position?) {
-  live unread = all.filter(note => note.is_new).filter_map(note => {
-    Wording { note_id: note.id, version: try note.version }
-  })
+  live unread = all
+    .filter(note => note.is_new)
+    .filter_map(note => { Wording { note_id: note.id, version: try note.version } })
 
   // A note keeps its "New" badge for this visit, though it's marked as read at once.
   var badged_ids = Set<Text>()

@@ -43,7 +43,9 @@ view PutAwayNotes(partnerships: List<Partnership>) {
     <h2>"Notes from books that you've put away"</h2>
     <ul>
       for partnership in partnerships {
-        <li><a href="/partners/{partnership.id}">"{partnership.title} with {partnership.name}"</a></li>
+        <li>
+          <a href="/partners/{partnership.id}">"{partnership.title} with {partnership.name}"</a>
+        </li>
       }
     </ul>
   </section>
