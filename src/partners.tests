@@ -7,7 +7,7 @@ import ./account { joined, signed_in }
 import ./catalog { listed }
 import ./main { play }
 import ./notes
-import ./people { id_of }
+import ./people { disable, enable, id_of }
 import ./shelf { paperback, reader_of }
 
 pub fn invitation(from: TestClient, book_id: Str, name: Str) -> Text {
@@ -28,6 +28,28 @@ pub fn ann_and_bo_agree() -> Couple {
   couple = ann_invites_bo()
   couple.bo.send(Server.partners.accept(couple.pairing_id))
   couple
+}
+
+// All five are looking, in 300 pages. Ann and Bo have 20 days to go, Cy 15, Di 10 and Ed 5.
+pub data Circle {
+  ann: TestClient,
+  bo: TestClient,
+  cy: TestClient,
+  di: TestClient,
+  ed: TestClient,
+  emma: Text,
+}
+
+pub fn five_readers() -> Circle {
+  emma = listed("Emma")
+  Circle {
+    ann: reader_of(emma, "Ann", 100, 300),
+    bo: reader_of(emma, "Bo", 100, 300),
+    cy: reader_of(emma, "Cy", 120, 300),
+    di: reader_of(emma, "Di", 150, 300),
+    ed: reader_of(emma, "Ed", 200, 300),
+    emma,
+  }
 }
 
 fn standings(reader: TestClient) -> List<Standing> {
@@ -167,6 +189,33 @@ test "someone who accepts too late is told why" with scenarios, test_tabs {
     anns_tab.click("Cancel your invitation to Bo")
     wait(5s)
     expect bos_tab.is_visible("That invitation has been canceled.") and standings(bo).is_empty()
+  })
+}
+
+test "an invitation is neither accepted nor shown until its disabled sender is enabled again"
+    with scenarios, test_tabs {
+  play(() => {
+    Circle { ann, cy, emma, .. } = five_readers()
+    _ = invitation(cy, emma, "ann")
+    old_tab = ann.open_tab("/")
+    old_tab.set_network(:late_request(2s))
+    old_tab.click("Accept Cy")
+    disable("cy")
+    wait(5s)
+    expect standings(ann).is_empty() and old_tab.is_visible(unavailable)
+    expect invitation(ann, emma, "cy") fails e and e.message == unavailable
+
+    tab = ann.open_tab("/")
+    expect not tab.screen().contains("Cy")
+    tab.click("Emma")
+    expect not tab.screen().contains("Cy")
+
+    enable("cy")
+    tab.click("My shelf")
+    wait(4s)
+    expect tab.is_visible("Cy would like to read Emma with you.")
+    tab.click("Accept Cy")
+    expect standings(ann) == [:partners] and standings(signed_in("cy")) == [:partners]
   })
 }
 
