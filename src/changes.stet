@@ -34,6 +34,14 @@ pub fn pairs_only_by_consent(before: State, after: State, user_id: Str) -> Bool 
   })
 }
 
+pub fn pairs_nobody_disabled(before: State, after: State) -> Bool {
+  after.pairings.all_changes(before.pairings, (_, _, new_pairing) => {
+    pair = new_pairing else return true
+    pair.stage != :agreed
+      or not (after.disabled_since.has(pair.first_id) or after.disabled_since.has(pair.second_id))
+  })
+}
+
 pub fn writes_only_as_a_partner(before: State, after: State, user_id: Str) -> Bool {
   new_notes_pass = after.notes.all_changes(before.notes, (id, old_note, _) => {
     old_note is not none or may_write(after, user_id, id)

@@ -36,10 +36,15 @@ export query list(user: User, db: State, now: Now, zone: ServerZone) -> List<Par
   claim if succeeds {
     every id: Text {
       if promises.is_in_pair(db, user.id, id)
-          and db.pairings.row(id)?.stage is some(:invited | :agreed) {
+          and db.pairings.row(id) is some(pair)
+          and true_standing(db, user.id, pair) != :apart {
         result.any(it => it.id == id)
       }
     }
+  }
+
+  claim if succeeds {
+    every it in result { it.standing != :apart or it.note_count > 0 }
   }
 
   today = calendar.today(now, zone)
@@ -142,6 +147,14 @@ export mutation invite(
 export mutation accept(user: User, edit db: State, pairing_id: Text) {
   claim if succeeds { moves_only(old db, db, pairing_id, :agreed) }
 
+  // An invitation that's shown can be accepted, even if its sender was once disabled.
+  claim if promises.is_in_pair(old db, user.id, pairing_id)
+      and (old db).pairings.row(pairing_id) is some(pair)
+      and promises.is_open_invitation_to(old db, user.id, pair)
+      and not promises.is_disabled(old db, user.id) {
+    succeeds
+  }
+
   move(edit db, user, pairing_id, :agreed)
 }
 
@@ -208,19 +221,16 @@ spec fn moves_only(before: State, after: State, id: Str, stage: Stage) -> Bool {
 
 spec fn shows_fairly(db: State, user: User, it: Partnership, today: Date) -> Bool {
   has_fair_progress(db, user.id, it, today)
-    and has_true_standing(db, user.id, it)
+    and db.pairings.row(it.id) is some(pair)
+    and it.standing == true_standing(db, user.id, pair)
     and counts_own_notes(db, user, it)
 }
 
-// Whether this says rightly if the two are partners, and who has to answer an invitation.
-spec fn has_true_standing(db: State, user_id: Str, it: Partnership) -> Bool {
-  pair = db.pairings.row(it.id) else return false
-  match it.standing {
-    :asked_by_me => pair.stage == :invited and pair.moved_by == user_id
-    :asked_by_them => pair.stage == :invited and pair.moved_by != user_id
-    :partners => pair.stage == :agreed
-    :apart => pair.stage is :canceled | :declined | :ended
-  }
+// Whether the two are partners, and who has to answer an invitation.
+spec fn true_standing(db: State, user_id: Str, pair: Pairing) -> Standing {
+  if pair.stage == :agreed { return :partners }
+  if pair.stage == :invited and pair.moved_by == user_id { return :asked_by_me }
+  if promises.is_open_invitation_to(db, user_id, pair) { :asked_by_them } else { :apart }
 }
 
 // Whether the counts are of this pair's notes alone, which `access.notes` is proved to return.
@@ -236,7 +246,7 @@ spec fn counts_own_notes(db: State, user: User, it: Partnership) -> Bool {
 spec fn has_fair_progress(db: State, user_id: Str, it: Partnership, today: Date) -> Bool {
   pair = db.pairings.row(it.id) else return false
   other_id = if user_id == pair.first_id { pair.second_id } else { pair.first_id }
-  is_owed = pair.stage == :agreed or (pair.stage == :invited and pair.moved_by != user_id)
+  is_owed = pair.stage == :agreed or promises.is_open_invitation_to(db, user_id, pair)
   promises.is_between(pair, it.book_id, user_id, other_id)
     and if it.progress is some(progress) {
       promises.is_fairly_shown(db, user_id, it.book_id, other_id, progress, today)

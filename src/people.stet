@@ -10,6 +10,7 @@ import server/members
 import server/password_reset
 import ./account { UserName }
 import ./account_mail
+import ./promises
 import ./roles { Role }
 import ./state { database, State }
 
@@ -88,6 +89,12 @@ export mutation set_disabled(
   id: Text,
   is_disabled: Bool,
 ) {
+  claim if succeeds { promises.is_disabled(db, id) == is_disabled }
+  claim db.disabled_since.differs_only_at(old db.disabled_since, id)
+
+  // No partnership, progress or note changes.
+  claim identical(db, State { ..old db, disabled_since: db.disabled_since })
+
   if is_disabled {
     members.disable(edit tx, id, members.as_staff(staff), database)
     db.disabled_since.put(id, tx.now)

@@ -15,13 +15,13 @@ pub spec fn is_on_page(db: State, reader_id: Str, book_id: Str, page: Int, pages
     and saved.position.pages == pages
 }
 
-// Your progress in a book is shown only to you, to your partners in it, to those you've invited,
-// and, while you're looking for a partner, to its other readers.
+// Your progress in a book is shown only to you, to your partners in it, to those who have your
+// invitation to answer, and, while you're looking for a partner, to its other readers.
 pub spec fn may_see_progress(db: State, user_id: Str, book_id: Str, reader_id: Str) -> Bool {
   user_id == reader_id or is_available_to(db, user_id, book_id, reader_id) or any id: Text {
     db.pairings.row(id) is some(pair)
       and is_between(pair, book_id, user_id, reader_id)
-      and (pair.stage == :agreed or (pair.stage == :invited and pair.moved_by == reader_id))
+      and (pair.stage == :agreed or is_open_invitation_to(db, user_id, pair))
   }
 }
 
@@ -57,10 +57,20 @@ pub spec fn is_between(pair: Pairing, book_id: Str, one_id: Str, other_id: Str) 
       or (pair.first_id == other_id and pair.second_id == one_id))
 }
 
+pub spec fn is_disabled(db: State, reader_id: Str) -> Bool {
+  db.disabled_since.row(reader_id) is not none
+}
+
+// Whether the user, who is in this pair, has an invitation to answer. They have none while its
+// sender is disabled.
+pub spec fn is_open_invitation_to(db: State, user_id: Str, pair: Pairing) -> Bool {
+  pair.stage == :invited and pair.moved_by != user_id and not is_disabled(db, pair.moved_by)
+}
+
 // Whether both have the book, and the reader is looking for a partner in it.
 pub spec fn is_available_to(db: State, user_id: Str, book_id: Str, reader_id: Str) -> Bool {
   reader_id != user_id
-    and db.disabled_since.row(reader_id) is none
+    and not is_disabled(db, reader_id)
     and db.readings.row((user_id, book_id)) is not none
     and db.readings.row((reader_id, book_id)) is some(theirs)
     and theirs.is_looking

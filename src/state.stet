@@ -161,6 +161,12 @@ pub State is saved_state.Stored {
     )
     proved require kept_consent
 
+    kept_enabled = tx.keeps_rule(
+      "nobody becomes the partner of a reader who is disabled",
+      changes.pairs_nobody_disabled(before, after),
+    )
+    proved require kept_enabled
+
     kept_writers = tx.keeps_rule(
       "only a partner writes or rewords a note, and only their own",
       changes.writes_only_as_a_partner(before, after, tx.user_id),

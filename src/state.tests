@@ -98,6 +98,16 @@ test "readers are partners only when both have agreed" {
   expect not is_allowed("ann", db => db.pairings.put("new", ann_and("ed", :agreed, "ann")))
 }
 
+test "nobody becomes the partner of a reader who is disabled" {
+  disabled_id = each("ann", "bo", "cy")
+  may_agree = is_allowed("cy", :librarian, db => {
+    db.disabled_since.put(disabled_id, Moment.epoch())
+    db.pairings.put("ann-cy", ann_and("cy", :agreed, "cy"))
+  })
+
+  expect may_agree == (disabled_id == "bo")
+}
+
 test "only its two readers move a pairing, a step at a time" {
   expect is_allowed("ann", db => db.pairings.put("new", ann_and("ed", :invited, "ann")))
   expect not is_allowed("ann", db => db.pairings.put("new", ann_and("ed", :invited, "ed")))
