@@ -9,7 +9,6 @@ The brief leaves these open. Each says what the app does today.
 - **Should a book's count of readers include those who aren't looking?** It doesn't, and it says "looking for a partner". If it counted everyone, someone who watched it could tell when a hidden reader finished or gave up.
 - **Can a reader have several partners for one book?** Yes. Each pair has its own notes.
 - **How many notes may a reader write?** 500 a day, counted by UTC, and 1,000 in each pair. Deleted ones don't count. Anyone can join, so someone with many email addresses could still fill the server in time.
-- **Should disabling someone end their invitations and partnerships?** It doesn't, since they may be enabled again. So a reader can accept a disabled one, and isn't told why no notes come.
 - **Should someone whom you've turned down or left disappear?** They don't. They can be suggested to you again at once, and they see your progress while you're looking.
 - **Can a reader start a book hidden?** No. Its other readers see them until they turn looking off.
 - **Can two readers have the same name?** Yes, and nothing else says who an invitation is from, so one could pose as another.
@@ -36,7 +35,8 @@ The brief leaves these open. Each says what the app does today.
 ### Partners
 - The partners suggested to you are the available readers whose estimated dates are nearest to yours.
 - Two readers become partners only when one has asked and the other has agreed.
-- Nobody else can change a partnership.
+- Nobody becomes the partner of a reader who is disabled.
+- Nobody else can change a partnership. Disabling or enabling someone changes no partnership, progress or note.
 - Someone whom you've turned down or left can't invite you to that book again, unless you invite them first.
 
 ### Notes
@@ -51,6 +51,7 @@ The brief leaves these open. Each says what the app does today.
 - A reader is available while they're looking for a partner, haven't finished, and aren't disabled. Starting a book turns looking on.
 - Three readers are suggested. The other available ones, including those with no estimate, can still be invited.
 - Two readers who invite each other have agreed.
+- While a reader is disabled, the invitations that they sent aren't shown. Accepting one, or inviting them back, is refused with "That reader isn't available as a partner for this book." Those invitations are back once they're enabled, unless they were declined meanwhile, from an old screen or by taking the book off the shelf.
 - If both partners leave, the first to do so is the one who left, and may invite the other again.
 - After two partners part, neither can write or reword a note. The ones that they wrote still open as they're reached, and their authors can still delete them.
 - Taking a book off your shelf forgets your progress, ends its partnerships, cancels the invitations that you sent and declines those that you got. Your shelf still links to its notes, though others' are sealed until you start it again.

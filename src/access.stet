@@ -39,7 +39,7 @@ pub fn own_diary(db: State, user: User, book_id: Str) -> List<(Date, Position)> 
 // shares the sender's progress, but gives them no right to the other's.
 pub fn their_reading(db: State, user: User, shared: Pairing) -> Reading? {
   other_id = shared.other_than(user.id)
-  is_offered = shared.stage == :agreed or (shared.stage == :invited and shared.moved_by == other_id)
+  is_offered = shared.stage == :agreed or has_invitation(db, user, shared)
   may_see =
     (shared.includes(user.id) and is_offered) or is_available_to(db, user, shared.book_id, other_id)
   if may_see { db.readings.get((other_id, shared.book_id)) } else { none }
@@ -64,6 +64,19 @@ pub fn pairing(db: State, user: User, id: Str) -> Pairing {
 
 pub fn pairing_with(db: State, user: User, book_id: Str, reader_id: Str) -> (Text, Pairing)? {
   db.pairings.find(it => it.couple, (book_id, user.id, reader_id))
+}
+
+// Whether the user has an invitation to answer in one of their pairings. While its sender is
+// disabled, it waits unseen.
+pub fn has_invitation(db: State, user: User, shared: Pairing) -> Bool {
+  shared.stage == :invited
+    and shared.moved_by != user.id
+    and not db.disabled_since.has(shared.moved_by)
+}
+
+// This tests the caller too, who may have been disabled since their call was let in.
+pub fn may_become_partners(db: State, shared: Pairing) -> Bool {
+  not db.disabled_since.has(shared.first_id) and not db.disabled_since.has(shared.second_id)
 }
 
 // The readings of those whom the user may invite to a book, each with its reader's id.

@@ -77,7 +77,7 @@ fn shown(db: State, user: User, id: Str, pairing: Pairing, today: Date) -> Partn
     book_id: pairing.book_id,
     title: db.book(pairing.book_id).details.title,
     name: account.name_of(db, other_id),
-    standing: standing(pairing.stage, made_last_move: pairing.moved_by == user.id),
+    standing: standing(db, user, pairing),
     progress: access.their_reading(db, user, pairing).map(reading => reading.progress(today)),
     note_count: notes.size,
     sealed_count: notes.count(note => not access.is_open_to(db, user, note)),
@@ -85,12 +85,17 @@ fn shown(db: State, user: User, id: Str, pairing: Pairing, today: Date) -> Partn
   }
 }
 
-table standing(stage: Stage, made_last_move: Bool) -> Standing {
-  :invited | true  => :asked_by_me
-  :invited | false => :asked_by_them
-  :agreed  | _     => :partners
-  _        | _     => :apart
+fn standing(db: State, user: User, pairing: Pairing) -> Standing {
+  match pairing.stage {
+    :invited if pairing.moved_by == user.id => :asked_by_me
+    :invited if access.has_invitation(db, user, pairing) => :asked_by_them
+    :agreed => :partners
+    else => :apart
+  }
 }
+
+// This gives no reason, so that it doesn't say who is hidden or disabled.
+const not_available = "That reader isn't available as a partner for this book."
 
 // Returns the pairing's id. Two readers who invite each other have agreed.
 export mutation invite(
@@ -123,9 +128,7 @@ export mutation invite(
   }
 
   _ = access.own_reading(db, user, book_id)
-  if not access.may_invite(db, user, book_id, reader_id) {
-    fail calls.invalid("That reader isn't available as a partner for this book.")
-  }
+  if not access.may_invite(db, user, book_id, reader_id) { fail calls.invalid(not_available) }
 
   if existing is some((id, _)) {
     move(edit db, user, id, :invited)
@@ -176,7 +179,8 @@ export mutation leave(user: User, edit db: State, pairing_id: Text) {
   move(edit db, user, pairing_id, :ended)
 }
 
-// For a reader who gives up a book, so that nobody is left waiting for them.
+// For a reader who gives up a book, so that nobody is left waiting for them, even with an
+// invitation that isn't shown.
 pub fn leave_all(edit db: State, user: User, book_id: Str) {
   claim if succeeds { promises.has_no_company(db, user.id, book_id) }
   claim every id: Text {
@@ -186,11 +190,11 @@ pub fn leave_all(edit db: State, user: User, book_id: Str) {
 
   for (id, pairing) in access.own_pairings(db, user) {
     if pairing.book_id != book_id { continue }
-    match standing(pairing.stage, made_last_move: pairing.moved_by == user.id) {
-      :asked_by_me => move(edit db, user, id, :canceled)
-      :asked_by_them => move(edit db, user, id, :declined)
-      :partners => move(edit db, user, id, :ended)
-      :apart => {}
+    match pairing.stage {
+      :invited if pairing.moved_by == user.id => move(edit db, user, id, :canceled)
+      :invited => move(edit db, user, id, :declined)
+      :agreed => move(edit db, user, id, :ended)
+      :canceled | :declined | :ended => {}
     }
   }
 }
@@ -200,6 +204,10 @@ fn move(edit db: State, user: User, id: Str, stage: Stage) {
   pairing = access.pairing(db, user, id)
   if pairing.stage == stage { return }
   if not pairing.may_move(user.id, stage) { fail calls.invalid(explanation(pairing.stage)) }
+  if stage == :agreed and not access.may_become_partners(db, pairing) {
+    fail calls.invalid(not_available)
+  }
+
   db.pairings.put(id, Pairing { ..pairing, stage, moved_by: user.id })
 }
 

@@ -161,6 +161,53 @@ test "giving up a book ends its partnerships and invitations, and no other book'
   })
 }
 
+test "a former partner who asks again, and is then disabled, is still a former partner"
+    with scenarios {
+  play(() => {
+    Couple { ann, bo, emma, pairing_id } = ann_and_bo_agree()
+    _ = ann.send(Server.notes.pin(pairing_id, 300, 200, "A twist!"))
+    bo.send(Server.partners.leave(pairing_id))
+    bo.send(Server.shelf.set_looking(emma, false))
+    parted = ann.send(Server.partners.one(pairing_id))
+    _ = invitation(bo, emma, "ann")
+    disable("bo")
+    expect ann.send(Server.partners.list()) == [parted]
+    expect ann.send(Server.partners.one(pairing_id)) == parted
+  })
+}
+
+test "giving up a book declines an invitation whose sender is disabled" with scenarios {
+  play(() => {
+    Couple { bo, emma, pairing_id, .. } = ann_invites_bo()
+    disable("ann")
+    bo.send(Server.shelf.remove(emma, Seen.of(place(120, 480))))
+    enable("ann")
+    expect standings(bo).is_empty() and standings(signed_in("ann")).is_empty()
+    expect bo.send(Server.partners.accept(pairing_id)) fails e
+      and e.message == "That invitation has been declined."
+  })
+}
+
+test "an invitation that's accepted just as either reader is disabled is agreed or still waits"
+    with scenarios {
+  name = each("ann", "bo")
+  play(() => {
+    (Couple { bo, pairing_id, .. }, admin) = (ann_invites_bo(), signed_in("admin"))
+    moves = [
+      (copy bo, Server.partners.accept(pairing_id)),
+      (copy admin, Server.people.set_disabled(id_of(admin, name), true)),
+    ]
+    simulate(only: [], () => {
+      statuses = tasks.map_index(2, i => moves[i].0.post_call(moves[i].1).status())
+      expect statuses[1] == 200
+      expect statuses[0] is 200 | 400 or (statuses[0] == 401 and name == "bo")
+      enable(name)
+      expect standings(signed_in("bo"))
+        == [if statuses[0] == 200 { Standing.partners } else { :asked_by_them }]
+    })
+  })
+}
+
 // ## Through the page
 
 test "an invitation appears on the other reader's shelf, where they accept it"
