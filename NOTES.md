@@ -1,18 +1,7 @@
 # Notes
 
 ## Open questions
-The brief leaves these open. Each says what the app does today.
-
-- **Does a note close again if its reader goes back?** Yes. Only the page that they're on now counts, so correcting a mistyped page hides what it opened.
-- **What if someone lies about their page?** The app believes them. They spoil the book only for themselves.
-- **What is "pace so far"?** The pages read, divided by the days from the day that the reader started until today. It's measurable once they've read a page and that first day is over. So the date of someone who stops reading slips later, and is never in the past.
-- **Should a book's count of readers include those who aren't looking?** It doesn't, and it says "looking for a partner". If it counted everyone, someone who watched it could tell when a hidden reader finished or gave up.
-- **Can a reader have several partners for one book?** Yes. Each pair has its own notes.
-- **How many notes may a reader write?** 500 a day, counted by UTC, and 1,000 in each pair. Deleted ones don't count. Anyone can join, so someone with many email addresses could still fill the server in time.
-- **Should someone whom you've turned down or left disappear?** They don't. They can be suggested to you again at once, and they see your progress while you're looking.
-- **Can a reader start a book hidden?** No. Its other readers see them until they turn looking off.
-- **Can two readers have the same name?** Yes, and nothing else says who an invitation is from, so one could pose as another.
-- **Whose "today" is it?** The library's, which is the server's time zone.
+There are none.
 
 ## Rules that always hold
 ### Who may see and do what
@@ -31,6 +20,8 @@ The brief leaves these open. Each says what the app does today.
 - A book keeps its finishing day for as long as it's finished.
 - A reader with no measurable pace gets no estimated date.
 - Your progress in a book is shown only to your partners in it, to those you've invited, and, while you're looking for a partner, to its other readers.
+- Someone whom you've turned down or left sees none of your progress in that book (format, page, page count, estimate or finishing day), even while you're looking, until you invite them again.
+- If you start a book hidden, no other reader can tell that you have it until you invite them or turn looking on.
 
 ### Partners
 - The partners suggested to you are the available readers whose estimated dates are nearest to yours.
@@ -48,13 +39,23 @@ The brief leaves these open. Each says what the app does today.
 - Only the reader that a note was left for can mark it as read, once they've reached it. Only rewording makes it unread again.
 
 ## Other rules
-- A reader is available while they're looking for a partner, haven't finished, and aren't disabled. Starting a book turns looking on.
+- Pace is the pages read, divided by the days from the day that the reader started until today. It's measurable once they've read a page and that first day is over. So the date of someone who stops reading slips later, and is never in the past.
+- "Today" is the library's, which is the server's time zone.
+- The app believes the page that a reader gives. One who lies spoils the book only for themselves.
+- A reader is available while they're looking for a partner, haven't finished, and aren't disabled.
+- The form for starting a book has the switch for looking, which is on by default. A hidden reader still gets suggestions and can invite others.
+- A book's count is of its available readers, and says "looking for a partner". If it counted everyone, someone who watched it could tell when a hidden reader finished or gave up.
 - Three readers are suggested. The other available ones, including those with no estimate, can still be invited.
+- Someone whom you've turned down or left isn't suggested to you in that book until you invite them again, and the next nearest reader takes their place. While they're available, they're among the others whom you could invite. Taking the book off your shelf counts as leaving or turning down, and a canceled invitation doesn't.
+- A reader can have several partners for one book. Each pair has its own notes.
 - Two readers who invite each other have agreed.
 - While a reader is disabled, the invitations that they sent aren't shown. Accepting one, or inviting them back, is refused with "That reader isn't available as a partner for this book." Those invitations are back once they're enabled, unless they were declined meanwhile, from an old screen or by taking the book off the shelf.
+- A disabled reader's partners, and anyone waiting for their answer, see "Can't read or answer just now" on their card. Partners see it on the notes screen too, and nobody else is told. Partners can still read, write and leave, and an invitation to the disabled reader can still be canceled.
 - If both partners leave, the first to do so is the one who left, and may invite the other again.
 - After two partners part, neither can write or reword a note. The ones that they wrote still open as they're reached, and their authors can still delete them.
 - Taking a book off your shelf forgets your progress, ends its partnerships, cancels the invitations that you sent and declines those that you got. Your shelf still links to its notes, though others' are sealed until you start it again.
+- A note closes again if its reader goes back, so correcting a mistyped page hides what it opened.
+- A reader may write 500 notes a day, counted by UTC, and 1,000 in each pair. Deleted ones don't count. Anyone can join, so someone with many email addresses could still fill the server in time.
 - A sealed note shows who wrote it and which of your pages opens it. Its time is sent too, and its length isn't.
 - A note can be pinned to any page from 1 to the last, even ahead of its author. It keeps its fraction if they change editions.
 - A reply is pinned at exactly its note's fraction, and only an open note can be answered.
