@@ -74,6 +74,13 @@ pub fn has_invitation(db: State, user: User, shared: Pairing) -> Bool {
     and not db.disabled_since.has(shared.moved_by)
 }
 
+// Whether the pairing's other reader is disabled, and the user may know it. That's only for a
+// partner, or someone who is waiting for their answer.
+pub fn is_other_away(db: State, user: User, shared: Pairing) -> Bool {
+  may_know = shared.stage == :agreed or (shared.stage == :invited and shared.moved_by == user.id)
+  shared.includes(user.id) and may_know and db.disabled_since.has(shared.other_than(user.id))
+}
+
 // This tests the caller too, who may have been disabled since their call was let in.
 pub fn may_become_partners(db: State, shared: Pairing) -> Bool {
   not db.disabled_since.has(shared.first_id) and not db.disabled_since.has(shared.second_id)

@@ -10,7 +10,7 @@ import ./catalog { listed }
 import ./main { play }
 import ./notes
 import ./partners { Couple, ann_and_bo_agree, invitation }
-import ./people { invited }
+import ./people { id_of, invited }
 import ./reading { Format }
 import ./shelf { Edition, paperback, reader_of }
 import ./reset
@@ -85,6 +85,28 @@ test "no outsider can tell that a reader who isn't looking has finished or given
       :gives_up => ann.post_call(Server.shelf.remove(emma, Seen.of(place(100, 300))))
     })
 
+    make_every_move_with_cy(bo, emma)
+    switch_edition(bo, emma, 400, 600)
+    use_a_reset_link(bo)
+  })
+}
+
+test "a former partner can't tell that a reader who isn't looking has been disabled"
+    with scenarios {
+  set_time_limit(5m)
+  two_worlds.run(play, worlds => {
+    (Couple { ann, bo, emma, pairing_id }, admin) = (ann_and_bo_agree(), signed_in("admin"))
+    _ = bo.send(Server.notes.pin(pairing_id, 480, 480, "What an ending"))
+    bo.send(Server.partners.leave(pairing_id))
+    ann.send(Server.shelf.set_looking(emma, false))
+
+    // Signing in with her password does tell, and the scenes' accounts all start with the same one.
+    ann.send(Server.account.change_password("a-password", "only-ann-knows-this"))
+    disabling = Server.people.set_disabled(id_of(admin, "ann"), true)
+    _ = worlds.secretly(owner: admin, outsiders: [copy bo], () => admin.post_call(disabling))
+
+    expect invitation(bo, emma, "ann") fails _
+    expect bo.send(Server.partners.accept(pairing_id)) fails _
     make_every_move_with_cy(bo, emma)
     switch_edition(bo, emma, 400, 600)
     use_a_reset_link(bo)

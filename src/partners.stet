@@ -13,7 +13,7 @@ import ./state { State }
 // A pairing, as one of its two readers sees it.
 pub type Standing = asked_by_me | asked_by_them | partners | apart
 
-// `name` and `progress` are the other reader's.
+// `name`, `progress` and `is_away` are the other reader's.
 pub data Partnership {
   key id: Text,
   book_id: Text,
@@ -21,6 +21,7 @@ pub data Partnership {
   name: Text,
   standing: Standing,
   progress: Progress?,
+  is_away: Bool,
   note_count: Int,
   sealed_count: Int,
   new_count: Int,
@@ -79,6 +80,7 @@ fn shown(db: State, user: User, id: Str, pairing: Pairing, today: Date) -> Partn
     name: account.name_of(db, other_id),
     standing: standing(db, user, pairing),
     progress: access.their_reading(db, user, pairing).map(reading => reading.progress(today)),
+    is_away: access.is_other_away(db, user, pairing),
     note_count: notes.size,
     sealed_count: notes.count(note => not access.is_open_to(db, user, note)),
     new_count: notes.count(note => access.is_new_to(db, user, note)),
@@ -231,6 +233,7 @@ spec fn shows_fairly(db: State, user: User, it: Partnership, today: Date) -> Boo
   has_fair_progress(db, user.id, it, today)
     and db.pairings.row(it.id) is some(pair)
     and it.standing == true_standing(db, user.id, pair)
+    and has_fair_notice(db, user.id, it)
     and counts_own_notes(db, user, it)
 }
 
@@ -239,6 +242,13 @@ spec fn true_standing(db: State, user_id: Str, pair: Pairing) -> Standing {
   if pair.stage == :agreed { return :partners }
   if pair.stage == :invited and pair.moved_by == user_id { return :asked_by_me }
   if promises.is_open_invitation_to(db, user_id, pair) { :asked_by_them } else { :apart }
+}
+
+// A disabled reader's partners are told, as is anyone waiting for their answer, and nobody else.
+spec fn has_fair_notice(db: State, user_id: Str, it: Partnership) -> Bool {
+  pair = db.pairings.row(it.id) else return false
+  other_id = if user_id == pair.first_id { pair.second_id } else { pair.first_id }
+  it.is_away == (promises.is_disabled(db, other_id) and it.standing is :partners | :asked_by_me)
 }
 
 // Whether the counts are of this pair's notes alone, which `access.notes` is proved to return.

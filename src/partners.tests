@@ -266,6 +266,55 @@ test "an invitation is neither accepted nor shown until its disabled sender is e
   })
 }
 
+const away = "Can't read or answer just now"
+
+test "a disabled reader's partner and inviter are told so, and carry on as before"
+    with scenarios, test_tabs {
+  play(() => {
+    Circle { ann, bo, cy, di, emma, .. } = five_readers()
+    with_cy = invitation(cy, emma, "ann")
+    for id in [copy with_cy, invitation(bo, emma, "ann")] { ann.send(Server.partners.accept(id)) }
+    _ = (cy.send(Server.notes.pin(with_cy, 300, 110, "A twist!")), invitation(di, emma, "cy"))
+    disable("cy")
+
+    (anns_tab, dis_tab) = (ann.open_tab("/books/{emma}"), di.open_tab("/books/{emma}"))
+    for tab in [copy anns_tab, copy dis_tab] {
+      cards = tab.texts(css(".partners li")).filter(card => card.contains(away))
+      expect cards.size == 1 and cards[0].contains("Cy")
+    }
+
+    dis_tab.click("Cancel your invitation to Cy")
+    expect standings(di).is_empty()
+
+    anns_tab.click("Open notes with Cy")
+    expect anns_tab.is_visible(away)
+    for page in [109, 110] {
+      anns_tab.type("Your page in Emma", "{page}")
+      anns_tab.click("Update your page in Emma")
+      expect anns_tab.is_visible("A twist!") == (page == 110)
+    }
+
+    _ = ann.send(Server.notes.pin(with_cy, 300, 50, "Come back soon"))
+    enable("cy")
+    wait(4s)
+    expect anns_tab.is_visible("Come back soon") and not anns_tab.is_visible(away)
+  })
+}
+
+test "a reader can leave a disabled partner, and is then no longer told" with scenarios, test_tabs {
+  play(() => {
+    Couple { ann, pairing_id, .. } = ann_and_bo_agree()
+    _ = ann.send(Server.notes.pin(pairing_id, 300, 200, "A twist!"))
+    disable("bo")
+    tab = ann.open_tab("/partners/{pairing_id}")
+    tab.click("Stop reading together")
+    tab.click("Stop")
+    expect not tab.is_visible(away)
+    tab.click("Emma")
+    expect tab.is_visible("No longer partners") and not tab.is_visible(away)
+  })
+}
+
 test "the switch hides a reader from the others" with scenarios, test_tabs {
   play(() => {
     emma = listed("Emma")

@@ -9,6 +9,7 @@ import ./layout { Shell }
 import ./note_forms { PinForm }
 import ./note_list { NoteList }
 import ./track { Track }
+import ./words
 
 view MarginScreen(id: Text) at "/partners/{id}" in Shell {
   live partnership = await Server.partners.one(id)
@@ -22,6 +23,9 @@ view MarginScreen(id: Text) at "/partners/{id}" in Shell {
       <a href="/books/{@partnership.book_id}">{@partnership.title}</a>" with {@partnership.name}"
     </h1>
   </header>
+  if @partnership.is_away {
+    <div class="alert warning"><strong>{@partnership.name}</strong><p>{words.away}</p></div>
+  }
   if @partnership.standing != :partners {
     <p class="alert">
       "You two aren't reading together now. Any notes that are left still open as you reach them."

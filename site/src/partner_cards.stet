@@ -14,6 +14,7 @@ pub view PartnerCards(partnerships: List<Partnership>) {
           if partnership.progress is some(progress) {
             <p class="muted">{words.outlook(progress.outlook)}</p>
           }
+          if partnership.is_away { <p class="alert warning">{words.away}</p> }
           <NextStep partnership={partnership}/>
         </li>
       }

@@ -10,6 +10,8 @@ pub table format_name(format: Format) -> Str {
   :ebook       => "E-book"
 }
 
+pub const away = "Can't read or answer just now"
+
 pub fn page_of(position: Position) -> Text { "page {position.page} of {position.pages}" }
 
 pub fn outlook(expected: Outlook) -> Text {
