@@ -51,12 +51,12 @@ There are none.
 - Two readers who invite each other have agreed.
 - While a reader is disabled, the invitations that they sent aren't shown. Accepting one, or inviting them back, is refused with "That reader isn't available as a partner for this book." Those invitations are back once they're enabled, unless they were declined meanwhile, from an old screen or by taking the book off the shelf.
 - A disabled reader's partners, and anyone waiting for their answer, see "Can't read or answer just now" on their card. Partners see it on the notes screen too, and nobody else is told. Partners can still read, write and leave, and an invitation to the disabled reader can still be canceled.
-- If both partners leave, the first to do so is the one who left, and may invite the other again.
+- If both partners leave, the first to do so is the one who left. It's their progress that's hidden, and they may invite the other again.
 - After two partners part, neither can write or reword a note. The ones that they wrote still open as they're reached, and their authors can still delete them.
 - Taking a book off your shelf forgets your progress, ends its partnerships, cancels the invitations that you sent and declines those that you got. Your shelf still links to its notes, though others' are sealed until you start it again.
 - A note closes again if its reader goes back, so correcting a mistyped page hides what it opened.
 - A reader may write 500 notes a day, counted by UTC, and 1,000 in each pair. Deleted ones don't count. Anyone can join, so someone with many email addresses could still fill the server in time.
-- A sealed note shows who wrote it and which of your pages opens it. Its time is sent too, and its length isn't.
+- A sealed note shows who wrote it and which of your pages opens it. Its time is sent too, and its length isn't. Its place is sent as the page and page count that it was pinned with, even after its author has left.
 - A note can be pinned to any page from 1 to the last, even ahead of its author. It keeps its fraction if they change editions.
 - A reply is pinned at exactly its note's fraction, and only an open note can be answered.
 - A partner's note is new from when it opens until you visit your notes with them, and again if it's reworded.

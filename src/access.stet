@@ -39,6 +39,7 @@ pub fn own_diary(db: State, user: User, book_id: Str) -> List<(Date, Position)> 
 // shares the sender's progress, but gives them no right to the other's.
 pub fn their_reading(db: State, user: User, shared: Pairing) -> Reading? {
   other_id = shared.other_than(user.id)
+  if shared.is_broken_off_by(other_id) { return none }
   is_offered = shared.stage == :agreed or has_invitation(db, user, shared)
   may_see =
     (shared.includes(user.id) and is_offered) or is_available_to(db, user, shared.book_id, other_id)

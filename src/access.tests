@@ -9,7 +9,7 @@ import ./books
 import ./catalog { listed }
 import ./main { play }
 import ./notes
-import ./partners { Couple, ann_and_bo_agree, invitation }
+import ./partners { Couple, Rebuff, ann_and_bo_agree, ann_rebuffs_bo, invitation }
 import ./people { id_of, invited }
 import ./reading { Format }
 import ./shelf { Edition, paperback, reader_of }
@@ -166,6 +166,29 @@ test "an invitation that wasn't accepted, or a partnership in another book, show
     _ = (bo.post_call(Server.partners.accept(id)), bo.post_call(Server.partners.decline(id)))
     if tie != :he_is_waiting { _ = bo.post_call(Server.partners.cancel(id)) }
     if tie != :in_another_book { _ = bo.post_call(Server.partners.leave(id)) }
+    make_every_move_with_cy(bo, emma)
+    switch_edition(bo, emma, 400, 600)
+    use_a_reset_link(bo)
+  })
+}
+
+test "a reader who was turned away can't tell the other's progress, though she's looking"
+    with scenarios {
+  set_time_limit(10m)
+  how = each(Rebuff.declines, Rebuff.leaves)
+  two_worlds.run(play, worlds => {
+    emma = listed("Emma")
+    (ann, bo) = (reader_of(emma, "Ann", 100, 300), reader_of(emma, "Bo", 120, 480))
+    id = ann_rebuffs_bo(how, ann, bo, emma)
+    change = Edit.of(paperback(100, 300), Edition { ..paperback(500, 700), format: :large_print })
+    _ = worlds.secretly(
+      owner: ann,
+      outsiders: [copy bo],
+      () => ann.post_call(Server.shelf.change_edition(emma, change)),
+    )
+
+    _ = bo.send(Server.partners.one(id))
+    expect invitation(bo, emma, "ann") fails _
     make_every_move_with_cy(bo, emma)
     switch_edition(bo, emma, 400, 600)
     use_a_reset_link(bo)

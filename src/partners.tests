@@ -9,6 +9,7 @@ import ./main { play }
 import ./notes
 import ./people { disable, enable, id_of }
 import ./shelf { paperback, reader_of }
+import ./books
 
 pub fn invitation(from: TestClient, book_id: Str, name: Str) -> Text {
   from.send(Server.partners.invite(book_id, id_of(signed_in("admin"), name)))
@@ -50,6 +51,29 @@ pub fn five_readers() -> Circle {
     ed: reader_of(emma, "Ed", 200, 300),
     emma,
   }
+}
+
+pub type Rebuff = declines | leaves | gives_up_when_asked | gives_up_as_partner
+
+// Bo invites Ann, who is on page 100 of 300, and she turns him away. If that's by giving up the
+// book, she then starts it again. Returns their pairing's id.
+pub fn ann_rebuffs_bo(how: Rebuff, ann: TestClient, bo: TestClient, emma: Str) -> Text {
+  id = invitation(bo, emma, "ann")
+  if how is :leaves | :gives_up_as_partner {
+    ann.send(Server.partners.accept(id))
+    _ = ann.send(Server.notes.pin(id, 300, 105, "A twist!"))
+  }
+
+  match how {
+    :declines => ann.send(Server.partners.decline(id))
+    :leaves => ann.send(Server.partners.leave(id))
+    :gives_up_when_asked | :gives_up_as_partner => {
+      ann.send(Server.shelf.remove(emma, Seen.of(place(100, 300))))
+      ann.send(Server.shelf.start(emma, paperback(100, 300)))
+    }
+  }
+
+  id
 }
 
 fn standings(reader: TestClient) -> List<Standing> {
@@ -121,6 +145,25 @@ test "after a refusal or a parting, only the one who said no can ask again" with
     expect standings(ann).is_empty()
     expect invitation(ann, emma, "bo") fails e and e.message == unavailable
     expect invitation(bo, emma, "ann") == pairing_id and standings(ann) == [:asked_by_them]
+  })
+}
+
+test "a reader who was turned away gets no progress until they're invited again" with scenarios {
+  how = each(Rebuff.all)
+  play(() => {
+    Circle { ann, bo, emma, .. } = five_readers()
+    id = ann_rebuffs_bo(how, ann, bo, emma)
+    expect bo.send(Server.partners.one(id)).progress is none
+    expect ann.send(Server.partners.one(id)).progress is not none
+    expect bo.send(Server.books.one(emma)).available_count == 5
+
+    // Starting the book afresh doesn't get him around it.
+    bo.send(Server.shelf.remove(emma, Seen.of(place(100, 300))))
+    bo.send(Server.shelf.start(emma, paperback(1, 200)))
+    expect bo.send(Server.partners.one(id)).progress is none
+
+    ann.send(Server.partners.cancel(invitation(ann, emma, "bo")))
+    expect bo.send(Server.partners.one(id)).progress?.position == place(100, 300)
   })
 }
 
@@ -312,6 +355,24 @@ test "a reader can leave a disabled partner, and is then no longer told" with sc
     expect not tab.is_visible(away)
     tab.click("Emma")
     expect tab.is_visible("No longer partners") and not tab.is_visible(away)
+  })
+}
+
+test "a reader who was left sees no page or date of the other's, whose notes still open"
+    with scenarios, test_tabs {
+  play(() => {
+    Circle { ann, bo, emma, .. } = five_readers()
+    _ = ann_rebuffs_bo(:leaves, ann, bo, emma)
+    tab = bo.open_tab("/books/{emma}")
+    expect tab.texts(css(".partners strong, .partners small, .partners p"))
+      == ["Ann", "No longer partners"]
+    expect tab.texts(css(".suggestions strong, summary")) == ["Cy", "Di", "Ed"]
+
+    tab.click("Open notes with Ann")
+    expect not tab.screen().contains("Likely to finish") and not tab.is_visible("A twist!")
+    tab.type("Your page in Emma", "105")
+    tab.click("Update your page in Emma")
+    expect tab.is_visible("A twist!")
   })
 }
 

@@ -16,8 +16,10 @@ pub spec fn is_on_page(db: State, reader_id: Str, book_id: Str, page: Int, pages
 }
 
 // Your progress in a book is shown only to you, to your partners in it, to those who have your
-// invitation to answer, and, while you're looking for a partner, to its other readers.
+// invitation to answer, and, while you're looking for a partner, to its other readers. It's never
+// shown to someone whom you've turned away.
 pub spec fn may_see_progress(db: State, user_id: Str, book_id: Str, reader_id: Str) -> Bool {
+  if has_turned_away(db, reader_id, book_id, user_id) { return false }
   user_id == reader_id or is_available_to(db, user_id, book_id, reader_id) or any id: Text {
     db.pairings.row(id) is some(pair)
       and is_between(pair, book_id, user_id, reader_id)
@@ -65,6 +67,17 @@ pub spec fn is_disabled(db: State, reader_id: Str) -> Bool {
 // sender is disabled.
 pub spec fn is_open_invitation_to(db: State, user_id: Str, pair: Pairing) -> Bool {
   pair.stage == :invited and pair.moved_by != user_id and not is_disabled(db, pair.moved_by)
+}
+
+// Whether one reader has turned the other down or left them. That lasts until they invite them
+// again, which is the only move that `State.rules` then allows.
+pub spec fn has_turned_away(db: State, one_id: Str, book_id: Str, other_id: Str) -> Bool {
+  any id: Text {
+    db.pairings.row(id) is some(pair)
+      and is_between(pair, book_id, one_id, other_id)
+      and pair.stage is :declined | :ended
+      and pair.moved_by == one_id
+  }
 }
 
 // Whether both have the book, and the reader is looking for a partner in it.
