@@ -24,7 +24,7 @@ There are none.
 - If you start a book hidden, no other reader can tell that you have it until you invite them or turn looking on.
 
 ### Partners
-- The partners suggested to you are the available readers whose estimated dates are nearest to yours.
+- The partners suggested to you are the available readers whose estimated dates are nearest to yours, apart from any whom you've turned down or left.
 - Two readers become partners only when one has asked and the other has agreed.
 - Nobody becomes the partner of a reader who is disabled.
 - Nobody else can change a partnership. Disabling or enabling someone changes no partnership, progress or note.

@@ -117,6 +117,14 @@ pub fn may_invite(db: State, user: User, book_id: Str, reader_id: Str) -> Bool {
   earlier.may_move(user.id, :invited)
 }
 
+// Whether the user has turned this reader down or left them, and hasn't invited them since.
+pub fn has_turned_away(db: State, user: User, book_id: Str, reader_id: Str) -> Bool {
+  claim result == promises.has_turned_away(db, user.id, book_id, reader_id)
+
+  (_, earlier) = pairing_with(db, user, book_id, reader_id) else return false
+  earlier.is_broken_off_by(user.id)
+}
+
 fn is_available_to(db: State, user: User, book_id: Str, reader_id: Str) -> Bool {
   reader_id != user.id
     and db.readings.has((user.id, book_id))

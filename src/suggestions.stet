@@ -8,7 +8,8 @@ import ./matching { Candidate, Suggestion }
 import ./promises
 import ./state { State }
 
-// `others` is everyone else who could be invited, including those who have no estimated date.
+// `others` is everyone else who could be invited, including those who have no estimated date, and
+// those whom the user has turned down or left.
 pub data Company { suggested: List<Suggestion> = [], others: List<Candidate> = [] }
 
 export query for_book(user: User, db: State, now: Now, zone: ServerZone, book_id: Text) -> Company {
@@ -24,20 +25,25 @@ export query for_book(user: User, db: State, now: Now, zone: ServerZone, book_id
       and gap(db, day, book_id, user.id, chosen.candidate.id) == some(chosen.days_later)
   }
 
+  claim succeeds and every chosen in result.suggested {
+    not promises.has_turned_away(db, user.id, book_id, chosen.candidate.id)
+  }
+
   claim succeeds and every i in 1..result.suggested.size {
     result.suggested[i - 1].days_later.abs() <= result.suggested[i].days_later.abs()
   }
 
-  // Anyone else that the user may invite is among the others. If both have an estimate, then three
-  // readers were suggested, and none of them is further away.
+  // Anyone else that the user may invite is among the others. If both have an estimate, and the
+  // user hasn't turned them away, then three readers were suggested, and none is further away.
   claim succeeds and every id: Text {
     if promises.may_invite(db, user.id, book_id, id)
         and not result.suggested.any(it => it.candidate.id == id) {
       result.others.any(it => it.id == id)
-        and if gap(db, day, book_id, user.id, id) is some(days) {
-          result.suggested.size == 3
-            and every chosen in result.suggested { chosen.days_later.abs() <= days.abs() }
-        }
+        and if not promises.has_turned_away(db, user.id, book_id, id)
+            and gap(db, day, book_id, user.id, id) is some(days) {
+              result.suggested.size == 3
+                and every chosen in result.suggested { chosen.days_later.abs() <= days.abs() }
+            }
     }
   }
 
@@ -53,7 +59,8 @@ export query for_book(user: User, db: State, now: Now, zone: ServerZone, book_id
   })
 
   my_date = mine.outlook(today).due_date() else return Company { others: candidates }
-  suggested = matching.suggest(my_date, candidates)
+  welcome = candidates.filter(it => not access.has_turned_away(db, user, book_id, it.id))
+  suggested = matching.suggest(my_date, welcome)
   others = candidates.filter(other => not suggested.any(it => it.candidate.id == other.id))
   Company { suggested, others }
 }

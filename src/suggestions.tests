@@ -1,11 +1,14 @@
 import test_tabs { css }
 import server/scenarios { TestClient }
+import ../share/position { place }
 import ./account { joined, signed_in }
 import ./catalog { listed }
 import ./main { play }
-import ./partners { Couple, ann_and_bo_agree, invitation }
+import ./partners {
+  Circle, Couple, Rebuff, ann_and_bo_agree, ann_rebuffs_bo, five_readers, invitation,
+}
 import ./people { id_of }
-import ./shelf { reader_of }
+import ./shelf { paperback, reader_of }
 
 // Ann has 20 days to go. Bo is on her page but has 38, and Cy is far ahead in pages and has 20. Di
 // has 18, Ed 23 and Flo 10, and Gus hasn't begun. Returns Ann.
@@ -96,6 +99,66 @@ test "someone who isn't looking shows their progress to a partner, until they pa
     ann.send(Server.shelf.set_looking(emma, false))
     expect ann.send(Server.partners.one(pairing_id)).progress is not none
     expect bo.send(Server.partners.one(pairing_id)).progress is none
+  })
+}
+
+test "a reader who was turned away gives their place to the next, and can still be invited"
+    with scenarios {
+  how = each(Rebuff.all)
+  play(() => {
+    Circle { ann, bo, emma, .. } = five_readers()
+    expect suggested_to(ann, emma) == ["Bo 0", "Cy -5", "Di -10"]
+    _ = ann_rebuffs_bo(how, ann, bo, emma)
+    expect suggested_to(ann, emma) == ["Cy -5", "Di -10", "Ed -15"]
+    expect ann.send(Server.suggestions.for_book(emma)).others.map(it => it.name) == ["Bo"]
+
+    ann.send(Server.partners.cancel(invitation(ann, emma, "bo")))
+    expect suggested_to(ann, emma) == ["Bo 0", "Cy -5", "Di -10"]
+  })
+}
+
+test "turning someone down is for one book, and lasts until they're invited" with scenarios {
+  play(() => {
+    (Circle { ann, bo, emma, .. }, persuasion) = (five_readers(), listed("Persuasion"))
+    for reader in [copy ann, copy bo] {
+      reader.send(Server.shelf.start(persuasion, paperback(10, 200)))
+    }
+
+    id = ann_rebuffs_bo(:declines, ann, bo, emma)
+    expect suggested_to(bo, emma) == ["Cy -5", "Di -10", "Ed -15"]
+    expect suggested_to(ann, persuasion) == ["Bo 0"] and suggested_to(bo, persuasion) == ["Ann 0"]
+
+    _ = invitation(ann, emma, "bo")
+    expect bo.send(Server.partners.one(id)).progress?.position == place(100, 300)
+    bo.send(Server.partners.accept(id))
+    expect ann.send(Server.partners.one(id)).standing == :partners
+  })
+}
+
+test "a canceled invitation puts no distance between two readers" with scenarios {
+  play(() => {
+    Circle { ann, bo, emma, .. } = five_readers()
+    ann.send(Server.partners.cancel(invitation(ann, emma, "bo")))
+    expect suggested_to(ann, emma)[0] == "Bo 0" and suggested_to(bo, emma)[0] == "Ann 0"
+  })
+}
+
+test "with nobody to suggest, the screen says that nobody has an estimate only if that's so"
+    with scenarios, test_tabs {
+  play(() => {
+    emma = listed("Emma")
+    (ann, bo) = (reader_of(emma, "Ann", 100, 300), reader_of(emma, "Bo", 100, 300))
+    _ = ann_rebuffs_bo(:declines, ann, bo, emma)
+    tab = ann.open_tab("/books/{emma}")
+    expect tab.count(css(".suggestions")) == 0 and tab.is_visible("1 other reader you could invite")
+    expect tab.texts(css("tbody td")) == ["Bo", "Paperback", "Mar 21, 2027", "33%", "Invite"]
+    expect tab.is_visible("There's nobody new to suggest just now. You can still invite someone.")
+
+    bo.send(Server.shelf.turn_to(emma, 300, 0))
+    tab.reload()
+    expect tab.is_visible(
+      "None of the other readers has an estimate yet. You can still invite one."
+    )
   })
 }
 

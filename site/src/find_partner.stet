@@ -39,6 +39,8 @@ fn introduction(entry: ShelfEntry, company: Company) -> Text {
   match entry.outlook {
     :no_pace =>
       "We'll suggest partners once you have an estimate. You can still invite someone now."
+    :due(_) if company.others.any(it => it.progress.outlook is :due(_)) =>
+      "There's nobody new to suggest just now. You can still invite someone."
     :due(_) => "None of the other readers has an estimate yet. You can still invite one."
     :finished(_) => "You've finished, but you can still keep someone company."
   }
