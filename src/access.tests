@@ -67,6 +67,30 @@ test "nobody but a partner can tell the page of a reader who isn't looking" with
   })
 }
 
+test "nobody can tell that a reader has started a book hidden, even a former partner"
+    with scenarios {
+  set_time_limit(10m)
+  two_worlds.run(play, worlds => {
+    Couple { ann, bo, emma, pairing_id } = ann_and_bo_agree()
+    _ = bo.send(Server.notes.pin(pairing_id, 480, 10, "What a beginning"))
+    bo.send(Server.partners.leave(pairing_id))
+    ann.send(Server.shelf.remove(emma, Seen.of(place(100, 300))))
+    outsiders = [copy bo, reader_of(emma, "Di", 100, 300), signed_in("admin")]
+    _ = worlds.secretly(
+      owner: ann,
+      outsiders: outsiders,
+      () => ann.post_call(Server.shelf.start(emma, paperback(100, 300), false)),
+    )
+
+    make_every_move_with_cy(bo, emma)
+    for outsider in outsiders {
+      expect invitation(outsider, emma, "ann") fails _
+      switch_edition(outsider, emma, 400, 600)
+      use_a_reset_link(outsider)
+    }
+  })
+}
+
 type Ending = last_page | shorter_edition | gives_up
 
 test "no outsider can tell that a reader who isn't looking has finished or given up"

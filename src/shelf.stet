@@ -80,6 +80,7 @@ fn shown(db: State, book_id: Str, reading: Reading, today: Date) -> ShelfEntry {
   }
 }
 
+// A tab from before the form had its switch sends no `is_looking`, and says that others will see.
 export mutation start(
   user: User,
   edit db: State,
@@ -87,13 +88,25 @@ export mutation start(
   zone: ServerZone,
   book_id: Text,
   edition: Edition,
+  is_looking: Bool = true,
 ) {
   claim succeeds
     == ((old db).books.row(book_id)?.is_withdrawn == false
       and (old db).readings.row((user.id, book_id)) is none
       and is_possible(edition, calendar.today(now, zone)))
   claim if succeeds { has_edition(db, user.id, book_id, edition) }
+  claim if succeeds {
+    db.readings.row((user.id, book_id))?.is_looking == is_looking
+  }
+
   claim db.readings.differs_only_at(old db.readings, (user.id, book_id))
+
+  // Nobody may see a reader who starts hidden. Giving up a book ends any company that they had.
+  claim if succeeds and not is_looking and promises.has_no_company(old db, user.id, book_id) {
+    every id: Text {
+      id == user.id or not promises.may_see_progress(db, id, book_id, user.id)
+    }
+  }
 
   if db.book(book_id).is_withdrawn { fail calls.invalid("The librarian has withdrawn this book.") }
   if access.find_own_reading(db, user, book_id) is not none {
@@ -103,7 +116,8 @@ export mutation start(
   today = calendar.today(now, zone)
   Edition { format, pages, page, started_on } = edition
   check_start(started_on, today)
-  reading = Reading { format, position: position_at(page, pages), started_on, moved_on: today }
+  position = position_at(page, pages)
+  reading = Reading { format, position, started_on, moved_on: today, is_looking }
   save(edit db, user, book_id, reading)
 }
 

@@ -153,6 +153,7 @@ test "a reader starts a book, and has a date once they've read on and a day has 
     tab.type("Pages in your edition", "480")
     tab.click("Start reading")
     expect tab.is_visible("Large print, started Mar 1, 2027")
+    expect tab.is_visible("1 reader looking for a partner")
 
     tab.click("My shelf")
     tab.type("Your page in Emma", "481")

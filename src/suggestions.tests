@@ -1,7 +1,8 @@
-import test_tabs { css }
+import test_tabs { css, role }
 import server/scenarios { TestClient }
 import ../share/position { place }
 import ./account { joined, signed_in }
+import ./books { ListedBook }
 import ./catalog { listed }
 import ./main { play }
 import ./partners {
@@ -159,6 +160,52 @@ test "with nobody to suggest, the screen says that nobody has an estimate only i
     expect tab.is_visible(
       "None of the other readers has an estimate yet. You can still invite one."
     )
+  })
+}
+
+test "a reader who starts hidden gets suggestions, and is seen once they turn looking on"
+    with scenarios, test_tabs {
+  play(() => {
+    Circle { ann, bo, cy, di, ed, emma } = five_readers()
+    watchers = [copy ann, bo, cy, di, ed, signed_in("admin")]
+    before = watchers.map(watcher => view_of(watcher, emma))
+
+    tab = joined("Flo").open_tab("/books/{emma}")
+    tab.type("Pages in your edition", "30")
+    tab.type("Day you started", "2027-02-19")
+    tab.type("Page you're on", "100")
+    tab.click(role(:switch))
+
+    // Neither a refusal nor a reload turns the switch back on.
+    tab.click("Start reading")
+    expect tab.is_visible("Your edition ends at page 30.")
+    tab.type("Pages in your edition", "300")
+    tab.reload()
+    tab.click("Start reading")
+    expect tab.is_visible("5 readers looking for a partner") and not tab.is_checked(role(:switch))
+    expect watchers.map(watcher => view_of(watcher, emma)) == before
+    names = tab.texts(css(".suggestions strong"))
+    expect names[..2].sorted() == ["Ann", "Bo"] and names[2] == "Cy"
+
+    tab.click(role(:switch))
+    expect tab.is_visible("6 readers looking for a partner")
+    for_ann = suggested_to(ann, emma)
+    expect for_ann[..2].sorted() == ["Bo 0", "Flo 0"] and for_ann[2] == "Cy -5"
+  })
+}
+
+fn view_of(reader: TestClient, book_id: Str) -> (List<ListedBook>, Company) {
+  (reader.send(Server.books.list()), reader.send(Server.suggestions.for_book(book_id)))
+}
+
+test "a reader who starts hidden is seen by the one whom they invite, and no other" with scenarios {
+  play(() => {
+    (Circle { ann, bo, emma, .. }, flo) = (five_readers(), joined("Flo"))
+    before = view_of(bo, emma)
+    flo.send(Server.shelf.start(emma, paperback(100, 300), false))
+    id = invitation(flo, emma, "ann")
+    expect ann.send(Server.partners.one(id)).progress?.position == place(100, 300)
+    expect view_of(bo, emma) == before
   })
 }
 

@@ -13,10 +13,10 @@ import ./words
 
 pub view StartForm(book_id: Text, today: Date) {
   // Someone who has read this book before may still have sealed notes in it.
-  fn start(edition: Edition) {
+  fn start(edition: Edition, is_looking: Bool) {
     unopened = Position { page: 0, pages: edition.pages }
     if await leap.confirm(book_id, unopened, edition.page, edition.pages) {
-      await Server.shelf.start(book_id, edition)
+      await Server.shelf.start(book_id, edition, is_looking)
     }
   }
 
@@ -32,9 +32,13 @@ pub view StartForm(book_id: Text, today: Date) {
     <p class="muted">
       "If you're already partway through, give the day that you really started. Your pace is measured from then."
     </p>
+    <label>
+      <input type="checkbox" role="switch" name="is_looking" checked/>
+      {words.looking_switch}
+    </label>
     <button class="primary">"Start reading"</button>
     <small class="muted">
-      "This book's other readers will see your name and progress. You can turn that off."
+      "With the switch off, only readers whom you invite see your name and progress. You can change it later."
     </small>
   </form>
 }

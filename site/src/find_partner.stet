@@ -124,6 +124,6 @@ view LookingSwitch(entry: ShelfEntry) {
       checked={@is_looking}
       on.change={Server.shelf.set_looking(entry.book_id, checked)}
     />
-    "Let this book's other readers see my progress and invite me"
+    {words.looking_switch}
   </label>
 }

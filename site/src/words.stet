@@ -11,6 +11,7 @@ pub table format_name(format: Format) -> Str {
 }
 
 pub const away = "Can't read or answer just now"
+pub const looking_switch = "Let this book's other readers see my progress and invite me"
 
 pub fn page_of(position: Position) -> Text { "page {position.page} of {position.pages}" }
 
