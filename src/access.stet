@@ -39,7 +39,7 @@ pub fn own_diary(db: State, user: User, book_id: Str) -> List<(Date, Position)> 
 // shares the sender's progress, but gives them no right to the other's.
 pub fn their_reading(db: State, user: User, shared: Pairing) -> Reading? {
   other_id = shared.other_than(user.id)
-  if shared.is_broken_off_by(other_id) { return none }
+  if has_turned_away(db, other_id, shared.book_id, user.id) { return none }
   is_offered = shared.stage == :agreed or has_invitation(db, user, shared)
   may_see =
     (shared.includes(user.id) and is_offered) or is_available_to(db, user, shared.book_id, other_id)
@@ -117,12 +117,12 @@ pub fn may_invite(db: State, user: User, book_id: Str, reader_id: Str) -> Bool {
   earlier.may_move(user.id, :invited)
 }
 
-// Whether the user has turned this reader down or left them, and hasn't invited them since.
-pub fn has_turned_away(db: State, user: User, book_id: Str, reader_id: Str) -> Bool {
-  claim result == promises.has_turned_away(db, user.id, book_id, reader_id)
+// Whether one reader has turned the other down or left them, and hasn't invited them since.
+pub fn has_turned_away(db: State, one_id: Str, book_id: Str, other_id: Str) -> Bool {
+  claim result == promises.has_turned_away(db, one_id, book_id, other_id)
 
-  (_, earlier) = pairing_with(db, user, book_id, reader_id) else return false
-  earlier.is_broken_off_by(user.id)
+  (_, shared) = db.pairings.find(it => it.couple, (book_id, one_id, other_id)) else return false
+  shared.stage is :declined | :ended and shared.moved_by == one_id
 }
 
 fn is_available_to(db: State, user: User, book_id: Str, reader_id: Str) -> Bool {

@@ -14,11 +14,6 @@ pub fn Pairing.other_than(self, reader_id: Str) -> Text {
   if @first_id == reader_id { @second_id } else { @first_id }
 }
 
-// Whether this reader has turned the other down or left them, and hasn't invited them since.
-pub fn Pairing.is_broken_off_by(self, reader_id: Str) -> Bool {
-  @stage is :declined | :ended and @moved_by == reader_id
-}
-
 pub fn Pairing.may_move(self, reader_id: Str, next: Stage) -> Bool {
   claim if result { reader_id == @first_id or reader_id == @second_id }
 

@@ -58,8 +58,19 @@ export query for_book(user: User, db: State, now: Now, zone: ServerZone, book_id
     Candidate { id, name: account.name_of(db, id), progress: reading.progress(today) }
   })
 
+  prove every it in candidates {
+    promises.is_fairly_shown(db, user.id, book_id, it.id, it.progress, day)
+  }
+
   my_date = mine.outlook(today).due_date() else return Company { others: candidates }
-  welcome = candidates.filter(it => not access.has_turned_away(db, user, book_id, it.id))
+  welcome = candidates.filter(it => not access.has_turned_away(db, user.id, book_id, it.id))
+  prove welcome.all_distinct(it => it.id)
+  prove every id: Text {
+    welcome.any(it => it.id == id)
+      == (promises.may_invite(db, user.id, book_id, id)
+        and not promises.has_turned_away(db, user.id, book_id, id))
+  }
+
   suggested = matching.suggest(my_date, welcome)
   others = candidates.filter(other => not suggested.any(it => it.candidate.id == other.id))
   Company { suggested, others }
