@@ -44,7 +44,7 @@ There are none.
 - The app believes the page that a reader gives. One who lies spoils the book only for themselves.
 - A reader is available while they're looking for a partner, haven't finished, and aren't disabled.
 - The form for starting a book has the switch for looking, which is on by default. A hidden reader still gets suggestions and can invite others.
-- A book's count is of its available readers, and says "looking for a partner". If it counted everyone, someone who watched it could tell when a hidden reader finished or gave up.
+- A book's count is of its available readers, and says "looking for a partner". If it counted everyone, someone who watched it could tell when a hidden reader finished or gave up. It's the same for everyone, so someone whom you've turned down or left still sees it drop when you stop being available.
 - Three readers are suggested. The other available ones, including those with no estimate, can still be invited.
 - Someone whom you've turned down or left isn't suggested to you in that book until you invite them again, and the next nearest reader takes their place. While they're available, they're among the others whom you could invite. Taking the book off your shelf counts as leaving or turning down, and a canceled invitation doesn't.
 - A reader can have several partners for one book. Each pair has its own notes.
