@@ -26,8 +26,8 @@ There are none.
 ### Partners
 - The partners suggested to you are the available readers whose estimated dates are nearest to yours, apart from any whom you've turned down or left.
 - Two readers become partners only when one has asked and the other has agreed.
-- Nobody becomes the partner of a reader who is disabled.
-- Nobody else can change a partnership. Disabling or enabling someone changes no partnership, progress or note.
+- Nobody else can change a partnership.
+- Nobody becomes the partner of a reader who is disabled, and disabling or enabling someone changes no partnership, progress or note.
 - Someone whom you've turned down or left can't invite you to that book again, unless you invite them first.
 
 ### Notes
