@@ -15,12 +15,17 @@ There are none.
 - A book is never deleted, so nobody loses their progress or notes with it.
 
 ### Progress
-- Nobody can change another reader's progress.
+- Nobody can change another reader's progress, which includes their breaks, starting page and last-read day.
 - Nobody is past the last page of their edition.
 - A book keeps its finishing day for as long as it's finished.
 - A reader with no measurable pace gets no estimated date.
-- Your progress in a book is shown only to your partners in it, to those you've invited, and, while you're looking for a partner, to its other readers.
-- Someone whom you've turned down or left sees none of your progress in that book (format, page, page count, estimate or finishing day), even while you're looking, until you invite them again.
+- A break never costs you pace. If you change nothing, your pace on each day of it, and on your return day, is what it was on its first day.
+- Your breaks in a book never overlap, and there are at most 50.
+- A reader who is quiet, or on a break with no return day, has no date and is suggested to nobody.
+- Breaks, quiet spells and starting pages never open or seal a note, change a partnership, or show your progress to someone you've hidden it from.
+- Your current break and last-read day go only to those who may see your progress, and your past breaks to nobody else.
+- Your progress in a book is shown only to your partners in it, to those you've invited, and, while you're available, to its other readers.
+- Someone whom you've turned down or left sees none of your progress in that book (format, page, page count, estimate, finishing day, current break or last-read day), even while you're looking, until you invite them again.
 - If you start a book hidden, no other reader can tell that you have it until you invite them or turn looking on.
 
 ### Partners
@@ -39,10 +44,18 @@ There are none.
 - Only the reader that a note was left for can mark it as read, once they've reached it. Only rewording makes it unread again.
 
 ## Other rules
-- Pace is the pages read, divided by the days from the day that the reader started until today. It's measurable once they've read a page and that first day is over. So the date of someone who stops reading slips later, and is never in the past.
+- Pace is the pages past the reader's starting page, divided by their reading days: those from their starting day through yesterday that no break covers. It's measurable once there's one of each. So the date of someone who stops reading slips later until they're quiet, and is never in the past.
+- The starting page is the page given when a book is added with today as its starting day, and otherwise 0. Change edition corrects it, to any from 0 to the last. If the page count changes and the starting page's number doesn't, it's scaled and rounded down. Moving the starting day leaves it alone.
+- A break can be recorded in an unfinished book. Its first day is any from the starting day through today. Its return day is optional, later than the first, and at most 365 days after today. It covers its first day up to, but not including, its return day.
+- During a break with a return day, the days to go are counted from that day.
+- "I'm back", updating to a later page or finishing makes today the current break's return day, or drops it if it began today. A page given in Change edition ends it only if that's the last page.
+- Breaks can be deleted, even in a finished book. If the starting day is moved past a break's first day, the break stays listed, and only its days from the starting day on count.
+- A reader last read on the day that their fraction last changed, even backward, or else the day that they added the book. Others get that day only while the book is unfinished and past page 0.
+- An unfinished reader is quiet once 14 reading days have passed, counting from their last-read day. Days before the starting day aren't reading days. A break from today, or "I'm back", doesn't end a quiet spell, though a break that covers enough of its days does.
+- A reader who is quiet, or on a break with no return day, still sees their own pace and their chart so far. They can invite others, and their switch, partnerships, waiting invitations and notes carry on.
 - "Today" is the library's, which is the server's time zone.
 - The app believes the page that a reader gives. One who lies spoils the book only for themselves.
-- A reader is available while they're looking for a partner, haven't finished, and aren't disabled.
+- A reader is available while they're looking for a partner, haven't finished, and aren't disabled, quiet or on a break with no return day.
 - The form for starting a book has the switch for looking, which is on by default. A hidden reader still gets suggestions and can invite others.
 - A book's count is of its available readers, and says "looking for a partner". If it counted everyone, someone who watched it could tell when a hidden reader finished or gave up. It's the same for everyone, so someone whom you've turned down or left still sees it drop when you stop being available.
 - Three readers are suggested. The other available ones, including those with no estimate, can still be invited.
@@ -53,7 +66,7 @@ There are none.
 - A disabled reader's partners, and anyone waiting for their answer, see "Can't read or answer just now" on their card. Partners see it on the notes screen too, and nobody else is told. Partners can still read, write and leave, and an invitation to the disabled reader can still be canceled.
 - If both partners leave, the first to do so is the one who left. It's their progress that's hidden, and they may invite the other again.
 - After two partners part, neither can write or reword a note. The ones that they wrote still open as they're reached, and their authors can still delete them.
-- Taking a book off your shelf forgets your progress, ends its partnerships, cancels the invitations that you sent and declines those that you got. Your shelf still links to its notes, though others' are sealed until you start it again.
+- Taking a book off your shelf forgets your progress and breaks, ends its partnerships, cancels the invitations that you sent and declines those that you got. Your shelf still links to its notes, though others' are sealed until you start it again.
 - A note closes again if its reader goes back, so correcting a mistyped page hides what it opened.
 - A reader may write 500 notes a day, counted by UTC, and 1,000 in each pair. Deleted ones don't count. Anyone can join, so someone with many email addresses could still fill the server in time.
 - A sealed note shows who wrote it and which of your pages opens it. Its time is sent too, and its length isn't. Its place is sent as the page and page count that it was pinned with, even after its author has left.
