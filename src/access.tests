@@ -12,7 +12,7 @@ import ./notes
 import ./partners { Couple, Rebuff, ann_and_bo_agree, ann_rebuffs_bo, invitation }
 import ./people { id_of, invited }
 import ./reading { Format }
-import ./shelf { Edition, paperback, reader_of }
+import ./shelf { Edition, edition_change, paperback, reader_of }
 import ./reset
 
 // This fails if a user can see or change what's another's, or use what's only for staff. It finds
@@ -102,7 +102,7 @@ test "no outsider can tell that a reader who isn't looking has finished or given
     _ = bo.send(Server.notes.pin(pairing_id, 480, 480, "What an ending"))
     ann.send(Server.partners.leave(pairing_id))
     ann.send(Server.shelf.set_looking(emma, false))
-    shortening = Edit.of(paperback(100, 300), paperback(100, 100))
+    shortening = edition_change(paperback(100, 300), paperback(100, 100))
     _ = worlds.secretly(owner: ann, outsiders: [copy bo], () => match ending {
       :last_page => ann.post_call(Server.shelf.turn_to(emma, 300, 300))
       :shorter_edition => ann.post_call(Server.shelf.change_edition(emma, shortening))
@@ -204,7 +204,8 @@ test "a reader who was turned away can't tell the other's progress, though she's
     emma = listed("Emma")
     (ann, bo) = (reader_of(emma, "Ann", 100, 300), reader_of(emma, "Bo", 120, 480))
     id = ann_rebuffs_bo(how, ann, bo, emma)
-    change = Edit.of(paperback(100, 300), Edition { ..paperback(500, 700), format: :large_print })
+    change =
+      edition_change(paperback(100, 300), Edition { ..paperback(500, 700), format: :large_print })
     _ = worlds.secretly(
       owner: ann,
       outsiders: [copy bo],
@@ -292,7 +293,7 @@ fn guess_at_note(outsider: TestClient, note_id: Str, guess: Str) {
 fn switch_edition(outsider: TestClient, book_id: Str, page: Int, pages: Int) {
   entry = outsider.send(Server.shelf.find(book_id)) catch _ { none }
   was = paperback(entry?.position.page else 0, entry?.position.pages else 300)
-  change = Edit.of(was, paperback(page, pages))
+  change = edition_change(was, paperback(page, pages))
   reply = outsider.post_call(Server.shelf.change_edition(book_id, change))
   expect (reply.status() == 200) == (entry is not none)
 }
@@ -348,8 +349,9 @@ fn set_up_users(name: Str) -> Customer {
 fn try_each_format(user: TestClient, book_id: Str) {
   var edition = paperback(100, 300)
   for format in [Format.large_print, :ebook, :paperback] {
-    change = Edit.of(edition, Edition { ..edition, format })
-    edition = user.send(Server.shelf.change_edition(book_id, change))
+    next = Edition { ..edition, format }
+    _ = user.send(Server.shelf.change_edition(book_id, edition_change(edition, next)))
+    edition = next
   }
 }
 

@@ -1,4 +1,5 @@
 // Scenes run the real main on a simulated network, disk and clock.
+import time { Date }
 import server/scenarios
 import ./account { joined, signed_in }  // so that stet eval has them
 import ./showroom { furnished }         // so that stet eval has it
@@ -18,4 +19,9 @@ pub fn play_in_zone(zone: Str, scene: fn()) {
   ]
 
   scenarios.run(main, settings: settings, scene)
+}
+
+// Moves the clock to the same time on another day, which is far quicker than waiting for it.
+pub fn skip_to(day: Date) {
+  scenarios.move_clock(24h * time.days_between(time.date(Clock.now()), day))
 }

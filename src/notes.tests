@@ -6,7 +6,7 @@ import ../share/position { place }
 import ./account { signed_in }
 import ./main { play }
 import ./partners { Couple, ann_and_bo_agree, ann_invites_bo, invitation }
-import ./shelf { paperback, reader_of }
+import ./shelf { edition_change, paperback, reader_of }
 
 fn texts(reader: TestClient, pairing_id: Str) -> List<Text> {
   reader.send(Server.notes.list(pairing_id)).map(note => "{note.text else "sealed"}")
@@ -36,7 +36,7 @@ test "a note stays in place when its author changes editions" with scenarios {
     Couple { ann, bo, emma, pairing_id } = ann_and_bo_agree()
     _ = ann.send(Server.notes.pin(pairing_id, 300, 100, "A twist!"))
     _ = ann.send(
-      Server.shelf.change_edition(emma, Edit.of(paperback(100, 300), paperback(300, 900)))
+      Server.shelf.change_edition(emma, edition_change(paperback(100, 300), paperback(300, 900)))
     )
     expect texts(bo, pairing_id) == ["sealed"]
   })
@@ -396,7 +396,7 @@ test "a note that was typed for the last page isn't pinned early by a change of 
     tab = ann.open_tab("/partners/{pairing_id}")
     tab.type("Your note", "She marries him!")
     tab.type("Pin it to your page", "300")
-    to_ebook = Edit.of(paperback(100, 300), paperback(1_000, 3_000))
+    to_ebook = edition_change(paperback(100, 300), paperback(1_000, 3_000))
     _ = ann.send(Server.shelf.change_edition(emma, to_ebook))
     wait(5s)
     tab.click("Pin note")
@@ -415,7 +415,7 @@ test "a typed page is saved just when the page count hasn't changed since, in ei
     tab = ann.open_tab("/partners/{pairing_id}")
     tab.type("Your note", "Hm")
     tab.type(field, "120")
-    change = Edit.of(paperback(100, 300), paperback(101, pages))
+    change = edition_change(paperback(100, 300), paperback(101, pages))
     _ = ann.send(Server.shelf.change_edition(emma, change))
     wait(5s)
     tab.click(button)

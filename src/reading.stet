@@ -1,6 +1,6 @@
 // One person's reading of one book, and when they're likely to finish it.
 import time { Date }
-import ../share/position { Position }
+import ../share/position { PageNumber, Position }
 
 pub type Format = paperback | hardback | large_print | ebook
 
@@ -8,9 +8,10 @@ pub data Reading {
   format: Format,
   position: Position,
   started_on: Date,
-  moved_on: Date,           // the day on which they reached `position`
-  is_looking: Bool = true,  // for a partner
-}
+  moved_on: Date,                 // the day on which they reached `position`
+  is_looking: Bool = true,        // for a partner
+  starting_page: PageNumber = 0,  // Only the pages past this count toward their pace.
+} where starting_page <= position.pages
 
 // The last position that a reader gave on some day.
 pub data DayOfReading { position: Position }
@@ -21,7 +22,12 @@ pub fn Reading.is_available(self) -> Bool { @is_looking and not @position.is_the
 // The same place isn't a move, even in another edition, so a finished book keeps its date.
 pub fn Reading.moved_to(self, position: Position, today: Date) -> Reading {
   is_same_place = position.has_reached(@position) and @position.has_reached(position)
-  Reading { ..self, position, moved_on: if is_same_place { @moved_on } else { today } }
+  Reading {
+    ..self,
+    position,
+    moved_on: if is_same_place { @moved_on } else { today },
+    starting_page: @starting_page * position.pages / @position.pages,
+  }
 }
 
 pub type Outlook = no_pace | due(Date) | finished(Date)
@@ -40,7 +46,7 @@ pub fn Reading.progress(self, today: Date) -> Progress {
 // The pace is measured up to today, and not up to the last update, so idle days count against it.
 pub fn Reading.outlook(self, today: Date) -> Outlook {
   spec days_so_far = today.day_number() - @started_on.day_number()
-  spec pages_read = @position.page
+  spec pages_read = @position.page - @starting_page
   spec pages_left = @position.pages - @position.page
   spec days_to_the_last_date = last_day_number - today.day_number()
 
@@ -61,21 +67,27 @@ pub fn Reading.outlook(self, today: Date) -> Outlook {
   claim if pages_left == 0 { result == :finished(@moved_on) } else { result is not :finished(_) }
 
   if @position.is_the_end() { return :finished(@moved_on) }
-  Position { page, pages } = @position
-  days = @days_until(today)
-  if page == 0 or days < 1 { return :no_pace }
+  pace = @pace(today) else return :no_pace
 
-  due = today.day_number() + ((pages - page) * days).ceil_div(page)
+  due = today.day_number() + ((@position.pages - @position.page) * pace.days).ceil_div(pace.pages)
   if due > last_day_number { :no_pace } else { :due(Date.from_day_number(due)) }
 }
 
 // The pace that the estimate rests on, or none if there's no estimate.
 pub fn Reading.pages_a_day(self, today: Date) -> F64? {
   _ = try @outlook(today).due_date()
-  F64(@position.page) / F64(@days_until(today))
+  pace = try @pace(today)
+  F64(pace.pages) / F64(pace.days)
 }
 
-fn Reading.days_until(self, today: Date) -> Int { today.day_number() - @started_on.day_number() }
+data Pace { pages: Int, days: Int }
+
+// Returns none until there's a page and a day to measure.
+fn Reading.pace(self, today: Date) -> Pace? {
+  pages = @position.page - @starting_page
+  days = today.day_number() - @started_on.day_number()
+  if pages > 0 and days > 0 { Pace { pages, days } } else { none }
+}
 
 // December 31, 9999, where a Date ends.
 const last_day_number = 2_932_896

@@ -17,6 +17,7 @@ pub data ShelfEntry {
   format: Format,
   position: Position,
   started_on: Date,
+  starting_page: PageNumber,
   outlook: Outlook,
   pages_a_day: F64?,
   is_looking: Bool,
@@ -24,8 +25,17 @@ pub data ShelfEntry {
 
 pub data DiaryEntry { day: Date, position: Position }
 
-// What a reader says about their copy, when they start a book or correct it.
+// What a reader says about their copy, when they start a book.
 pub data Edition { format: Format, pages: PageCount, page: PageNumber, started_on: Date }
+
+// What they can correct later. A tab from before there were starting pages sends none.
+pub data Correction {
+  format: Format,
+  pages: PageCount,
+  page: PageNumber,
+  started_on: Date,
+  starting_page: PageNumber = 0,
+}
 
 export query current_date(_user: User, now: Now, zone: ServerZone) -> Date {
   calendar.today(now, zone)
@@ -74,6 +84,7 @@ fn shown(db: State, book_id: Str, reading: Reading, today: Date) -> ShelfEntry {
     format: reading.format,
     position: reading.position,
     started_on: reading.started_on,
+    starting_page: reading.starting_page,
     outlook: reading.outlook(today),
     pages_a_day: reading.pages_a_day(today),
     is_looking: reading.is_looking,
@@ -99,6 +110,11 @@ export mutation start(
     db.readings.row((user.id, book_id))?.is_looking == is_looking
   }
 
+  claim if succeeds {
+    db.readings.row((user.id, book_id))?.starting_page
+      == (if edition.started_on == calendar.today(now, zone) { edition.page } else { 0 })
+  }
+
   claim db.readings.differs_only_at(old db.readings, (user.id, book_id))
 
   // Nobody may see a reader who starts hidden. Giving up a book ends any company that they had.
@@ -117,7 +133,8 @@ export mutation start(
   Edition { format, pages, page, started_on } = edition
   check_start(started_on, today)
   position = position_at(page, pages)
-  reading = Reading { format, position, started_on, moved_on: today, is_looking }
+  starting_page = if started_on == today { page } else { 0 }
+  reading = Reading { format, position, started_on, moved_on: today, is_looking, starting_page }
   save(edit db, user, book_id, reading)
 }
 
@@ -139,6 +156,7 @@ export mutation turn_to(
 
   // It doesn't restart their pace, show them to others, or touch another book.
   claim db.readings.row((user.id, book_id))?.started_on == was?.started_on
+  claim db.readings.row((user.id, book_id))?.starting_page == was?.starting_page
   claim db.readings.row((user.id, book_id))?.is_looking == was?.is_looking
   claim db.readings.differs_only_at(old db.readings, (user.id, book_id))
 
@@ -153,15 +171,18 @@ export mutation change_edition(
   now: Now,
   zone: ServerZone,
   book_id: Text,
-  change: Edit<Edition>,
-) -> Edition {
+  change: Edit<Correction>,
+) -> Correction {
   spec was = (old db).readings.row((user.id, book_id))
 
   claim if succeeds {
     was is some(earlier)
-      and result == change.over(edition_of(earlier))
-      and is_possible(result, calendar.today(now, zone))
-      and has_edition(db, user.id, book_id, result)
+      and change.over(correctable(earlier)) returns asked
+      and result == Correction { ..asked, starting_page: result.starting_page }
+      and is_starting_page_for(asked, earlier, result.starting_page)
+      and is_possible(edition_in(result), calendar.today(now, zone))
+      and has_edition(db, user.id, book_id, edition_in(result))
+      and db.readings.row((user.id, book_id))?.starting_page == result.starting_page
   }
 
   claim db.readings.row((user.id, book_id))?.is_looking == was?.is_looking
@@ -169,16 +190,21 @@ export mutation change_edition(
 
   today = calendar.today(now, zone)
   reading = access.own_reading(db, user, book_id)
-  edition = change.over(edition_of(reading))
-  Edition { format, pages, page, started_on } = edition
+  Correction { format, pages, page, started_on, starting_page } = change.over(correctable(reading))
   check_start(started_on, today)
   moved = reading.moved_to(position_at(page, pages), today)
   if moved.position.is_the_end() and started_on > moved.moved_on {
     fail calls.invalid("That's after the day that you finished.", field: "started_on")
   }
 
-  save(edit db, user, book_id, Reading { ..moved, format, started_on })
-  edition
+  // A starting page that was left alone has been scaled by the move.
+  var corrected = Reading { ..moved, format, started_on }
+  if starting_page != reading.starting_page {
+    corrected.starting_page = position_at(starting_page, pages, field: "starting_page").page
+  }
+
+  save(edit db, user, book_id, corrected)
+  correctable(corrected)
 }
 
 export mutation set_looking(user: User, edit db: State, book_id: Text, is_looking: Bool) {
@@ -227,9 +253,9 @@ fn save(edit db: State, user: User, book_id: Str, reading: Reading) {
   db.diary.put((user.id, book_id, reading.moved_on), DayOfReading { position: reading.position })
 }
 
-fn edition_of(reading: Reading) -> Edition {
-  Position { page, pages } = reading.position
-  Edition { format: reading.format, pages, page, started_on: reading.started_on }
+fn correctable(reading: Reading) -> Correction {
+  Reading { format, position, started_on, starting_page, .. } = reading
+  Correction { format, pages: position.pages, page: position.page, started_on, starting_page }
 }
 
 // A page that was typed for one edition would be the wrong place in another, so this refuses it if
@@ -242,9 +268,9 @@ pub fn position_in(reading: Reading, page: PageNumber, pages_seen: PageCount) ->
   position_at(page, pages_seen)
 }
 
-fn position_at(page: PageNumber, pages: PageCount) -> Position {
+fn position_at(page: PageNumber, pages: PageCount, field: Str = "page") -> Position {
   if page > pages {
-    fail calls.invalid("Your edition ends at page {pages}.", field: "page")
+    fail calls.invalid("Your edition ends at page {pages}.", field: field)
   }
 
   Position { page, pages }
@@ -266,6 +292,16 @@ spec fn is_own(db: State, user_id: Str, entry: ShelfEntry, today: Date) -> Bool 
   db.readings.row((user_id, entry.book_id)) is some(saved)
     and entry.position == saved.position
     and entry.outlook == saved.outlook(today)
+}
+
+spec fn edition_in(it: Correction) -> Edition {
+  Edition { format: it.format, pages: it.pages, page: it.page, started_on: it.started_on }
+}
+
+// It's the one that was typed, or if that was left alone, the old one scaled and rounded down.
+spec fn is_starting_page_for(asked: Correction, was: Reading, page: Int) -> Bool {
+  if asked.starting_page != was.starting_page { return page == asked.starting_page }
+  page * was.position.pages <= was.starting_page * asked.pages < (page + 1) * was.position.pages
 }
 
 spec fn is_possible(edition: Edition, today: Date) -> Bool {

@@ -4,12 +4,24 @@ import server/scenarios { TestClient, wait }
 import ../share/position { place }
 import ./account { joined, signed_in }
 import ./catalog { listed }
-import ./main { play, play_in_zone }
+import ./main { play, play_in_zone, skip_to }
+import ./notes
+import ./partners { invitation }
 import ./reading { february, march }
 
 // A paperback that was started ten days before a scene begins.
 pub fn paperback(page: Int, pages: Int) -> Edition {
   Edition { format: :paperback, pages, page, started_on: february(19) }
+}
+
+// A change of edition, by a reader whose starting page is 0.
+pub fn edition_change(was: Edition, next: Edition) -> Edit<Correction> {
+  Edit.of(from_page(0, was), from_page(0, next))
+}
+
+fn from_page(starting_page: Int, edition: Edition) -> Correction {
+  Edition { format, pages, page, started_on } = edition
+  Correction { format, pages, page, started_on, starting_page }
 }
 
 // Has someone join and start a book.
@@ -43,7 +55,7 @@ test "correcting a finished book's page count keeps the day that it was finished
     emma = listed("Emma")
     ann = reader_of(emma, "ann", 300, 300)
     wait(72h)
-    correction = Edit.of(paperback(300, 300), paperback(310, 310))
+    correction = edition_change(paperback(300, 300), paperback(310, 310))
     _ = ann.send(Server.shelf.change_edition(emma, correction))
     expect only_entry(ann).outlook == :finished(march(1))
   })
@@ -80,7 +92,7 @@ test "an impossible page or starting day is refused, in a new edition or a chang
       ),
     ]
     for (edition, reason) in mistakes {
-      change = Edit.of(paperback(1, 300), edition)
+      change = edition_change(paperback(1, 300), edition)
       expect ann.send(Server.shelf.start(persuasion, edition)) fails e and e.message == reason
       expect ann.send(Server.shelf.change_edition(emma, change)) fails e and e.message == reason
     }
@@ -111,7 +123,7 @@ test "a screen that's out of date can't restart, misplace or remove a reading" w
     emma = listed("Emma")
     ann = reader_of(emma, "ann", 160, 480)
     _ = ann.send(
-      Server.shelf.change_edition(emma, Edit.of(paperback(160, 480), paperback(100, 300)))
+      Server.shelf.change_edition(emma, edition_change(paperback(160, 480), paperback(100, 300)))
     )
     expect ann.send(Server.shelf.start(emma, paperback(0, 300))) fails e
       and e.message == "This book is already on your shelf."
@@ -140,6 +152,30 @@ test "days are counted in the library's time zone" with scenarios {
 
     // It's still February 28 in Hawaii, so 100 pages took 9 days, and the rest will take 18.
     expect only_entry(ann).outlook == :due(march(18))
+  })
+}
+
+test "the starting page is the one that's given with today's date, and 0 with an earlier one"
+    with scenarios {
+  (started_on, starting_page) = each((march(1), 200), (february(28), 0))
+  play(() => {
+    di = joined("di")
+    di.send(Server.shelf.start(listed("Emma"), Edition { ..paperback(200, 400), started_on }))
+    expect only_entry(di).starting_page == starting_page
+  })
+}
+
+test "in a shorter edition, a starting page is scaled if it's left alone, and else has to fit"
+    with scenarios {
+  (typed, saved) = each((200, some(75)), (0, some(0)), (151, some(151)), (152, none))
+  play(() => {
+    (emma, di) = (listed("Emma"), joined("di"))
+    long = Edition { ..paperback(200, 400), started_on: march(1) }
+    di.send(Server.shelf.start(emma, long))
+    change = Edit.of(from_page(200, long), from_page(typed, paperback(80, 151)))
+    reply = di.post_call(Server.shelf.change_edition(emma, change))
+    expect (reply.status() == 200) == (saved is not none)
+    expect only_entry(di).starting_page == (saved else 200)
   })
 }
 
@@ -209,5 +245,49 @@ test "the chart has each day's last page, and runs on to the estimated date"
 
     ann.send(Server.shelf.remove(emma, Seen.of(place(120, 200))))
     expect ann.send(Server.shelf.diary(emma)).is_empty()
+  })
+}
+
+test "a reader who joins partway is paced from their starting page, and opens notes as anyone does"
+    with scenarios, test_tabs {
+  play(() => {
+    (emma, di) = (listed("Emma"), joined("Di"))
+    tab = di.open_tab("/books/{emma}")
+    expect tab.screen().contains("your pace counts only the pages after the one you're on")
+    tab.type("Pages in your edition", "400")
+    tab.type("Page you're on", "200")
+    tab.click("Start reading")
+    bo = reader_of(emma, "Bo", 100, 300)
+    pairing_id = invitation(bo, emma, "di")
+    di.send(Server.partners.accept(pairing_id))
+    _ = bo.send(Server.notes.pin(pairing_id, 300, 150, "Halfway"))
+
+    skip_to(march(2))
+    expect only_entry(di).outlook == :no_pace
+    expect di.send(Server.notes.list(pairing_id))[0].text == "Halfway"
+
+    skip_to(march(3))
+    tab.reload()
+    tab.type("Your page in Emma", "240")
+    tab.click("Update your page in Emma")
+    expect tab.texts(css(".stats dd")) == ["Mar 11, 2027", "20"]
+    expect tab.attribute(css(".so-far"), "points") == "0,500 0,500 200,400"
+
+    tab.click("Change edition")
+    expect tab.value("Starting page") == "200"
+    tab.type("Pages in your edition", "615")
+    tab.type("Page you're on", "369")
+    tab.click("Save")
+    expect tab.texts(css(".stats dd")) == ["Mar 11, 2027", "31"]
+
+    tab.click("Change edition")
+    expect tab.value("Starting page") == "307"
+    tab.type("Starting page", "616")
+    tab.click("Save")
+    expect tab.is_visible("Your edition ends at page 615.") and tab.is_focused("Starting page")
+    tab.type("Starting page", "369")
+    tab.click("Save")
+    expect tab.texts(css(".stats dd"))[0] == "No estimate yet"
+    expect di.send(Server.notes.list(pairing_id))[0].text == "Halfway"
   })
 }

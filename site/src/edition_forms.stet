@@ -6,7 +6,7 @@ import time { Date }
 import widgets/dialog
 import ../../share/position { Position }
 import ../../src/reading { Format }
-import ../../src/shelf { Edition, ShelfEntry }
+import ../../src/shelf { Correction, Edition, ShelfEntry }
 import ./layout { Field }
 import ./leap
 import ./words
@@ -30,7 +30,7 @@ pub view StartForm(book_id: Text, today: Date) {
       <Field label="Page you're on" name="page" inputmode="numeric" value="0" required/>
     </div>
     <p class="muted">
-      "If you're already partway through, give the day that you really started. Your pace is measured from then."
+      "Already partway through? Leave the day as today, and your pace counts only the pages after the one you're on. Give an earlier day, and it counts every page from the beginning, over the days since then."
     </p>
     <label>
       <input type="checkbox" role="switch" name="is_looking" checked/>
@@ -44,16 +44,17 @@ pub view StartForm(book_id: Text, today: Date) {
 }
 
 pub view EditionDialog(entry: ShelfEntry, on.close) {
-  live saved = Edition {
+  live saved = Correction {
     format: entry.format,
     pages: entry.position.pages,
     page: entry.position.page,
     started_on: entry.started_on,
+    starting_page: entry.starting_page,
   }
 
   var draft = Draft.of(@saved)
 
-  fn save(change: Edit<Edition>) -> Bool {
+  fn save(change: Edit<Correction>) -> Bool {
     typed = form_state.typed(change)
     is_sure = await leap.confirm(entry.book_id, entry.position, typed.page, typed.pages)
     if is_sure { _ = await Server.shelf.change_edition(entry.book_id, change) }
@@ -73,7 +74,16 @@ pub view EditionDialog(entry: ShelfEntry, on.close) {
         />
         <Field label="Day you started" type="date" value={edit @draft.started_on} required/>
         <Field label="Page you're on" inputmode="numeric" value={edit @draft.page} required/>
+        <Field
+          label="Starting page"
+          inputmode="numeric"
+          value={edit @draft.starting_page}
+          required
+        />
       </div>
+      <p class="muted">
+        "Your pace counts only the pages past your starting page. Leave it alone, and it's scaled to a new page count."
+      </p>
       <p class="alert warning">
         "If you've switched copies, find your place in the new one first. The old page number could open notes too early."
       </p>

@@ -1,4 +1,4 @@
-// A line from the day that a reader started until today, dashed onward to their estimated date.
+// A line from a reader's starting day and page until today, dashed onward to their estimated date.
 import locale
 import time { Date }
 import ../../share/position { Position }
@@ -18,10 +18,11 @@ pub view PaceChart(entry: ShelfEntry, diary: List<DiaryEntry>, today: Date) {
 
   if days.last <= days.first { return }
 
+  start = days.point(days.first, Position { ..entry.position, page: entry.starting_page })
   latest = days.point(latest_day, entry.position)
   earlier =
     diary.filter(it => days.first <= it.day < latest_day).map(it => days.point(it.day, it.position))
-  line = path([(0, side)] + earlier + [latest])
+  line = path([start] + earlier + [latest])
 
   <figure>
     <svg
@@ -30,7 +31,7 @@ pub view PaceChart(entry: ShelfEntry, diary: List<DiaryEntry>, today: Date) {
       role="img"
       aria-label="Your progress by day"
     >
-      <polygon class="area" points="{line} {latest.0},{side}"/>
+      <polygon class="area" points="0,{side} {line} {latest.0},{side}"/>
       <polyline class="so-far" points={line}/>
       <polyline class="ahead" points={path([latest, (side, 0)])}/>
       <polyline class="dot" points={path([latest, latest])}/>

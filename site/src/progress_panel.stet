@@ -43,7 +43,9 @@ view Figures(entry: ShelfEntry) {
       :no_pace => <div>
         <dt>"Likely to finish"</dt>
         <dd>"No estimate yet"</dd>
-        <dd>"Your pace can be measured once you've read some pages and your first day is over."</dd>
+        <dd>
+          "Your pace can be measured once you're past your starting page and a day of reading is over."
+        </dd>
       </div>
     }
     if entry.pages_a_day is some(pace) {
