@@ -1,6 +1,7 @@
 // One person's reading of one book, and when they're likely to finish it.
 import time { Date }
 import ../share/position { PageNumber, Position }
+import ./reading_break { Break, Breaks }
 
 pub type Format = paperback | hardback | large_print | ebook
 
@@ -11,6 +12,7 @@ pub data Reading {
   moved_on: Date,                 // the day on which they reached `position`
   is_looking: Bool = true,        // for a partner
   starting_page: PageNumber = 0,  // Only the pages past this count toward their pace.
+  breaks: Breaks = [],
 } where starting_page <= position.pages
 
 // The last position that a reader gave on some day.
@@ -30,6 +32,17 @@ pub fn Reading.moved_to(self, position: Position, today: Date) -> Reading {
   }
 }
 
+// Whether there's no telling when this reader will go on.
+pub fn Reading.has_stopped(self, today: Date) -> Bool {
+  claim result == has_stopped_reading(self, today)
+
+  @current_break(today) is some(current) and current.return_day is none
+}
+
+pub fn Reading.current_break(self, today: Date) -> Break? {
+  @breaks.first_where(it => it.covers(today.day_number()))
+}
+
 pub type Outlook = no_pace | due(Date) | finished(Date)
 
 pub fn Outlook.due_date(self) -> Date? {
@@ -45,37 +58,42 @@ pub fn Reading.progress(self, today: Date) -> Progress {
 
 // The pace is measured up to today, and not up to the last update, so idle days count against it.
 pub fn Reading.outlook(self, today: Date) -> Outlook {
-  spec days_so_far = today.day_number() - @started_on.day_number()
+  spec days_so_far = reading_days(self, @started_on, today)
   spec pages_read = @position.page - @starting_page
   spec pages_left = @position.pages - @position.page
-  spec days_to_the_last_date = last_day_number - today.day_number()
+  spec back_on = (@current_break(today)?.return_day else today).day_number()
+  spec days_to_the_last_date = last_day_number - back_on
 
-  // There's a date just when a page has been read, a day has passed, and the calendar is long
-  // enough.
+  // There's a date just when a page has been read, a reading day has passed, any break has a return
+  // day, and the calendar is long enough.
   claim (result is :due(_))
     == (pages_read > 0
       and days_so_far > 0
+      and not has_stopped_reading(self, today)
       and 0 < pages_left * days_so_far <= pages_read * days_to_the_last_date)
 
   // It's the first day by which that pace covers the pages that are left, and it's still to come.
   claim if result is :due(date) {
-    spec days_to_go = date.day_number() - today.day_number()
-    days_to_go > 0
+    spec days_to_go = date.day_number() - back_on
+    date.day_number() > today.day_number()
+      and days_to_go > 0
       and (days_to_go - 1) * pages_read < pages_left * days_so_far <= days_to_go * pages_read
   }
 
   claim if pages_left == 0 { result == :finished(@moved_on) } else { result is not :finished(_) }
 
   if @position.is_the_end() { return :finished(@moved_on) }
+  if @has_stopped(today) { return :no_pace }
   pace = @pace(today) else return :no_pace
 
-  due = today.day_number() + ((@position.pages - @position.page) * pace.days).ceil_div(pace.pages)
+  days_left = ((@position.pages - @position.page) * pace.days).ceil_div(pace.pages)
+  due = (@current_break(today)?.return_day else today).day_number() + days_left
   if due > last_day_number { :no_pace } else { :due(Date.from_day_number(due)) }
 }
 
-// The pace that the estimate rests on, or none if there's no estimate.
+// The pace that the estimate rests on. With no estimate it's none, unless the reader has stopped.
 pub fn Reading.pages_a_day(self, today: Date) -> F64? {
-  _ = try @outlook(today).due_date()
+  if @outlook(today) is not :due(_) and not @has_stopped(today) { return none }
   pace = try @pace(today)
   F64(pace.pages) / F64(pace.days)
 }
@@ -85,9 +103,27 @@ data Pace { pages: Int, days: Int }
 // Returns none until there's a page and a day to measure.
 fn Reading.pace(self, today: Date) -> Pace? {
   pages = @position.page - @starting_page
-  days = today.day_number() - @started_on.day_number()
+  days = reading_break.days_outside(@breaks, @started_on.day_number(), today.day_number())
   if pages > 0 and days > 0 { Pace { pages, days } } else { none }
 }
 
 // December 31, 9999, where a Date ends.
 const last_day_number = 2_932_896
+
+// Of the days from `since` through yesterday, how many are from the starting day on and in no
+// break.
+spec fn reading_days(reading: Reading, since: Date, today: Date) -> Int {
+  range_list(max(since.day_number(), reading.started_on.day_number()), today.day_number())
+    .count(day => not reading.breaks.any(it => it.covers(day)))
+}
+
+pub spec fn has_stopped_reading(reading: Reading, today: Date) -> Bool {
+  reading.breaks.any(it => it.covers(today.day_number()) and it.return_day is none)
+}
+
+// On each day of a break, and on its return day, the pace is what it was on its first day.
+pub proof fn a_break_costs_no_pace(reading: Reading, taken: Break, day: Date) {
+  require reading.breaks.has(taken)
+  require taken.covers(day.day_number()) or taken.return_day == day
+  claim reading.pace(day) == reading.pace(taken.first_day)
+}

@@ -3,6 +3,7 @@ import ../share/position { place }
 // A scene starts on March 1, 2027, so February's days are in its past.
 pub fn february(day: Int) -> Date { Date.of(2027, 2, day) else panic("no such day") }
 pub fn march(day: Int) -> Date { Date.of(2027, 3, day) else panic("no such day") }
+pub fn april(day: Int) -> Date { Date.of(2027, 4, day) else panic("no such day") }
 
 fn since_march_1(position: Position) -> Reading {
   Reading { format: :paperback, position, started_on: march(1), moved_on: march(3) }
@@ -33,4 +34,29 @@ test "a pace that would outlast the calendar gives no date" {
 
 test "a finished book has the day that it was finished, and no estimate" {
   expect since_march_1(place(300, 300)).outlook(march(20)) == :finished(march(3))
+}
+
+fn with_break(first_day: Date, return_day: Date?) -> Reading {
+  Reading { ..since_march_1(place(100, 300)), breaks: [Break { first_day, return_day }] }
+}
+
+test "the pace and the date hold still from a break's first day through its return day" {
+  (reading, today) = (with_break(march(6), march(26)), march(each(6..=26)))
+  expect reading.pages_a_day(today) == 20.0 and reading.outlook(today) == :due(april(5))
+  expect reading.outlook(march(27)) == :due(april(8))
+}
+
+test "a break with no return day keeps the pace, and gives no date" {
+  (reading, today) = (with_break(march(6), none), each(march(6), april(30)))
+  expect reading.pages_a_day(today) == 20.0 and reading.outlook(today) == :no_pace
+}
+
+test "a break counts for nothing if the clock is set back to before it" {
+  expect with_break(march(7), each(some(march(9)), none)).outlook(march(6)) == :due(march(16))
+}
+
+test "there's no estimate at or before the starting page" {
+  page = each(0, 99, 100)
+  reading = Reading { ..since_march_1(place(page, 300)), starting_page: 100 }
+  expect reading.outlook(march(6)) == :no_pace and reading.pages_a_day(march(6)) is none
 }

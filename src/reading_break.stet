@@ -1,0 +1,45 @@
+// A break from a book, and the days that breaks leave for reading. Days are given by their numbers.
+import time { Date, DayNumber }
+
+pub const max_breaks = 50
+
+pub data Break { first_day: Date, return_day: Date? }
+
+pub fn Break.covers(self, day: Int) -> Bool {
+  claim result
+    == (@first_day.day_number() <= day and if @return_day is some(back) { day < back.day_number() })
+
+  @start() <= day and (@return_day is none or day < @end())
+}
+
+pub fn Break.overlaps(self, other: Break) -> Bool {
+  @start() < other.end() and other.start() < @end()
+}
+
+fn Break.start(self) -> Int { @first_day.day_number() }
+
+fn Break.end(self) -> Int { @return_day?.day_number() else Int.max_value() }
+
+pub type Breaks = List<Break> where it.size <= max_breaks and are_in_order(it)
+
+// Whether each break covers a day, and is over before any later one begins.
+fn are_in_order(breaks: [Break]) -> Bool {
+  claim result == every i, one in breaks {
+    one.start() < one.end() and every j in i + 1..breaks.size { one.end() <= breaks[j].start() }
+  }
+
+  for i, one in breaks {
+    if one.end() <= one.start() or (i > 0 and one.start() < breaks[i - 1].end()) { return false }
+  }
+
+  true
+}
+
+// How many of the days from `first` up to, but not including, `end` are covered by no break.
+pub fn days_outside(breaks: Breaks, first: DayNumber, end: DayNumber) -> Int {
+  claim result == range_list(first, end).count(day => not breaks.any(it => it.covers(day)))
+
+  days_from(first, end) - breaks.sum(it => days_from(max(first, it.start()), min(end, it.end())))
+}
+
+fn days_from(first: Int, end: Int) -> Int { max(end - first, 0) }
