@@ -5,6 +5,7 @@ import server/private_rows { Private }
 import ./note { Note, NoteText }
 import ./pairing { Pairing }
 import ./reading { Progress }
+import ./reading_break { Break }
 import ./state { State }
 
 // ## Progress
@@ -13,6 +14,30 @@ pub spec fn is_on_page(db: State, reader_id: Str, book_id: Str, page: Int, pages
   db.readings.row((reader_id, book_id)) is some(saved)
     and saved.position.page == page
     and saved.position.pages == pages
+}
+
+// If `is_back`, today has become the return day of the reader's current break, or that's gone if it
+// began today. Their breaks are otherwise as they were.
+pub spec fn ends_break_if(
+  is_back: Bool,
+  before: State,
+  after: State,
+  reader_id: Str,
+  book_id: Str,
+  today: Date,
+) -> Bool {
+  was = before.readings.row((reader_id, book_id)) else return false
+  saved = after.readings.row((reader_id, book_id)) else return false
+  if not is_back { return saved.breaks == was.breaks }
+  not saved.breaks.any(it => it.covers(today.day_number()))
+    and saved.breaks.all(it => was.breaks.any(earlier => earlier.first_day == it.first_day))
+    and every it in was.breaks {
+      if not it.covers(today.day_number()) {
+        saved.breaks.has(it)
+      } else {
+        it.first_day == today or saved.breaks.has(Break { ..it, return_day: today })
+      }
+    }
 }
 
 // Your progress in a book is shown only to you, to your partners in it, to those who have your

@@ -22,6 +22,7 @@ pub data DayOfReading { position: Position }
 pub fn Reading.is_available(self) -> Bool { @is_looking and not @position.is_the_end() }
 
 // The same place isn't a move, even in another edition, so a finished book keeps its date.
+// Finishing ends a break.
 pub fn Reading.moved_to(self, position: Position, today: Date) -> Reading {
   is_same_place = position.has_reached(@position) and @position.has_reached(position)
   Reading {
@@ -29,7 +30,12 @@ pub fn Reading.moved_to(self, position: Position, today: Date) -> Reading {
     position,
     moved_on: if is_same_place { @moved_on } else { today },
     starting_page: @starting_page * position.pages / @position.pages,
+    breaks: if position.is_the_end() { reading_break.ended_on(@breaks, today) } else { @breaks },
   }
+}
+
+pub fn Reading.resumed(self, today: Date) -> Reading {
+  Reading { ..self, breaks: reading_break.ended_on(@breaks, today) }
 }
 
 // Whether there's no telling when this reader will go on.

@@ -42,4 +42,11 @@ pub fn days_outside(breaks: Breaks, first: DayNumber, end: DayNumber) -> Int {
   days_from(first, end) - breaks.sum(it => days_from(max(first, it.start()), min(end, it.end())))
 }
 
+// Makes `today` the return day of the break that covers it, or drops one that began today.
+pub fn ended_on(breaks: Breaks, today: Date) -> Breaks {
+  breaks.filter(it => it.first_day != today).map(it => {
+    if it.covers(today.day_number()) { Break { ..it, return_day: today } } else { it }
+  })
+}
+
 fn days_from(first: Int, end: Int) -> Int { max(end - first, 0) }

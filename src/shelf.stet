@@ -9,6 +9,7 @@ import ./calendar
 import ./partners
 import ./promises
 import ./reading { DayOfReading, Format, Outlook, Reading }
+import ./reading_break { Break }
 import ./state { State }
 
 pub data ShelfEntry {
@@ -21,6 +22,8 @@ pub data ShelfEntry {
   outlook: Outlook,
   pages_a_day: F64?,
   is_looking: Bool,
+  breaks: List<Break>,
+  current_break: Break?,
 }
 
 pub data DiaryEntry { day: Date, position: Position }
@@ -88,6 +91,8 @@ fn shown(db: State, book_id: Str, reading: Reading, today: Date) -> ShelfEntry {
     outlook: reading.outlook(today),
     pages_a_day: reading.pages_a_day(today),
     is_looking: reading.is_looking,
+    breaks: reading.breaks,
+    current_break: reading.current_break(today),
   }
 }
 
@@ -154,15 +159,27 @@ export mutation turn_to(
   claim succeeds == (was?.position.pages == pages and page <= pages)
   claim if succeeds { promises.is_on_page(db, user.id, book_id, page, pages) }
 
+  // A later page ends their break, as does the last.
+  claim if succeeds and was is some(earlier) {
+    spec is_back = page > earlier.position.page or page == pages
+    promises.ends_break_if(is_back, old db, db, user.id, book_id, calendar.today(now, zone))
+  }
+
   // It doesn't restart their pace, show them to others, or touch another book.
   claim db.readings.row((user.id, book_id))?.started_on == was?.started_on
   claim db.readings.row((user.id, book_id))?.starting_page == was?.starting_page
   claim db.readings.row((user.id, book_id))?.is_looking == was?.is_looking
   claim db.readings.differs_only_at(old db.readings, (user.id, book_id))
 
+  today = calendar.today(now, zone)
   reading = access.own_reading(db, user, book_id)
-  position = position_in(reading, page, pages)
-  save(edit db, user, book_id, reading.moved_to(position, calendar.today(now, zone)))
+  moved = reading.moved_to(position_in(reading, page, pages), today)
+  save(
+    edit db,
+    user,
+    book_id,
+    if page > reading.position.page { moved.resumed(today) } else { moved },
+  )
 }
 
 export mutation change_edition(
@@ -183,6 +200,11 @@ export mutation change_edition(
       and is_possible(edition_in(result), calendar.today(now, zone))
       and has_edition(db, user.id, book_id, edition_in(result))
       and db.readings.row((user.id, book_id))?.starting_page == result.starting_page
+  }
+
+  claim if succeeds {
+    spec is_back = result.page == result.pages
+    promises.ends_break_if(is_back, old db, db, user.id, book_id, calendar.today(now, zone))
   }
 
   claim db.readings.row((user.id, book_id))?.is_looking == was?.is_looking

@@ -31,7 +31,7 @@ pub fn reader_of(book_id: Str, name: Str, page: Int, pages: Int) -> TestClient {
   reader
 }
 
-fn only_entry(reader: TestClient) -> ShelfEntry { copy reader.send(Server.shelf.list())[0] }
+pub fn only_entry(reader: TestClient) -> ShelfEntry { copy reader.send(Server.shelf.list())[0] }
 
 test "the estimate follows the reader's page, and the days that pass" with scenarios {
   play(() => {

@@ -1,0 +1,178 @@
+import tasks
+import server/scenarios { TestClient }
+import ../share/position { place }
+import ./account { joined }
+import ./catalog { listed }
+import ./main { play, skip_to }
+import ./partners { invitation }
+import ./reading { april, february, march }
+import ./shelf { Edition, edition_change, only_entry, paperback, reader_of }
+
+// All three are looking, in 300 pages. Ann and Bo are partners, and are due on March 21, and Cy is
+// due on April 3.
+pub data Trio { ann: TestClient, bo: TestClient, cy: TestClient, emma: Text, pairing_id: Text }
+
+pub fn three_readers() -> Trio {
+  emma = listed("Emma")
+  (ann, bo) = (reader_of(emma, "Ann", 100, 300), reader_of(emma, "Bo", 100, 300))
+  pairing_id = invitation(ann, emma, "bo")
+  bo.send(Server.partners.accept(pairing_id))
+  Trio { ann, bo, cy: reader_of(emma, "Cy", 70, 300), emma, pairing_id }
+}
+
+pub fn take_break(reader: TestClient, book_id: Str, first_day: Date, return_day: Date?) {
+  reader.send(Server.breaks.record(book_id, Break { first_day, return_day }))
+}
+
+fn breaks_of(reader: TestClient) -> List<(Date, Date?)> {
+  only_entry(reader).breaks.map(it => (it.first_day, it.return_day))
+}
+
+const overlapping = "That overlaps a break that you've already recorded."
+
+test "a break that's out of bounds or overlaps another is refused, and one beside it isn't"
+    with scenarios {
+  play(() => {
+    Trio { ann, emma, .. } = three_readers()
+    take_break(ann, emma, february(22), february(25))
+    expect only_entry(ann).outlook == :due(march(15))
+    mistakes: [(Date, Date?, Str)] = [
+      (february(18), february(20), "That's before the day that you started."),
+      (march(2), none, "That day hasn't come yet."),
+      (february(26), february(26), "Enter a day after the break's first day."),
+      (february(24), february(27), overlapping),
+      (february(22), february(25), overlapping),
+      (february(20), none, overlapping),
+      (march(1), Date { year: 2028, month: 3, day: 1 }, "Enter a day within 365 days of today."),
+    ]
+    for (first_day, return_day, reason) in mistakes {
+      expect take_break(ann, emma, first_day, return_day) fails e and e.message == reason
+    }
+
+    take_break(ann, emma, february(25), february(27))
+    expect only_entry(ann).outlook == :due(march(11))
+
+    longest = Break { first_day: march(1), return_day: Date { year: 2028, month: 2, day: 29 } }
+    ann.send(Server.breaks.record(emma, longest))
+    ann.send(Server.breaks.end(emma, Seen.of(longest)))
+    expect breaks_of(ann) == [(february(22), february(25)), (february(25), february(27))]
+
+    ann.send(Server.shelf.turn_to(emma, 300, 300))
+    expect take_break(ann, emma, february(19), february(22)) fails e
+      and e.message == "You've already finished this book."
+  })
+}
+
+test "a book has room for 50 breaks, which are listed in order" with scenarios {
+  play(() => {
+    (emma, ann) = (listed("Emma"), joined("ann"))
+    days = Date { year: 2027, month: 1, day: 1 }.through(march(1))
+    ann.send(Server.shelf.start(emma, Edition { ..paperback(90, 300), started_on: days[0] }))
+    for i in reverse 0..50 { take_break(ann, emma, days[i], days[i + 1]) }
+    expect breaks_of(ann).map(it => it.0) == days[..50] and only_entry(ann).pages_a_day == 10.0
+    expect take_break(ann, emma, march(1), none) fails e
+      and e.message == "You can record 50 breaks in a book. Delete one to make room."
+
+    ann.send(Server.breaks.delete(emma, days[7], Seen.of(only_entry(ann).breaks[7])))
+    take_break(ann, emma, march(1), none)
+    expect only_entry(ann).pages_a_day == 9.0
+  })
+}
+
+test "only the part of a break from the starting day on counts" with scenarios {
+  play(() => {
+    (emma, ed) = (listed("Emma"), joined("ed"))
+    ed.send(Server.shelf.start(emma, Edition { ..paperback(0, 400), started_on: march(1) }))
+    skip_to(march(20))
+    ed.send(Server.shelf.turn_to(emma, 400, 100))
+    expect only_entry(ed).outlook == :due(Date { year: 2027, month: 5, day: 16 })
+
+    take_break(ed, emma, march(1), march(15))
+    expect only_entry(ed).pages_a_day == 20.0 and only_entry(ed).outlook == :due(april(4))
+    for (started_on, pace, due) in [(march(10), 20.0, april(4)), (march(16), 25.0, april(1))] {
+      was = Edition { ..paperback(100, 400), started_on: only_entry(ed).started_on }
+      _ = ed.send(Server.shelf.change_edition(emma, edition_change(was, Edition {
+        ..was,
+        started_on,
+      })))
+
+      expect only_entry(ed).pages_a_day == pace and only_entry(ed).outlook == :due(due)
+    }
+  })
+}
+
+type Move = turn(Int) | edition(Int, Int)
+
+test "a later page or finishing ends a break, and no other move does" with scenarios {
+  (move, is_back) = each(
+    (Move.turn(101), true),
+    (Move.turn(300), true),
+    (Move.edition(400, 400), true),
+    (Move.edition(100, 100), true),
+    (Move.turn(100), false),
+    (Move.turn(99), false),
+    (Move.edition(399, 400), false),
+    (Move.edition(101, 300), false),
+  )
+  (first_day, return_day) = each<(Date, Date?)>((february(27), march(9)), (march(1), none))
+  play(() => {
+    emma = listed("Emma")
+    ann = reader_of(emma, "ann", 100, 300)
+    take_break(ann, emma, first_day, return_day)
+    match move {
+      :turn(page) => ann.send(Server.shelf.turn_to(emma, 300, page))
+      :edition(page, pages) => {
+        change = edition_change(paperback(100, 300), paperback(page, pages))
+        _ = ann.send(Server.shelf.change_edition(emma, change))
+      }
+    }
+
+    if not is_back {
+      expect breaks_of(ann) == [(first_day, return_day)]
+    } else if first_day == march(1) {
+      expect breaks_of(ann).is_empty()
+    } else {
+      expect breaks_of(ann) == [(first_day, march(1))]
+    }
+  })
+}
+
+test "a screen that's out of date can't end or delete a break that it didn't show" with scenarios {
+  play(() => {
+    Trio { ann, emma, .. } = three_readers()
+    seen = Seen.of(Break { first_day: march(1), return_day: none })
+    ann.send(Server.breaks.end(emma, seen))
+    expect ann.send(Server.breaks.delete(emma, march(1), seen)) fails e and e.kind is :not_found
+
+    take_break(ann, emma, march(1), march(15))
+    expect ann.send(Server.breaks.end(emma, seen)) fails e and e.code == "changed_elsewhere"
+    expect ann.send(Server.breaks.delete(emma, march(1), seen)) fails e
+      and e.code == "changed_elsewhere"
+    expect breaks_of(ann) == [(march(1), march(15))]
+  })
+}
+
+test "of two overlapping breaks that are sent at once, just one is saved" with scenarios {
+  play(() => {
+    emma = listed("Emma")
+    ann = reader_of(emma, "ann", 100, 300)
+    sent = [20, 21].map(day => Break { first_day: february(day), return_day: none })
+    simulate(only: [], () => {
+      worked =
+        tasks.map_index(2, i => ann.post_call(Server.breaks.record(emma, sent[i])).status() == 200)
+      expect worked[0] != worked[1] and only_entry(ann).breaks == [sent[Int(worked[1])]]
+    })
+  })
+}
+
+test "taking a book off the shelf forgets its breaks, and no other book's" with scenarios {
+  play(() => {
+    (Trio { ann, emma, .. }, persuasion) = (three_readers(), listed("Persuasion"))
+    ann.send(Server.shelf.start(persuasion, paperback(10, 200)))
+    for book_id in [copy emma, copy persuasion] { take_break(ann, book_id, march(1), none) }
+    ann.send(Server.shelf.remove(emma, Seen.of(place(100, 300))))
+    ann.send(Server.shelf.start(emma, paperback(100, 300)))
+    expect ann.send(Server.shelf.find(emma))?.breaks.size == 0
+    expect ann.send(Server.shelf.find(persuasion))?.breaks.size == 1
+  })
+}
