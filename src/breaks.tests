@@ -1,4 +1,5 @@
 import tasks
+import test_tabs { BrowserTab, css }
 import server/scenarios { TestClient }
 import ../share/position { place }
 import ./account { joined }
@@ -174,5 +175,68 @@ test "taking a book off the shelf forgets its breaks, and no other book's" with 
     ann.send(Server.shelf.start(emma, paperback(100, 300)))
     expect ann.send(Server.shelf.find(emma))?.breaks.size == 0
     expect ann.send(Server.shelf.find(persuasion))?.breaks.size == 1
+  })
+}
+
+// ## Through the page
+
+// Leaves a field as the form has it if its day is none.
+pub fn record_by_form(tab: BrowserTab, first_day: Date?, return_day: Date?) {
+  tab.click("Record a break from Emma")
+  if first_day is some(day) { tab.type("First day", "{day}") }
+  if return_day is some(day) { tab.type("Return day (optional)", "{day}") }
+  tab.click("Save break")
+}
+
+test "a reader records breaks, sees them listed and shaded, comes back, and deletes one"
+    with scenarios, test_tabs {
+  play(() => {
+    emma = listed("Emma")
+    tab = reader_of(emma, "ann", 100, 200).open_tab("/books/{emma}")
+    record_by_form(tab, february(18), none)
+    expect tab.is_visible("That's before the day that you started.")
+    tab.type("First day", "2027-02-24")
+    tab.click("Save break")
+    expect tab.is_visible("On a break")
+    expect tab.texts(css(".stats dd"))
+      == ["No estimate yet", "You'll have one when you're reading again.", "20"]
+    expect tab.texts(css(".breaks td")) == ["Feb 24, 2027", "Not set", "Delete"]
+    expect tab.attribute(css(".break"), "points") == "500,0 1000,0 1000,1000 500,1000"
+    expect tab.count(css(".ahead")) == 0
+
+    tab.click("My shelf")
+    tab.click("I'm back to Emma")
+    expect tab.is_visible("Likely to finish Mar 6, 2027") and not tab.is_visible("On a break")
+    tab.back()
+    expect tab.texts(css(".breaks td")) == ["Feb 24, 2027", "Mar 1, 2027", "Delete"]
+    tab.click("Delete the break from Feb 24, 2027")
+    expect tab.texts(css(".stats dd")) == ["Mar 11, 2027", "10"]
+    expect tab.count(css(".breaks, .break")) == 0
+
+    // The chart has 10 days of reading, 20 away, and 10 more of reading.
+    record_by_form(tab, none, march(21))
+    expect tab.is_visible("On a break until Mar 21, 2027")
+    expect tab.attribute(css(".break"), "points") == "250,0 750,0 750,1000 250,1000"
+    expect tab.attribute(css(".resting"), "points") == "250,500 750,500"
+    expect tab.attribute(css(".ahead"), "points") == "750,500 1000,0"
+
+    tab.type("Your page in Emma", "200")
+    tab.click("Update your page in Emma")
+    expect not tab.is_visible("Record a break from Emma") and tab.count(css(".breaks")) == 0
+  })
+}
+
+test "the chart shades only the part of a break from the starting day on"
+    with scenarios, test_tabs {
+  play(() => {
+    emma = listed("Emma")
+    ann = reader_of(emma, "ann", 100, 200)
+    take_break(ann, emma, february(19), february(21))
+    take_break(ann, emma, february(22), february(25))
+    later = Edition { ..paperback(100, 200), started_on: february(23) }
+    _ = ann.send(Server.shelf.change_edition(emma, edition_change(paperback(100, 200), later)))
+    tab = ann.open_tab("/books/{emma}")
+    expect tab.texts(css("figcaption small")) == ["Feb 23, 2027", "Mar 5, 2027"]
+    expect tab.attribute(css(".break"), "points") == "0,0 200,0 200,1000 0,1000"
   })
 }

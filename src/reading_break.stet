@@ -1,9 +1,11 @@
 // A break from a book, and the days that breaks leave for reading. Days are given by their numbers.
+import fields
 import time { Date, DayNumber }
 
 pub const max_breaks = 50
 
 pub data Break { first_day: Date, return_day: Date? }
+pub Break is fields.Fields
 
 pub fn Break.covers(self, day: Int) -> Bool {
   claim result

@@ -5,6 +5,7 @@ import time { Date }
 import widgets/dialog
 import ../../src/shelf { DiaryEntry, ShelfEntry }
 import ./bookmark { PageForm, ProgressBar }
+import ./break_forms { BreakList, BreakNotice, RecordBreakButton }
 import ./edition_forms { EditionDialog }
 import ./pace_chart { PaceChart }
 import ./words
@@ -19,8 +20,12 @@ pub view ProgressPanel(entry: ShelfEntry, diary: List<DiaryEntry>, today: Date) 
         <p>"{words.format_name(entry.format)}, started {locale.date(entry.started_on)}"</p>
       </hgroup>
       <button class="ghost small end" on.click={@is_editing = true}>"Change edition"</button>
+      if not entry.position.is_the_end() {
+        <RecordBreakButton class="ghost small" entry={entry} today={today}/>
+      }
       <RemoveButton entry={entry}/>
     </header>
+    if entry.current_break is some(current) { <BreakNotice entry={entry} current={current}/> }
     <div class="columns">
       <div class="stack">
         <Figures entry={entry}/>
@@ -29,6 +34,7 @@ pub view ProgressPanel(entry: ShelfEntry, diary: List<DiaryEntry>, today: Date) 
       </div>
       <PaceChart entry={entry} diary={diary} today={today}/>
     </div>
+    if not entry.breaks.is_empty() { <BreakList entry={entry}/> }
   </section>
   if @is_editing {
     <EditionDialog entry={entry} on.close={@is_editing = false}/>
@@ -44,7 +50,11 @@ view Figures(entry: ShelfEntry) {
         <dt>"Likely to finish"</dt>
         <dd>"No estimate yet"</dd>
         <dd>
-          "Your pace can be measured once you're past your starting page and a day of reading is over."
+          if entry.pages_a_day is none {
+            "Your pace can be measured once you're past your starting page and a day of reading is over."
+          } else {
+            "You'll have one when you're reading again."
+          }
         </dd>
       </div>
     }

@@ -3,6 +3,7 @@ import avatar { Avatar }
 import ../../src/partners { Partnership }
 import ../../src/shelf { ShelfEntry }
 import ./bookmark { PageForm, ProgressBar }
+import ./break_forms { BreakNotice }
 import ./cover { Cover }
 import ./how_it_works { HowItWorks }
 import ./layout { Shell }
@@ -64,6 +65,7 @@ view ShelfCard(entry: ShelfEntry, partnerships: List<Partnership>) {
         <p class="outlook">{words.outlook(entry.outlook)}</p>
       </div>
     </div>
+    if entry.current_break is some(current) { <BreakNotice entry={entry} current={current}/> }
     if not entry.position.is_the_end() {
       <PageForm book_id={entry.book_id} title={entry.book.title} position={entry.position}/>
     }

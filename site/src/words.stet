@@ -2,6 +2,7 @@
 import locale
 import ../../share/position { Position }
 import ../../src/reading { Format, Outlook }
+import ../../src/reading_break { Break }
 
 pub table format_name(format: Format) -> Str {
   :paperback   => "Paperback"
@@ -21,4 +22,9 @@ pub fn outlook(expected: Outlook) -> Text {
     :due(date) => "Likely to finish {locale.date(date)}"
     :finished(date) => "Finished {locale.date(date)}"
   }
+}
+
+pub fn on_break(current: Break) -> Text {
+  return_day = current.return_day else return "On a break"
+  "On a break until {locale.date(return_day)}"
 }
