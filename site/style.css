@@ -46,7 +46,7 @@ main > section { border-top: 3px double var(--border); padding-top: 1.25rem }
 }
 
 .person { display: flex; align-items: center; gap: 0.75rem; overflow-wrap: anywhere }
-.person small { display: block }
+.person small, .activity { display: block }
 
 /* Signing in */
 .welcome {

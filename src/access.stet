@@ -37,12 +37,12 @@ pub fn own_diary(db: State, user: User, book_id: Str) -> List<(Date, Position)> 
 
 // The reading of the pairing's other reader, if they share it with the user. Sending an invitation
 // shares the sender's progress, but gives them no right to the other's.
-pub fn their_reading(db: State, user: User, shared: Pairing) -> Reading? {
+pub fn their_reading(db: State, user: User, shared: Pairing, today: Date) -> Reading? {
   other_id = shared.other_than(user.id)
   if has_turned_away(db, other_id, shared.book_id, user.id) { return none }
   is_offered = shared.stage == :agreed or has_invitation(db, user, shared)
-  may_see =
-    (shared.includes(user.id) and is_offered) or is_available_to(db, user, shared.book_id, other_id)
+  may_see = (shared.includes(user.id) and is_offered)
+    or is_available_to(db, user, shared.book_id, other_id, today)
   if may_see { db.readings.get((other_id, shared.book_id)) } else { none }
 }
 
@@ -88,31 +88,39 @@ pub fn may_become_partners(db: State, shared: Pairing) -> Bool {
 }
 
 // The readings of those whom the user may invite to a book, each with its reader's id.
-pub fn readers_to_invite(db: State, user: User, book_id: Str) -> List<(Text, Reading)> {
+pub fn readers_to_invite(
+  db: State,
+  user: User,
+  book_id: Str,
+  today: Date,
+) -> List<(Text, Reading)> {
   claim result.all_distinct(it => it.0)
   claim every (id, reading) in result {
-    promises.may_invite(db, user.id, book_id, id) and db.readings.row((id, book_id)) == reading
+    promises.may_invite(db, user.id, book_id, id, today)
+      and db.readings.row((id, book_id)) == reading
   }
 
   claim every id: Text {
-    if promises.may_invite(db, user.id, book_id, id) { result.any(it => it.0 == id) }
+    if promises.may_invite(db, user.id, book_id, id, today) { result.any(it => it.0 == id) }
   }
 
   rows = db.readings.all_with_key(it => it.unfinished_book, book_id).to_list()
   prove every (key, reading) in rows { key.1 == book_id and db.readings.row(key) == reading }
   prove every id: Text {
-    if promises.is_available_to(db, user.id, book_id, id) { rows.any(it => it.0 == (id, book_id)) }
+    if promises.is_available_to(db, user.id, book_id, id, today) {
+      rows.any(it => it.0 == (id, book_id))
+    }
   }
 
   readers = rows.map(((key, reading)) => (key.0, reading))
   prove readers.all_distinct(it => it.0)
-  readers.filter(((reader_id, _)) => may_invite(db, user, book_id, reader_id))
+  readers.filter(((reader_id, _)) => may_invite(db, user, book_id, reader_id, today))
 }
 
-pub fn may_invite(db: State, user: User, book_id: Str, reader_id: Str) -> Bool {
-  claim result == promises.may_invite(db, user.id, book_id, reader_id)
+pub fn may_invite(db: State, user: User, book_id: Str, reader_id: Str, today: Date) -> Bool {
+  claim result == promises.may_invite(db, user.id, book_id, reader_id, today)
 
-  if not is_available_to(db, user, book_id, reader_id) { return false }
+  if not is_available_to(db, user, book_id, reader_id, today) { return false }
   (_, earlier) = pairing_with(db, user, book_id, reader_id) else return true
   earlier.may_move(user.id, :invited)
 }
@@ -125,22 +133,22 @@ pub fn has_turned_away(db: State, one_id: Str, book_id: Str, other_id: Str) -> B
   shared.stage is :declined | :ended and shared.moved_by == one_id
 }
 
-fn is_available_to(db: State, user: User, book_id: Str, reader_id: Str) -> Bool {
+fn is_available_to(db: State, user: User, book_id: Str, reader_id: Str, today: Date) -> Bool {
   reader_id != user.id
     and db.readings.has((user.id, book_id))
-    and is_available(db, book_id, reader_id)
+    and is_available(db, book_id, reader_id, today)
 }
 
 // Anyone who is signed in may know this much about a book's readers.
-pub fn available_count(db: State, book_id: Str) -> Int {
+pub fn available_count(db: State, book_id: Str, today: Date) -> Int {
   keys = db.readings.all_with_key(it => it.unfinished_book, book_id).keys()
-  keys.count(key => is_available(db, book_id, key.0))
+  keys.count(key => is_available(db, book_id, key.0, today))
 }
 
-fn is_available(db: State, book_id: Str, reader_id: Str) -> Bool {
+fn is_available(db: State, book_id: Str, reader_id: Str, today: Date) -> Bool {
   not db.disabled_since.has(reader_id)
     and db.readings.get((reader_id, book_id)) is some(theirs)
-    and theirs.is_available()
+    and theirs.is_available(today)
 }
 
 // ## Notes

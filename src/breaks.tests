@@ -3,11 +3,14 @@ import test_tabs { BrowserTab, css }
 import server/scenarios { TestClient }
 import ../share/position { place }
 import ./account { joined }
+import ./books
 import ./catalog { listed }
 import ./main { play, skip_to }
+import ./notes
 import ./partners { invitation }
 import ./reading { april, february, march }
 import ./shelf { Edition, edition_change, only_entry, paperback, reader_of }
+import ./suggestions { suggested_to }
 
 // All three are looking, in 300 pages. Ann and Bo are partners, and are due on March 21, and Cy is
 // due on April 3.
@@ -27,6 +30,12 @@ pub fn take_break(reader: TestClient, book_id: Str, first_day: Date, return_day:
 
 fn breaks_of(reader: TestClient) -> List<(Date, Date?)> {
   only_entry(reader).breaks.map(it => (it.first_day, it.return_day))
+}
+
+// The names of everyone whom this reader could invite.
+pub fn offered_to(reader: TestClient, book_id: Str) -> List<Text> {
+  company = reader.send(Server.suggestions.for_book(book_id))
+  (company.suggested.map(it => it.candidate) + company.others).map(it => it.name).sorted()
 }
 
 const overlapping = "That overlaps a break that you've already recorded."
@@ -238,5 +247,82 @@ test "the chart shades only the part of a break from the starting day on"
     tab = ann.open_tab("/books/{emma}")
     expect tab.texts(css("figcaption small")) == ["Feb 23, 2027", "Mar 5, 2027"]
     expect tab.attribute(css(".break"), "points") == "0,0 200,0 200,1000 0,1000"
+  })
+}
+
+test "a break with a return day moves a reader's date, and ends by itself"
+    with scenarios, test_tabs {
+  play(() => {
+    Trio { ann, bo, cy, emma, pairing_id } = three_readers()
+    take_break(ann, emma, march(1), march(15))
+    expect suggested_to(cy, emma) == ["Ann 1", "Bo -13"]
+    tabs = [
+      bo.open_tab("/books/{emma}"),
+      bo.open_tab("/partners/{pairing_id}"),
+      cy.open_tab("/books/{emma}"),
+    ]
+    for day in [1, 8, 15] {
+      skip_to(march(day))
+      expect only_entry(ann).pages_a_day == 10.0 and only_entry(ann).outlook == :due(april(4))
+      for tab in tabs {
+        tab.reload()
+        expect tab.is_visible("On a break until Mar 15, 2027") == (day < 15)
+      }
+    }
+
+    skip_to(march(16))
+    expect only_entry(ann).outlook == :due(april(7))
+  })
+}
+
+test "a break with no return day hides a reader until she reads on, though not from her partner"
+    with scenarios, test_tabs {
+  play(() => {
+    Trio { ann, bo, cy, emma, pairing_id } = three_readers()
+    take_break(ann, emma, march(1), none)
+    expect only_entry(ann).outlook == :no_pace and only_entry(ann).is_looking
+    expect cy.send(Server.books.one(emma)).available_count == 2 and offered_to(cy, emma) == ["Bo"]
+    expect invitation(cy, emma, "ann") fails e
+      and e.message == "That reader isn't available as a partner for this book."
+    expect bo.open_tab("/books/{emma}").is_visible("On a break")
+    _ = bo.send(Server.notes.pin(pairing_id, 300, 110, "A twist!"))
+
+    skip_to(march(5))
+    ann.send(Server.shelf.turn_to(emma, 300, 95))
+    expect breaks_of(ann) == [(march(1), none)]
+    expect ann.send(Server.notes.list(pairing_id))[0].text is none
+
+    skip_to(march(11))
+    ann.send(Server.shelf.turn_to(emma, 300, 120))
+    expect breaks_of(ann) == [(march(1), march(11))]
+    expect ann.send(Server.notes.list(pairing_id))[0].text == "A twist!"
+    expect cy.send(Server.books.one(emma)).available_count == 3
+    expect only_entry(ann).pages_a_day == 12.0 and only_entry(ann).outlook == :due(march(26))
+  })
+}
+
+test "a reader on a break can accept and invite, and stays hidden from those she's hidden from"
+    with scenarios, test_tabs {
+  play(() => {
+    Trio { ann, bo, cy, emma, pairing_id } = three_readers()
+    (with_cy, di) = (invitation(cy, emma, "ann"), reader_of(emma, "Di", 100, 300))
+    take_break(ann, emma, march(1), none)
+    expect cy.send(Server.partners.one(with_cy)).progress is none
+    ann.send(Server.partners.accept(with_cy))
+    expect cy.open_tab("/books/{emma}").is_visible("On a break")
+    with_di = invitation(ann, emma, "di")
+    expect di.open_tab("/").is_visible("On a break")
+    ann.send(Server.partners.cancel(with_di))
+
+    _ = ann.send(Server.notes.pin(pairing_id, 300, 105, "A twist!"))
+    ann.send(Server.partners.leave(pairing_id))
+    ann.send(Server.breaks.end(emma, Seen.of(only_entry(ann).breaks[0])))
+    take_break(ann, emma, march(1), march(15))
+    expect bo.send(Server.partners.list()).map(it => it.progress) == [none]
+    expect offered_to(bo, emma) == ["Cy", "Di"] and offered_to(di, emma).has("Ann")
+
+    ann.send(Server.shelf.set_looking(emma, false))
+    skip_to(march(15))
+    expect only_entry(ann).current_break is none and not offered_to(di, emma).has("Ann")
   })
 }

@@ -79,7 +79,8 @@ fn shown(db: State, user: User, id: Str, pairing: Pairing, today: Date) -> Partn
     title: db.book(pairing.book_id).details.title,
     name: account.name_of(db, other_id),
     standing: standing(db, user, pairing),
-    progress: access.their_reading(db, user, pairing).map(reading => reading.progress(today)),
+    progress: access.their_reading(db, user, pairing, today)
+      .map(reading => reading.progress(today)),
     is_away: access.is_other_away(db, user, pairing),
     note_count: notes.size,
     sealed_count: notes.count(note => not access.is_open_to(db, user, note)),
@@ -104,6 +105,8 @@ export mutation invite(
   user: User,
   edit db: State,
   edit tx: Tx,
+  now: Now,
+  zone: ServerZone,
   book_id: Text,
   reader_id: Text,
 ) -> Text {
@@ -115,7 +118,8 @@ export mutation invite(
       and (moves_only(old db, db, result, :invited) or moves_only(old db, db, result, :agreed))
   }
 
-  spec is_welcome = promises.may_invite(old db, user.id, book_id, reader_id)
+  spec is_welcome =
+    promises.may_invite(old db, user.id, book_id, reader_id, calendar.today(now, zone))
   claim if is_welcome { succeeds and db.pairings.row(result)?.stage == :invited }
 
   // Otherwise, one of them had already invited the other.
@@ -130,7 +134,10 @@ export mutation invite(
   }
 
   _ = access.own_reading(db, user, book_id)
-  if not access.may_invite(db, user, book_id, reader_id) { fail calls.invalid(not_available) }
+  today = calendar.today(now, zone)
+  if not access.may_invite(db, user, book_id, reader_id, today) {
+    fail calls.invalid(not_available)
+  }
 
   if existing is some((id, _)) {
     move(edit db, user, id, :invited)

@@ -4,7 +4,7 @@ import time { Date }
 import server/private_rows { Private }
 import ./note { Note, NoteText }
 import ./pairing { Pairing }
-import ./reading { Progress }
+import ./reading { Progress, has_stopped_reading }
 import ./reading_break { Break }
 import ./state { State }
 
@@ -41,11 +41,17 @@ pub spec fn ends_break_if(
 }
 
 // Your progress in a book is shown only to you, to your partners in it, to those who have your
-// invitation to answer, and, while you're looking for a partner, to its other readers. It's never
+// invitation to answer, and, while you're available, to its other readers. It's never
 // shown to someone whom you've turned away.
-pub spec fn may_see_progress(db: State, user_id: Str, book_id: Str, reader_id: Str) -> Bool {
+pub spec fn may_see_progress(
+  db: State,
+  user_id: Str,
+  book_id: Str,
+  reader_id: Str,
+  today: Date,
+) -> Bool {
   if has_turned_away(db, reader_id, book_id, user_id) { return false }
-  user_id == reader_id or is_available_to(db, user_id, book_id, reader_id) or any id: Text {
+  user_id == reader_id or is_available_to(db, user_id, book_id, reader_id, today) or any id: Text {
     db.pairings.row(id) is some(pair)
       and is_between(pair, book_id, user_id, reader_id)
       and (pair.stage == :agreed or is_open_invitation_to(db, user_id, pair))
@@ -61,10 +67,14 @@ pub spec fn is_fairly_shown(
   shown: Progress,
   today: Date,
 ) -> Bool {
-  may_see_progress(db, user_id, book_id, reader_id)
+  may_see_progress(db, user_id, book_id, reader_id, today)
     and db.readings.row((reader_id, book_id)) is some(saved)
-    and shown
-      == Progress { format: saved.format, position: saved.position, outlook: saved.outlook(today) }
+    and shown == Progress {
+      format: saved.format,
+      position: saved.position,
+      outlook: saved.outlook(today),
+      current_break: saved.breaks.first_where(it => it.covers(today.day_number())),
+    }
 }
 
 // ## Partners
@@ -105,20 +115,27 @@ pub spec fn has_turned_away(db: State, one_id: Str, book_id: Str, other_id: Str)
   }
 }
 
-// Whether both have the book, and the reader is looking for a partner in it.
-pub spec fn is_available_to(db: State, user_id: Str, book_id: Str, reader_id: Str) -> Bool {
+// Whether both have the book, and the reader is still reading it and looking for a partner.
+pub spec fn is_available_to(
+  db: State,
+  user_id: Str,
+  book_id: Str,
+  reader_id: Str,
+  today: Date,
+) -> Bool {
   reader_id != user_id
     and not is_disabled(db, reader_id)
     and db.readings.row((user_id, book_id)) is not none
     and db.readings.row((reader_id, book_id)) is some(theirs)
     and theirs.is_looking
     and theirs.position.page < theirs.position.pages
+    and not has_stopped_reading(theirs, today)
 }
 
 // An available reader can be invited, unless they're already invited or a partner, or have turned
 // the user down or left them.
-pub spec fn may_invite(db: State, user_id: Str, book_id: Str, reader_id: Str) -> Bool {
-  is_available_to(db, user_id, book_id, reader_id) and every id: Text {
+pub spec fn may_invite(db: State, user_id: Str, book_id: Str, reader_id: Str, today: Date) -> Bool {
+  is_available_to(db, user_id, book_id, reader_id, today) and every id: Text {
     if db.pairings.row(id) is some(pair) and is_between(pair, book_id, user_id, reader_id) {
       pair.stage == :canceled or (pair.stage is :declined | :ended and pair.moved_by == user_id)
     }

@@ -19,7 +19,9 @@ pub data Reading {
 pub data DayOfReading { position: Position }
 
 // Whether the book's other readers can see this one, and invite them.
-pub fn Reading.is_available(self) -> Bool { @is_looking and not @position.is_the_end() }
+pub fn Reading.is_available(self, today: Date) -> Bool {
+  @is_looking and not @position.is_the_end() and not @has_stopped(today)
+}
 
 // The same place isn't a move, even in another edition, so a finished book keeps its date.
 // Finishing ends a break.
@@ -56,10 +58,15 @@ pub fn Outlook.due_date(self) -> Date? {
 }
 
 // What another reader may be shown of a reading.
-pub data Progress { format: Format, position: Position, outlook: Outlook }
+pub data Progress { format: Format, position: Position, outlook: Outlook, current_break: Break? }
 
 pub fn Reading.progress(self, today: Date) -> Progress {
-  Progress { format: @format, position: @position, outlook: @outlook(today) }
+  Progress {
+    format: @format,
+    position: @position,
+    outlook: @outlook(today),
+    current_break: @current_break(today),
+  }
 }
 
 // The pace is measured up to today, and not up to the last update, so idle days count against it.

@@ -125,7 +125,8 @@ export mutation start(
   // Nobody may see a reader who starts hidden. Giving up a book ends any company that they had.
   claim if succeeds and not is_looking and promises.has_no_company(old db, user.id, book_id) {
     every id: Text {
-      id == user.id or not promises.may_see_progress(db, id, book_id, user.id)
+      id == user.id
+        or every day: Date { not promises.may_see_progress(db, id, book_id, user.id, day) }
     }
   }
 

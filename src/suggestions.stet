@@ -6,6 +6,7 @@ import ./account
 import ./calendar
 import ./matching { Candidate, Suggestion }
 import ./promises
+import ./reading { has_stopped_reading }
 import ./state { State }
 
 // `others` is everyone else who could be invited, including those who have no estimated date, and
@@ -21,7 +22,7 @@ export query for_book(user: User, db: State, now: Now, zone: ServerZone, book_id
     and result.suggested.size <= 3
     and result.suggested.all_distinct(it => it.candidate.id)
   claim succeeds and every chosen in result.suggested {
-    promises.may_invite(db, user.id, book_id, chosen.candidate.id)
+    promises.may_invite(db, user.id, book_id, chosen.candidate.id, day)
       and gap(db, day, book_id, user.id, chosen.candidate.id) == some(chosen.days_later)
   }
 
@@ -36,7 +37,7 @@ export query for_book(user: User, db: State, now: Now, zone: ServerZone, book_id
   // Anyone else that the user may invite is among the others. If both have an estimate, and the
   // user hasn't turned them away, then three readers were suggested, and none is further away.
   claim succeeds and every id: Text {
-    if promises.may_invite(db, user.id, book_id, id)
+    if promises.may_invite(db, user.id, book_id, id, day)
         and not result.suggested.any(it => it.candidate.id == id) {
       result.others.any(it => it.id == id)
         and if not promises.has_turned_away(db, user.id, book_id, id)
@@ -47,6 +48,11 @@ export query for_book(user: User, db: State, now: Now, zone: ServerZone, book_id
     }
   }
 
+  // Nobody is listed who has stopped reading.
+  claim succeeds and every it in result.suggested.map(chosen => chosen.candidate) + result.others {
+    db.readings.row((it.id, book_id)) is some(theirs) and not has_stopped_reading(theirs, day)
+  }
+
   // Nobody is listed whose progress the user may not see.
   claim succeeds and every it in result.suggested.map(chosen => chosen.candidate) + result.others {
     promises.is_fairly_shown(db, user.id, book_id, it.id, it.progress, day)
@@ -54,7 +60,7 @@ export query for_book(user: User, db: State, now: Now, zone: ServerZone, book_id
 
   today = calendar.today(now, zone)
   mine = access.find_own_reading(db, user, book_id) else return Company {}
-  candidates = access.readers_to_invite(db, user, book_id).map(((id, reading)) => {
+  candidates = access.readers_to_invite(db, user, book_id, today).map(((id, reading)) => {
     Candidate { id, name: account.name_of(db, id), progress: reading.progress(today) }
   })
 
@@ -67,7 +73,7 @@ export query for_book(user: User, db: State, now: Now, zone: ServerZone, book_id
   prove welcome.all_distinct(it => it.id)
   prove every id: Text {
     welcome.any(it => it.id == id)
-      == (promises.may_invite(db, user.id, book_id, id)
+      == (promises.may_invite(db, user.id, book_id, id, day)
         and not promises.has_turned_away(db, user.id, book_id, id))
   }
 

@@ -22,7 +22,7 @@ fn crowd(book_id: Str) -> TestClient {
   reader_of(book_id, "Ann", 100, 300)
 }
 
-fn suggested_to(reader: TestClient, book_id: Str) -> List<Text> {
+pub fn suggested_to(reader: TestClient, book_id: Str) -> List<Text> {
   company = reader.send(Server.suggestions.for_book(book_id))
   company.suggested.map(it => "{it.candidate.name} {it.days_later}")
 }

@@ -6,9 +6,10 @@ import extra/data_table { DataTable }
 import widgets/toasts
 import ../../src/matching { Candidate, Suggestion }
 import ../../src/partners
+import ../../src/reading { Progress }
 import ../../src/shelf { ShelfEntry }
 import ../../src/suggestions { Company }
-import ./person { Person }
+import ./person { Activity, Person }
 import ./words
 
 pub view FindPartner(entry: ShelfEntry, company: Company) {
@@ -75,7 +76,7 @@ fn invite(book_id: Text, reader_id: Text, name: Text) {
   toasts.show("You've invited {name}.", kind: :success)
 }
 
-data ReaderRow { id: Text, name: Text, edition: Text, percent: Int, due: Date? }
+data ReaderRow { id: Text, name: Text, edition: Text, percent: Int, due: Date?, progress: Progress }
 ReaderRow is fields.Fields
 
 view OtherReaders(book_id: Text, others: List<Candidate>) {
@@ -85,6 +86,7 @@ view OtherReaders(book_id: Text, others: List<Candidate>) {
     edition: words.format_name(reader.progress.format),
     percent: reader.progress.position.percent(),
     due: if reader.progress.outlook is :due(date) { date } else { none },
+    progress: reader.progress,
   })
 
   live columns = [
@@ -99,7 +101,7 @@ view OtherReaders(book_id: Text, others: List<Candidate>) {
   <DataTable table={@table} label="Other readers">
     view cell(row, field) {
       match field {
-        "percent" => "{row.percent}%"
+        "percent" => <div>"{row.percent}%"<Activity progress={row.progress}/></div>
         "due" => if row.due is some(date) { {locale.date(date)} } else { "No estimate yet" }
         "actions" => <InviteButton
           class="small"

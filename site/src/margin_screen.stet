@@ -31,7 +31,12 @@ view MarginScreen(id: Text) at "/partners/{id}" in Shell {
       "You two aren't reading together now. Any notes that are left still open as you reach them."
     </p>
   } else if @mine is some(entry) and @partnership.progress is some(theirs) {
-    progress = Progress { format: entry.format, position: entry.position, outlook: entry.outlook }
+    progress = Progress {
+      format: entry.format,
+      position: entry.position,
+      outlook: entry.outlook,
+      current_break: entry.current_break,
+    }
     <Track mine={progress} partner={@partnership.name} theirs={theirs} all={@shared_notes}/>
   }
   <div class="margin">

@@ -1,7 +1,7 @@
 // A reader's partners and invitations.
 import icons { Icon }
 import ../../src/partners { Partnership }
-import ./person { Person }
+import ./person { Activity, Person }
 import ./words
 
 pub view PartnerCards(partnerships: List<Partnership>) {
@@ -29,6 +29,7 @@ pub view InvitationBanner(invitation: Partnership, title: Str) {
       <strong>"{invitation.name} would like to read {title} with you."</strong>
       if invitation.progress is some(progress) {
         <p class="muted">{words.outlook(progress.outlook)}</p>
+        <Activity progress={progress}/>
       }
     </div>
     <NextStep partnership={invitation}/>

@@ -12,7 +12,15 @@ pub view Person(name: Str, progress: Progress?) {
         <small class="muted">
           "{words.format_name(known.format)}, {words.page_of(known.position)}"
         </small>
+        <Activity progress={known}/>
       }
     </div>
   </div>
+}
+
+// Whether a reader is still at it. This goes wherever their progress is shown.
+pub view Activity(progress: Progress) {
+  if progress.current_break is some(current) {
+    <small class="muted activity">{words.on_break(current)}</small>
+  }
 }

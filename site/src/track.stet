@@ -3,6 +3,7 @@ import icons { Icon }
 import ../../share/position { Position }
 import ../../src/notes { ShownNote }
 import ../../src/reading { Progress }
+import ./person { Activity }
 import ./words
 
 pub view Track(mine: Progress, partner: Str, theirs: Progress, all: List<ShownNote>) {
@@ -37,6 +38,7 @@ view Lane(name: Str, progress: Progress, written: List<ShownNote>, ...div) {
       <span class="muted">
         "{words.format_name(progress.format)}, {words.page_of(progress.position)}"
       </span>
+      <Activity progress={progress}/>
       <span class="muted outlook">{words.outlook(progress.outlook)}</span>
     </div>
   </div>
