@@ -326,3 +326,83 @@ test "a reader on a break can accept and invite, and stays hidden from those she
     expect only_entry(ann).current_break is none and not offered_to(di, emma).has("Ann")
   })
 }
+
+test "a quiet reader is hidden until she records a break or reads on" with scenarios, test_tabs {
+  play(() => {
+    Trio { ann, bo, cy, emma, .. } = three_readers()
+    skip_to(march(14))
+    expect only_entry(ann).outlook == :due(april(29)) and offered_to(cy, emma).has("Ann")
+    bo.send(Server.shelf.turn_to(emma, 300, 200))
+
+    skip_to(march(15))
+    expect only_entry(ann).outlook == :no_pace and only_entry(ann).is_looking
+    expect offered_to(cy, emma) == ["Bo"] and cy.send(Server.books.list())[0].available_count == 1
+    expect invitation(cy, emma, "ann") fails e and e.message.contains("isn't available")
+    expect bo.open_tab("/books/{emma}").texts(css(".partners small"))
+      == ["Paperback, page 100 of 300", "Last read Mar 1, 2027"]
+
+    tab = ann.open_tab("/")
+    expect tab.is_visible("You've gone quiet")
+    record_by_form(tab, march(2), march(15))
+    expect tab.is_visible("Likely to finish Apr 6, 2027")
+      and not tab.is_visible("You've gone quiet")
+    expect offered_to(cy, emma) == ["Ann", "Bo"]
+
+    tab.visit("/books/{emma}")
+    tab.click("Delete the break from Mar 2, 2027")
+    expect tab.is_visible("You've gone quiet") and tab.is_visible("Record a break from Emma")
+    expect offered_to(cy, emma) == ["Bo"]
+
+    tab.type("Your page in Emma", "120")
+    tab.click("Update your page in Emma")
+    expect tab.texts(css(".stats dd")) == ["Apr 20, 2027", "5"]
+    expect offered_to(cy, emma) == ["Ann", "Bo"]
+  })
+}
+
+test "quiet readers can still invite, accept and write, and their notes stay as they were"
+    with scenarios {
+  play(() => {
+    Trio { ann, bo, cy, emma, pairing_id } = three_readers()
+    with_cy = invitation(cy, emma, "ann")
+    for page in [100, 101] {
+      _ = bo.send(Server.notes.pin(pairing_id, 300, page, "Page {page}"))
+    }
+
+    skip_to(march(15))
+    ann.send(Server.partners.accept(with_cy))
+    _ = (reader_of(emma, "Di", 100, 300), invitation(ann, emma, "di"))
+    _ = ann.send(Server.notes.pin(pairing_id, 300, 200, "Still here"))
+    expect only_entry(ann).is_quiet
+    expect ann.send(Server.partners.list()).map(it => it.standing)
+      == [:partners, :partners, :asked_by_me]
+    expect ann.send(Server.notes.list(pairing_id)).map(it => it.text else "sealed")
+      == ["Page 100", "sealed", "Still here"]
+  })
+}
+
+test "each place that shows another's progress has their break and their last-read day"
+    with scenarios, test_tabs {
+  play(() => {
+    Trio { ann, bo, cy, emma, pairing_id } = three_readers()
+    (di, ed) = (reader_of(emma, "Di", 0, 300), reader_of(emma, "Ed", 0, 300))
+    _ = invitation(ann, emma, "di")
+    skip_to(march(2))
+    ann.send(Server.shelf.turn_to(emma, 300, 110))
+    skip_to(march(4))
+    take_break(ann, emma, march(3), march(9))
+    places: [(TestClient, Text)] = [
+      (copy bo, "/books/{emma}"),  // a partner's card
+      (bo, "/partners/{pairing_id}"),
+      (cy, "/books/{emma}"),  // a suggestion
+      (di, "/"),              // an invitation
+      (ed, "/books/{emma}"),  // the table of other readers
+    ]
+    for (reader, address) in places {
+      tab = reader.open_tab(address)
+      expect tab.is_visible("On a break until Mar 9, 2027")
+        and tab.is_visible("Last read Mar 2, 2027")
+      tab.close()
+    }
+  })
+}

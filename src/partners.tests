@@ -265,8 +265,12 @@ test "an invitation appears on the other reader's shelf, where they accept it"
     expect bo.is_visible("Ann would like to read Emma with you.")
     bo.click("Accept Ann")
     wait(4s)
-    expect ann.texts(css(".partners small, .partners p, .partners a"))
-      == ["Paperback, page 120 of 480", "Likely to finish Mar 31, 2027", "Open notes"]
+    expect ann.texts(css(".partners small, .partners p, .partners a")) == [
+      "Paperback, page 120 of 480",
+      "Last read Mar 1, 2027",
+      "Likely to finish Mar 31, 2027",
+      "Open notes",
+    ]
   })
 }
 

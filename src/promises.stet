@@ -74,6 +74,11 @@ pub spec fn is_fairly_shown(
       position: saved.position,
       outlook: saved.outlook(today),
       current_break: saved.breaks.first_where(it => it.covers(today.day_number())),
+      last_read_on: if saved.position.page == 0 or saved.position.page == saved.position.pages {
+        none
+      } else {
+        saved.moved_on
+      },
     }
 }
 

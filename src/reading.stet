@@ -44,7 +44,17 @@ pub fn Reading.resumed(self, today: Date) -> Reading {
 pub fn Reading.has_stopped(self, today: Date) -> Bool {
   claim result == has_stopped_reading(self, today)
 
-  @current_break(today) is some(current) and current.return_day is none
+  @is_quiet(today) or (@current_break(today) is some(current) and current.return_day is none)
+}
+
+const days_until_quiet = 14
+
+pub fn Reading.is_quiet(self, today: Date) -> Bool {
+  claim result == has_gone_quiet(self, today)
+
+  since = max(@moved_on.day_number(), @started_on.day_number())
+  not @position.is_the_end()
+    and reading_break.days_outside(@breaks, since, today.day_number()) >= days_until_quiet
 }
 
 pub fn Reading.current_break(self, today: Date) -> Break? {
@@ -58,7 +68,13 @@ pub fn Outlook.due_date(self) -> Date? {
 }
 
 // What another reader may be shown of a reading.
-pub data Progress { format: Format, position: Position, outlook: Outlook, current_break: Break? }
+pub data Progress {
+  format: Format,
+  position: Position,
+  outlook: Outlook,
+  current_break: Break?,
+  last_read_on: Date?,
+}
 
 pub fn Reading.progress(self, today: Date) -> Progress {
   Progress {
@@ -66,6 +82,7 @@ pub fn Reading.progress(self, today: Date) -> Progress {
     position: @position,
     outlook: @outlook(today),
     current_break: @current_break(today),
+    last_read_on: if 0 < @position.page < @position.pages { @moved_on } else { none },
   }
 }
 
@@ -77,8 +94,8 @@ pub fn Reading.outlook(self, today: Date) -> Outlook {
   spec back_on = (@current_break(today)?.return_day else today).day_number()
   spec days_to_the_last_date = last_day_number - back_on
 
-  // There's a date just when a page has been read, a reading day has passed, any break has a return
-  // day, and the calendar is long enough.
+  // There's a date just when a page has been read, a reading day has passed, the reader hasn't
+  // stopped, and the calendar is long enough.
   claim (result is :due(_))
     == (pages_read > 0
       and days_so_far > 0
@@ -130,8 +147,14 @@ spec fn reading_days(reading: Reading, since: Date, today: Date) -> Int {
     .count(day => not reading.breaks.any(it => it.covers(day)))
 }
 
+spec fn has_gone_quiet(reading: Reading, today: Date) -> Bool {
+  reading.position.page < reading.position.pages
+    and reading_days(reading, reading.moved_on, today) >= 14
+}
+
 pub spec fn has_stopped_reading(reading: Reading, today: Date) -> Bool {
-  reading.breaks.any(it => it.covers(today.day_number()) and it.return_day is none)
+  has_gone_quiet(reading, today)
+    or reading.breaks.any(it => it.covers(today.day_number()) and it.return_day is none)
 }
 
 // On each day of a break, and on its return day, the pace is what it was on its first day.

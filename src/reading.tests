@@ -60,3 +60,32 @@ test "there's no estimate at or before the starting page" {
   reading = Reading { ..since_march_1(place(page, 300)), starting_page: 100 }
   expect reading.outlook(march(6)) == :no_pace and reading.pages_a_day(march(6)) is none
 }
+
+test "a reader is quiet after 14 reading days without a move, even on page 0, until they finish" {
+  page = each(0, 100, 300)
+  reading = since_march_1(place(page, 300))
+  expect not reading.is_quiet(march(16)) and reading.is_quiet(march(17)) == (page < 300)
+}
+
+test "neither a break's days nor those before the starting day make a reader quiet" {
+  late_start = Reading { ..since_march_1(place(100, 300)), started_on: march(7) }
+  reading = each(with_break(march(1), march(7)), with_break(march(10), march(14)), late_start)
+  expect not reading.is_quiet(march(20)) and reading.is_quiet(march(21))
+}
+
+test "a break that begins once a reader is quiet gives them no date" {
+  expect with_break(march(16), march(30)).outlook(march(29)) == :due(april(29))
+  expect with_break(march(17), march(30)).outlook(march(29)) == :no_pace
+}
+
+test "a move either way ends a quiet spell, and the same place in another edition doesn't" {
+  page = each(199, 200, 201)
+  moved = since_march_1(place(100, 300)).moved_to(place(page, 600), march(20))
+  expect moved.is_quiet(march(20)) == (page == 200)
+}
+
+test "others get the last-read day only past page 0 of an unfinished book" {
+  days =
+    [0, 1, 299, 300].map(page => since_march_1(place(page, 300)).progress(march(9)).last_read_on)
+  expect days == [none, march(3), march(3), none]
+}

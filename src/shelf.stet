@@ -24,6 +24,7 @@ pub data ShelfEntry {
   is_looking: Bool,
   breaks: List<Break>,
   current_break: Break?,
+  is_quiet: Bool,
 }
 
 pub data DiaryEntry { day: Date, position: Position }
@@ -93,6 +94,7 @@ fn shown(db: State, book_id: Str, reading: Reading, today: Date) -> ShelfEntry {
     is_looking: reading.is_looking,
     breaks: reading.breaks,
     current_break: reading.current_break(today),
+    is_quiet: reading.is_quiet(today),
   }
 }
 
@@ -310,11 +312,13 @@ fn check_start(started_on: Date, today: Date) {
   }
 }
 
-// Whether this has the user's own saved place in the book, and the estimate for it.
+// Whether this has the user's own saved place and breaks in the book, and what follows from them.
 spec fn is_own(db: State, user_id: Str, entry: ShelfEntry, today: Date) -> Bool {
   db.readings.row((user_id, entry.book_id)) is some(saved)
     and entry.position == saved.position
+    and entry.breaks == saved.breaks
     and entry.outlook == saved.outlook(today)
+    and entry.is_quiet == saved.is_quiet(today)
 }
 
 spec fn edition_in(it: Correction) -> Edition {

@@ -152,7 +152,8 @@ test "with nobody to suggest, the screen says that nobody has an estimate only i
     _ = ann_rebuffs_bo(:declines, ann, bo, emma)
     tab = ann.open_tab("/books/{emma}")
     expect tab.count(css(".suggestions")) == 0 and tab.is_visible("1 other reader you could invite")
-    expect tab.texts(css("tbody td")) == ["Bo", "Paperback", "Mar 21, 2027", "33%", "Invite"]
+    expect tab.texts(css("tbody td"))
+      == ["Bo", "Paperback", "Mar 21, 2027", "33% Last read Mar 1, 2027", "Invite"]
     expect tab.is_visible("There's nobody new to suggest just now. You can still invite someone.")
 
     bo.send(Server.shelf.turn_to(emma, 300, 0))
@@ -222,8 +223,8 @@ test "a book's screen shows each suggestion's date, and the rest in a table"
 
     tab.click("3 other readers you could invite")
     expect tab.texts(css("tbody td")) == [
-      "Flo", "Paperback", "Mar 11, 2027", "50%", "Invite",
-      "Bo", "Paperback", "Apr 8, 2027", "20%", "Invite",
+      "Flo", "Paperback", "Mar 11, 2027", "50% Last read Mar 1, 2027", "Invite",
+      "Bo", "Paperback", "Apr 8, 2027", "20% Last read Mar 1, 2027", "Invite",
       "Gus", "Paperback", "No estimate yet", "0%", "Invite",
     ]
   })

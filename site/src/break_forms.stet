@@ -46,7 +46,21 @@ view BreakDialog(book_id: Text, today: Date, on.close) {
   </dialog.Dialog>
 }
 
-pub view BreakNotice(entry: ShelfEntry, current: Break) {
+// Tells a reader if they're on a break, or have gone quiet.
+pub view BreakNotices(entry: ShelfEntry, today: Date) {
+  if entry.current_break is some(current) { <OnABreak entry={entry} current={current}/> }
+  if entry.is_quiet {
+    <div class="alert warning quiet">
+      <strong>"You've gone quiet"</strong>
+      <p>
+        "You have no estimate, and aren't offered as a partner. Update your page, or record the days that you were away as a break."
+      </p>
+      <div><RecordBreakButton class="small" entry={entry} today={today}/></div>
+    </div>
+  }
+}
+
+view OnABreak(entry: ShelfEntry, current: Break) {
   live decision = calls.deciding_on(current)
 
   <div class="alert">

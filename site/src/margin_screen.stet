@@ -36,6 +36,7 @@ view MarginScreen(id: Text) at "/partners/{id}" in Shell {
       position: entry.position,
       outlook: entry.outlook,
       current_break: entry.current_break,
+      last_read_on: none,
     }
     <Track mine={progress} partner={@partnership.name} theirs={theirs} all={@shared_notes}/>
   }

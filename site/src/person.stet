@@ -1,5 +1,6 @@
 // Another reader's name, and how far they've got if they share that.
 import avatar { Avatar }
+import locale
 import ../../src/reading { Progress }
 import ./words
 
@@ -22,5 +23,8 @@ pub view Person(name: Str, progress: Progress?) {
 pub view Activity(progress: Progress) {
   if progress.current_break is some(current) {
     <small class="muted activity">{words.on_break(current)}</small>
+  }
+  if progress.last_read_on is some(day) {
+    <small class="muted activity">"Last read {locale.date(day)}"</small>
   }
 }

@@ -5,7 +5,7 @@ import time { Date }
 import widgets/dialog
 import ../../src/shelf { DiaryEntry, ShelfEntry }
 import ./bookmark { PageForm, ProgressBar }
-import ./break_forms { BreakList, BreakNotice, RecordBreakButton }
+import ./break_forms { BreakList, BreakNotices, RecordBreakButton }
 import ./edition_forms { EditionDialog }
 import ./pace_chart { PaceChart }
 import ./words
@@ -20,12 +20,13 @@ pub view ProgressPanel(entry: ShelfEntry, diary: List<DiaryEntry>, today: Date) 
         <p>"{words.format_name(entry.format)}, started {locale.date(entry.started_on)}"</p>
       </hgroup>
       <button class="ghost small end" on.click={@is_editing = true}>"Change edition"</button>
-      if not entry.position.is_the_end() {
+      // A quiet reader has this button in their notice.
+      if not entry.position.is_the_end() and not entry.is_quiet {
         <RecordBreakButton class="ghost small" entry={entry} today={today}/>
       }
       <RemoveButton entry={entry}/>
     </header>
-    if entry.current_break is some(current) { <BreakNotice entry={entry} current={current}/> }
+    <BreakNotices entry={entry} today={today}/>
     <div class="columns">
       <div class="stack">
         <Figures entry={entry}/>

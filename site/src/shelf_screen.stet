@@ -1,9 +1,10 @@
 // The first screen, which has the books that a reader has started.
 import avatar { Avatar }
+import time { Date }
 import ../../src/partners { Partnership }
 import ../../src/shelf { ShelfEntry }
 import ./bookmark { PageForm, ProgressBar }
-import ./break_forms { BreakNotice }
+import ./break_forms { BreakNotices }
 import ./cover { Cover }
 import ./how_it_works { HowItWorks }
 import ./layout { Shell }
@@ -13,6 +14,7 @@ import ./words
 view ShelfScreen() at "/" in Shell {
   live entries = await Server.shelf.list()
   live partnerships = await Server.partners.list()
+  live today = await Server.shelf.current_date()
   live put_away = @partnerships.filter(it => not @entries.any(entry => entry.book_id == it.book_id))
 
   <title>"My shelf"</title>
@@ -32,6 +34,7 @@ view ShelfScreen() at "/" in Shell {
       <ShelfCard
         entry={entry}
         partnerships={@partnerships.filter(it => it.book_id == entry.book_id)}
+        today={@today}
       />
     }
   </ul>
@@ -52,7 +55,7 @@ view PutAwayNotes(partnerships: List<Partnership>) {
   </section>
 }
 
-view ShelfCard(entry: ShelfEntry, partnerships: List<Partnership>) {
+view ShelfCard(entry: ShelfEntry, partnerships: List<Partnership>, today: Date) {
   <li class="card stack">
     <div class="with-cover">
       <Cover book={entry.book}/>
@@ -65,7 +68,7 @@ view ShelfCard(entry: ShelfEntry, partnerships: List<Partnership>) {
         <p class="outlook">{words.outlook(entry.outlook)}</p>
       </div>
     </div>
-    if entry.current_break is some(current) { <BreakNotice entry={entry} current={current}/> }
+    <BreakNotices entry={entry} today={today}/>
     if not entry.position.is_the_end() {
       <PageForm book_id={entry.book_id} title={entry.book.title} position={entry.position}/>
     }
