@@ -50,12 +50,14 @@ view BreakDialog(book_id: Text, today: Date, on.close) {
 pub view BreakNotices(entry: ShelfEntry, today: Date) {
   if entry.current_break is some(current) { <OnABreak entry={entry} current={current}/> }
   if entry.is_quiet {
-    <div class="alert warning quiet">
-      <strong>"You've gone quiet"</strong>
-      <p>
-        "You have no estimate, and aren't offered as a partner. Update your page, or record the days that you were away as a break."
-      </p>
-      <div><RecordBreakButton class="small" entry={entry} today={today}/></div>
+    <div class="alert warning">
+      <div>
+        <strong>"You've gone quiet"</strong>
+        <p>
+          "You have no estimate, and aren't offered as a partner. Update your page, or record the days that you were away as a break."
+        </p>
+        <RecordBreakButton class="small" entry={entry} today={today}/>
+      </div>
     </div>
   }
 }
@@ -67,7 +69,7 @@ view OnABreak(entry: ShelfEntry, current: Break) {
     <div class="row">
       <strong>{words.on_break(current)}</strong>
       <button
-        class="small end"
+        class="small"
         aria-label="I'm back to {entry.book.title}"
         on.click={await Server.breaks.end(entry.book_id, @decision.seen)}
       >

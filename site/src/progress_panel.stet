@@ -19,12 +19,14 @@ pub view ProgressPanel(entry: ShelfEntry, diary: List<DiaryEntry>, today: Date) 
         <h2>"Your progress"</h2>
         <p>"{words.format_name(entry.format)}, started {locale.date(entry.started_on)}"</p>
       </hgroup>
-      <button class="ghost small end" on.click={@is_editing = true}>"Change edition"</button>
-      // A quiet reader has this button in their notice.
-      if not entry.position.is_the_end() and not entry.is_quiet {
-        <RecordBreakButton class="ghost small" entry={entry} today={today}/>
-      }
-      <RemoveButton entry={entry}/>
+      <div class="row end">
+        <button class="ghost small" on.click={@is_editing = true}>"Change edition"</button>
+        // A quiet reader has this button in their notice.
+        if not entry.position.is_the_end() and not entry.is_quiet {
+          <RecordBreakButton class="ghost small" entry={entry} today={today}/>
+        }
+        <RemoveButton entry={entry}/>
+      </div>
     </header>
     <BreakNotices entry={entry} today={today}/>
     <div class="columns">

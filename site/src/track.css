@@ -21,7 +21,8 @@
 
 .pin.closed { background: var(--ink); color: var(--card) }
 .pin :global(svg) { width: 0.7rem; height: 0.7rem; rotate: -45deg }
-.caption { margin-top: 0.4rem; row-gap: 0; font-size: 0.9rem }
+.caption { margin-top: 0.4rem; gap: 0 1rem; font-size: 0.9rem }
+.caption :global(small) { font-size: inherit }
 .caption strong { color: var(--ink) }
 
 @media (min-width: 40rem) {
