@@ -6,12 +6,14 @@ import server/two_worlds
 import ../share/position { place }
 import ./account { joined, mailed_code, signed_in }
 import ./books
+import ./breaks { take_break }
 import ./catalog { listed }
-import ./main { play }
+import ./main { play, skip_to }
 import ./notes
 import ./partners { Couple, Rebuff, ann_and_bo_agree, ann_rebuffs_bo, invitation }
 import ./people { id_of, invited }
-import ./reading { Format }
+import ./reading { Format, february, march }
+import ./reading_break { Break }
 import ./shelf { Edition, edition_change, paperback, reader_of }
 import ./reset
 
@@ -220,6 +222,51 @@ test "a reader who was turned away can't tell the other's progress, though she's
   })
 }
 
+test "a reader who was left can't tell the other's break, or when she last read" with scenarios {
+  set_time_limit(5m)
+  two_worlds.run(play, worlds => {
+    Couple { ann, bo, emma, pairing_id } = ann_and_bo_agree()
+    _ = ann.send(Server.notes.pin(pairing_id, 300, 105, "A twist!"))
+    ann.send(Server.partners.leave(pairing_id))
+    skip_to(march(2))
+    _ = worlds.secretly(owner: ann, outsiders: [copy bo], () => {
+      for page in [101, 100] { ann.send(Server.shelf.turn_to(emma, 300, page)) }
+      ann.post_call(Server.breaks.record(emma, Break {
+        first_day: march(2),
+        return_day: march(15),
+      }))
+    })
+
+    expect invitation(bo, emma, "ann") fails _
+    make_every_move_with_cy(bo, emma)
+    try_a_break(bo, emma)
+    switch_edition(bo, emma, 400, 600)
+    use_a_reset_link(bo)
+  })
+}
+
+test "not even a partner can tell when a past break was" with scenarios {
+  set_time_limit(10m)
+  two_worlds.run(play, worlds => {
+    Couple { ann, bo, emma, .. } = ann_and_bo_agree()
+    outsiders = [copy bo, reader_of(emma, "Di", 100, 300)]
+    past = [20, 24].map(day => Break { first_day: february(day), return_day: february(day + 3) })
+    _ = worlds.secretly_either(
+      owner: ann,
+      outsiders: outsiders,
+      () => ann.post_call(Server.breaks.record(emma, past[0])),
+      () => ann.post_call(Server.breaks.record(emma, past[1])),
+    )
+
+    make_every_move_with_cy(bo, emma)
+    for outsider in outsiders {
+      try_a_break(outsider, emma)
+      switch_edition(outsider, emma, 400, 600)
+      use_a_reset_link(outsider)
+    }
+  })
+}
+
 test "nobody outside a pair can tell that it has a note, even its author's other partner"
     with scenarios {
   set_time_limit(10m)
@@ -229,7 +276,7 @@ test "nobody outside a pair can tell that it has a note, even its author's other
     with_cy = invitation(cy, emma, "ann")
     ann.send(Server.partners.accept(with_cy))
     _ = ann.send(Server.notes.pin(with_cy, 300, 50, "Just for Cy"))
-    outsiders = [cy, signed_in("admin")]
+    outsiders = [copy cy, signed_in("admin")]
     pinned = worlds.secretly(
       owner: ann,
       outsiders: outsiders,
@@ -243,6 +290,10 @@ test "nobody outside a pair can tell that it has a note, even its author's other
       switch_edition(outsider, emma, 600, 600)
       use_a_reset_link(outsider)
     }
+
+    persuasion = listed("Persuasion")
+    cy.send(Server.shelf.start(persuasion, paperback(10, 200)))
+    try_a_break(cy, persuasion)
   })
 }
 
@@ -270,7 +321,7 @@ test "nothing that a partner one page short can do tells them what a note says" 
   })
 }
 
-// two_worlds can't make up the arguments for the next four, so the outsiders send them by hand.
+// two_worlds can't make up the arguments for the next five, so the outsiders send them by hand.
 
 fn make_every_move_with_cy(bo: TestClient, book_id: Str) {
   cy = reader_of(book_id, "Cy", 100, 300)
@@ -282,6 +333,17 @@ fn make_every_move_with_cy(bo: TestClient, book_id: Str) {
   bo.send(Server.partners.leave(id))
   bo.send(Server.partners.cancel(invitation(bo, book_id, "cy")))
   bo.send(Server.partners.decline(invitation(cy, book_id, "bo")))
+}
+
+fn try_a_break(reader: TestClient, book_id: Str) {
+  take_break(reader, book_id, february(20), none)
+  reader.send(Server.breaks.end(book_id, Seen.of(Break {
+    first_day: february(20),
+    return_day: none,
+  })))
+
+  entry = reader.send(Server.shelf.find(book_id)) else panic("they have the book")
+  reader.send(Server.breaks.delete(book_id, february(20), Seen.of(entry.breaks[0])))
 }
 
 // These compare a guess with the saved text, so their refusals could confirm it.
@@ -332,6 +394,14 @@ fn set_up_users(name: Str) -> Customer {
   leaver.send(Server.shelf.set_looking(book_id, false))
   company = gather_company(user, name, book_id)
   try_each_format(user, book_id)
+  try_a_break(user, book_id)
+
+  // Each user's break has its own return day, so that the test can tell whose it's looking at.
+  take_break(user, book_id, march(1), march(name.size))
+
+  // A start only works once, and the test may not get to try it as someone who has signed out.
+  expect signed_out.send(Server.shelf.start(book_id, paperback(100, 300))) fails e
+    and e.kind is :signed_out
   Customer {
     people: company,
     staff: [copy admin, copy clerk],
