@@ -5,7 +5,7 @@ import server/private_rows { Private }
 import ./note { Note, NoteText }
 import ./pairing { Pairing }
 import ./reading { Progress, has_stopped_reading }
-import ./reading_break { Break }
+import ./reading_break { is_ended_on }
 import ./state { State }
 
 // ## Progress
@@ -16,8 +16,7 @@ pub spec fn is_on_page(db: State, reader_id: Str, book_id: Str, page: Int, pages
     and saved.position.pages == pages
 }
 
-// If `is_back`, today has become the return day of the reader's current break, or that's gone if it
-// began today. Their breaks are otherwise as they were.
+// Whether the reader's current break has ended today if `is_back`, and else no break has changed.
 pub spec fn ends_break_if(
   is_back: Bool,
   before: State,
@@ -28,16 +27,7 @@ pub spec fn ends_break_if(
 ) -> Bool {
   was = before.readings.row((reader_id, book_id)) else return false
   saved = after.readings.row((reader_id, book_id)) else return false
-  if not is_back { return saved.breaks == was.breaks }
-  not saved.breaks.any(it => it.covers(today.day_number()))
-    and saved.breaks.all(it => was.breaks.any(earlier => earlier.first_day == it.first_day))
-    and every it in was.breaks {
-      if not it.covers(today.day_number()) {
-        saved.breaks.has(it)
-      } else {
-        it.first_day == today or saved.breaks.has(Break { ..it, return_day: today })
-      }
-    }
+  if is_back { is_ended_on(was.breaks, saved.breaks, today) } else { saved.breaks == was.breaks }
 }
 
 // Your progress in a book is shown only to you, to your partners in it, to those who have your

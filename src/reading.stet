@@ -132,6 +132,12 @@ data Pace { pages: Int, days: Int }
 
 // Returns none until there's a page and a day to measure.
 fn Reading.pace(self, today: Date) -> Pace? {
+  spec days_so_far = reading_days(self, @started_on, today)
+  claim (result is not none) == (@position.page > @starting_page and days_so_far > 0)
+  claim if result is some(it) {
+    it.pages == @position.page - @starting_page and it.days == days_so_far
+  }
+
   pages = @position.page - @starting_page
   days = reading_break.days_outside(@breaks, @started_on.day_number(), today.day_number())
   if pages > 0 and days > 0 { Pace { pages, days } } else { none }
@@ -162,4 +168,7 @@ pub proof fn a_break_costs_no_pace(reading: Reading, taken: Break, day: Date) {
   require reading.breaks.has(taken)
   require taken.covers(day.day_number()) or taken.return_day == day
   claim reading.pace(day) == reading.pace(taken.first_day)
+
+  // Nor does a reader go quiet during one.
+  claim reading.is_quiet(day) == reading.is_quiet(taken.first_day)
 }

@@ -41,14 +41,54 @@ fn are_in_order(breaks: [Break]) -> Bool {
 pub fn days_outside(breaks: Breaks, first: DayNumber, end: DayNumber) -> Int {
   claim result == range_list(first, end).count(day => not breaks.any(it => it.covers(day)))
 
-  days_from(first, end) - breaks.sum(it => days_from(max(first, it.start()), min(end, it.end())))
+  proof counted_day_by_day(breaks, first, end)
+  days_from(first, end) - breaks.sum(it => it.days_within(first, end))
 }
 
 // Makes `today` the return day of the break that covers it, or drops one that began today.
 pub fn ended_on(breaks: Breaks, today: Date) -> Breaks {
+  claim is_ended_on(breaks, result, today)
+
   breaks.filter(it => it.first_day != today).map(it => {
     if it.covers(today.day_number()) { Break { ..it, return_day: today } } else { it }
   })
 }
 
+fn Break.days_within(self, first: DayNumber, end: DayNumber) -> Int {
+  days_from(max(first, @start()), min(end, @end()))
+}
+
 fn days_from(first: Int, end: Int) -> Int { max(end - first, 0) }
+
+// Whether today has become the return day of the break that covered it, or that's gone if it began
+// today. The other breaks are as they were.
+pub spec fn is_ended_on(before: [Break], after: [Break], today: Date) -> Bool {
+  every it: Break {
+    after.has(it)
+      == ((before.has(it) and not it.covers(today.day_number()))
+        or (it.return_day == today
+          and it.first_day != today
+          and before.any(was => was.first_day == it.first_day and was.covers(today.day_number()))))
+  }
+}
+
+// The last day adds one to the sum just if it's in a break, since it can't be in two.
+proof fn counted_day_by_day(breaks: Breaks, first: DayNumber, end: DayNumber) {
+  claim days_from(first, end) - breaks.sum(it => it.days_within(first, end))
+    == range_list(first, end).count(day => not breaks.any(it => it.covers(day)))
+  decreases max(end - first, 0)
+
+  if end <= first {
+    sum_same(breaks, it => it.days_within(first, end), _ => 0)
+    return
+  }
+
+  last = end - 1
+  counted_day_by_day(breaks, first, last)
+  prove range_list(first, end) == range_list(first, last) + [last]
+  if breaks.find_where(it => it.covers(last)) is some(at) {
+    sum_differs_at(breaks, at, it => it.days_within(first, end), it => it.days_within(first, last))
+  } else {
+    sum_same(breaks, it => it.days_within(first, end), it => it.days_within(first, last))
+  }
+}

@@ -117,9 +117,11 @@ export mutation start(
     db.readings.row((user.id, book_id))?.is_looking == is_looking
   }
 
-  claim if succeeds {
-    db.readings.row((user.id, book_id))?.starting_page
-      == (if edition.started_on == calendar.today(now, zone) { edition.page } else { 0 })
+  claim if succeeds and db.readings.row((user.id, book_id)) is some(saved) {
+    spec day = calendar.today(now, zone)
+    saved.starting_page == (if edition.started_on == day { edition.page } else { 0 })
+      and saved.moved_on == day
+      and saved.breaks.is_empty()
   }
 
   claim db.readings.differs_only_at(old db.readings, (user.id, book_id))
@@ -161,6 +163,9 @@ export mutation turn_to(
   // A reader can turn to any page of their edition, and that's the page that's saved.
   claim succeeds == (was?.position.pages == pages and page <= pages)
   claim if succeeds { promises.is_on_page(db, user.id, book_id, page, pages) }
+  claim if succeeds {
+    dates_any_move(old db, db, user.id, book_id, calendar.today(now, zone))
+  }
 
   // A later page ends their break, as does the last.
   claim if succeeds and was is some(earlier) {
@@ -176,13 +181,11 @@ export mutation turn_to(
 
   today = calendar.today(now, zone)
   reading = access.own_reading(db, user, book_id)
-  moved = reading.moved_to(position_in(reading, page, pages), today)
-  save(
-    edit db,
-    user,
-    book_id,
-    if page > reading.position.page { moved.resumed(today) } else { moved },
-  )
+  var moved = reading.moved_to(position_in(reading, page, pages), today)
+
+  // A later page ends a break. If it's the last, the move has done that.
+  if reading.position.page < page < pages { moved = moved.resumed(today) }
+  save(edit db, user, book_id, moved)
 }
 
 export mutation change_edition(
@@ -202,6 +205,7 @@ export mutation change_edition(
       and is_starting_page_for(asked, earlier, result.starting_page)
       and is_possible(edition_in(result), calendar.today(now, zone))
       and has_edition(db, user.id, book_id, edition_in(result))
+      and dates_any_move(old db, db, user.id, book_id, calendar.today(now, zone))
       and db.readings.row((user.id, book_id))?.starting_page == result.starting_page
   }
 
@@ -212,6 +216,7 @@ export mutation change_edition(
 
   claim db.readings.row((user.id, book_id))?.is_looking == was?.is_looking
   claim db.readings.differs_only_at(old db.readings, (user.id, book_id))
+  claim identical(db, State { ..old db, readings: db.readings, diary: db.diary })
 
   today = calendar.today(now, zone)
   reading = access.own_reading(db, user, book_id)
@@ -319,6 +324,21 @@ spec fn is_own(db: State, user_id: Str, entry: ShelfEntry, today: Date) -> Bool 
     and entry.breaks == saved.breaks
     and entry.outlook == saved.outlook(today)
     and entry.is_quiet == saved.is_quiet(today)
+}
+
+// Whether the reader last read today if their fraction has changed, and else on the same day as
+// before.
+spec fn dates_any_move(
+  before: State,
+  after: State,
+  reader_id: Str,
+  book_id: Str,
+  today: Date,
+) -> Bool {
+  was = before.readings.row((reader_id, book_id)) else return false
+  saved = after.readings.row((reader_id, book_id)) else return false
+  has_moved = was.position.page * saved.position.pages != saved.position.page * was.position.pages
+  saved.moved_on == if has_moved { today } else { was.moved_on }
 }
 
 spec fn edition_in(it: Correction) -> Edition {
