@@ -159,6 +159,8 @@ spec fn has_gone_quiet(reading: Reading, today: Date) -> Bool {
 }
 
 pub spec fn has_stopped_reading(reading: Reading, today: Date) -> Bool {
+  opaque
+
   has_gone_quiet(reading, today)
     or reading.breaks.any(it => it.covers(today.day_number()) and it.return_day is none)
 }
@@ -171,4 +173,21 @@ pub proof fn a_break_costs_no_pace(reading: Reading, taken: Break, day: Date) {
 
   // Nor does a reader go quiet during one.
   claim reading.is_quiet(day) == reading.is_quiet(taken.first_day)
+
+  a_break_has_no_reading_day(reading, taken, reading.started_on, day)
+  a_break_has_no_reading_day(reading, taken, reading.moved_on, day)
+}
+
+proof fn a_break_has_no_reading_day(reading: Reading, taken: Break, since: Date, day: Date) {
+  require reading.breaks.has(taken)
+  require taken.covers(day.day_number()) or taken.return_day == day
+  claim reading_days(reading, since, day) == reading_days(reading, since, taken.first_day)
+
+  first = max(since.day_number(), reading.started_on.day_number())
+  reading_break.covered_days_add_none(
+    reading.breaks,
+    first,
+    taken.first_day.day_number(),
+    day.day_number(),
+  )
 }

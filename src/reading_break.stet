@@ -92,3 +92,14 @@ proof fn counted_day_by_day(breaks: Breaks, first: DayNumber, end: DayNumber) {
     sum_same(breaks, it => it.days_within(first, end), it => it.days_within(first, last))
   }
 }
+
+pub proof fn covered_days_add_none(breaks: [Break], first: Int, middle: Int, end: Int) {
+  require middle <= end and every day in middle..end { breaks.any(it => it.covers(day)) }
+  claim range_list(first, end).count(day => not breaks.any(it => it.covers(day)))
+    == range_list(first, middle).count(day => not breaks.any(it => it.covers(day)))
+  decreases end - middle
+
+  if end <= max(first, middle) { return }
+  covered_days_add_none(breaks, first, middle, end - 1)
+  prove range_list(first, end) == range_list(first, end - 1) + [end - 1]
+}

@@ -77,6 +77,15 @@ export query for_book(user: User, db: State, now: Now, zone: ServerZone, book_id
         and not promises.has_turned_away(db, user.id, book_id, id))
   }
 
+  prove every it in welcome {
+    gap(db, day, book_id, user.id, it.id)
+      == if it.progress.outlook is :due(date) {
+        some(date.day_number() - my_date.day_number())
+      } else {
+        none
+      }
+  }
+
   suggested = matching.suggest(my_date, welcome)
   others = candidates.filter(other => not suggested.any(it => it.candidate.id == other.id))
   Company { suggested, others }
