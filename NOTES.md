@@ -1,7 +1,7 @@
 # Notes
 
 ## Open questions
-There are none.
+- Should an author be told that a note was read by a former partner whose progress is hidden from them? The ticket gives every note a label, but "Read by Bo on Mar 3" says how far Bo had got by that day, and that he still has the book. The rules about who sees progress outrank it, so for now such a note has no label, unless it was read while the author could see that progress. It doesn't say "Not read yet", which might be false.
 
 ## Rules that always hold
 ### Who may see and do what
@@ -42,6 +42,8 @@ There are none.
 - Only its author can reword or delete a note, and it never moves from where it was pinned.
 - A note and its text are saved and deleted together.
 - Only the reader that a note was left for can mark it as read, once they've reached it. Only rewording makes it unread again.
+- A note says "Read" only if its reader has been shown its present words.
+- Nothing that its author does can mark a note as read, or change the day on which it was.
 
 ## Other rules
 - Pace is the pages past the reader's starting page, divided by their reading days: those from their starting day through yesterday that no break covers. It's measurable once there's one of each. So the date of someone who stops reading slips later until they're quiet, and is never in the past.
@@ -52,6 +54,7 @@ There are none.
 - Breaks can be deleted, even in a finished book. If the starting day is moved past a break's first day, the break stays listed, and only its days from the starting day on count.
 - A reader last read on the day that their fraction last changed, even backward, or else the day that they added the book. Others get that day only while the book is unfinished and past page 0.
 - An unfinished reader is quiet once 14 reading days have passed, counting from their last-read day. Days before the starting day aren't reading days. A break from today, or "I'm back", doesn't end a quiet spell, though a break that covers enough of its days does.
+- The form for a break starts with today and no return day. From the quiet notice, it has the days that were missed instead: from the day after the last-read day, or the starting day if that's later, returning today. That's unless they'd overlap one of the reader's breaks.
 - A reader who is quiet, or on a break with no return day, still sees their own pace and their chart so far. They can invite others, and their switch, partnerships, waiting invitations and notes carry on.
 - "Today" is the library's, which is the server's time zone.
 - The app believes the page that a reader gives. One who lies spoils the book only for themselves.
@@ -73,6 +76,9 @@ There are none.
 - A note can be pinned to any page from 1 to the last, even ahead of its author. It keeps its fraction if they change editions.
 - A reply is pinned at exactly its note's fraction, and only an open note can be answered.
 - A partner's note is new from when it opens until you visit your notes with them, and again if it's reworded.
+- Each note or reply that you wrote has a label, and those left for you have none. It's "Read by Bo on Mar 3, 2027" once it has stopped being new for Bo, even if he then goes back. Otherwise it's "Still sealed for Bo" while he hasn't reached it, and else "Not read yet".
+- The day on a label is the library's, when the note stopped being new. Rewording starts it over, and later visits and saving the same words don't. A note that was read before days were kept says "Read by Bo".
+- While you may not see a former partner's progress, a note of yours keeps its "Read" label if you could see that progress when they read it. The rest have no label until you can see it again. That includes any that were read before days were kept, since nothing says whether that was before you parted.
 - Updating your page, changing editions or starting a book again asks first if the leap is over a quarter of the book and you have sealed notes in it.
 - If your page count changes while you're typing a page or a note, that form starts over, and the note's text is quoted for you to copy.
 - An edition has 1 to 99,999 pages, and a note has up to 2,000 characters.
