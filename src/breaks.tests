@@ -7,7 +7,7 @@ import ./books
 import ./catalog { listed }
 import ./main { play, skip_to }
 import ./notes
-import ./partners { invitation }
+import ./partners { Couple, ann_and_bo_agree, invitation }
 import ./reading { april, february, march }
 import ./shelf { Edition, edition_change, only_entry, paperback, reader_of }
 import ./suggestions { suggested_to }
@@ -357,6 +357,32 @@ test "a quiet reader is hidden until she records a break or reads on" with scena
     tab.click("Update your page in Emma")
     expect tab.texts(css(".stats dd")) == ["Apr 20, 2027", "5"]
     expect offered_to(cy, emma) == ["Ann", "Bo"]
+  })
+}
+
+// Opens the form for a break, and returns the two days that it has.
+fn suggested_days(tab: BrowserTab) -> (Text, Text) {
+  tab.click("Record a break from Emma")
+  (tab.value("First day"), tab.value("Return day (optional)"))
+}
+
+test "the quiet notice's form has the days that were missed, unless they overlap a break"
+    with scenarios, test_tabs {
+  play(() => {
+    Couple { ann, bo, emma, .. } = ann_and_bo_agree()
+    skip_to(march(5))
+    take_break(bo, emma, march(5), march(7))
+    skip_to(march(20))
+    address: Text = if each(true, false) { "/" } else { "/books/{emma}" }
+    (hers, his) = (ann.open_tab(address), bo.open_tab(address))
+    expect his.is_visible("You've gone quiet") and suggested_days(his) == ("2027-03-20", "")
+    expect suggested_days(hers) == ("2027-03-02", "2027-03-20")
+    hers.click("Save break")
+    expect not hers.is_visible("You've gone quiet") and hers.screen().contains("Apr 11, 2027")
+    expect breaks_of(ann) == [(march(2), march(20))]
+
+    hers.visit("/books/{emma}")
+    expect suggested_days(hers) == ("2027-03-20", "")
   })
 }
 

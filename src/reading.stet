@@ -57,6 +57,14 @@ pub fn Reading.is_quiet(self, today: Date) -> Bool {
     and reading_break.days_outside(@breaks, since, today.day_number()) >= days_until_quiet
 }
 
+// The break that would cover the days that a quiet reader has missed, unless it overlaps another.
+pub fn Reading.missed_days(self, today: Date) -> Break? {
+  if not @is_quiet(today) { return none }
+  first = max(@moved_on.day_number() + 1, @started_on.day_number())
+  missed = Break { first_day: Date.from_day_number(first), return_day: today }
+  if @breaks.any(it => it.overlaps(missed)) { none } else { missed }
+}
+
 pub fn Reading.current_break(self, today: Date) -> Break? {
   @breaks.first_where(it => it.covers(today.day_number()))
 }

@@ -79,6 +79,22 @@ test "a break that begins once a reader is quiet gives them no date" {
   expect with_break(march(17), march(30)).outlook(march(29)) == :no_pace
 }
 
+test "the missed days begin after the last-read day, or on the starting day if that's later" {
+  (started_on, first_day) = each((1, 4), (3, 4), (4, 4), (5, 5))
+  reading = Reading { ..since_march_1(place(each(0, 100), 300)), started_on: march(started_on) }
+  expect reading.missed_days(march(20))
+    == Break { first_day: march(first_day), return_day: march(20) }
+  expect reading.missed_days(march(16)) is none
+}
+
+test "the missed days aren't offered if they overlap a break, though they may touch one" {
+  missed = Break { first_day: march(4), return_day: march(20) }
+  expect with_break(march(2), march(4)).missed_days(march(20)) == missed
+  expect with_break(march(20), none).missed_days(march(20)) == missed
+  expect with_break(march(2), march(5)).missed_days(march(20)) is none
+  expect with_break(march(19), none).missed_days(march(20)) is none
+}
+
 test "a move either way ends a quiet spell, and the same place in another edition doesn't" {
   page = each(199, 200, 201)
   moved = since_march_1(place(100, 300)).moved_to(place(page, 600), march(20))

@@ -25,6 +25,7 @@ pub data ShelfEntry {
   breaks: List<Break>,
   current_break: Break?,
   is_quiet: Bool,
+  missed_days: Break?,
 }
 
 pub data DiaryEntry { day: Date, position: Position }
@@ -95,6 +96,7 @@ fn shown(db: State, book_id: Str, reading: Reading, today: Date) -> ShelfEntry {
     breaks: reading.breaks,
     current_break: reading.current_break(today),
     is_quiet: reading.is_quiet(today),
+    missed_days: reading.missed_days(today),
   }
 }
 

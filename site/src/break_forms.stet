@@ -17,13 +17,14 @@ pub view RecordBreakButton(entry: ShelfEntry, today: Date, ...button) {
     "Record a break"
   </button>
   if @is_open {
-    <BreakDialog book_id={entry.book_id} today={today} on.close={@is_open = false}/>
+    suggested = entry.missed_days else Break { first_day: today, return_day: none }
+    <BreakDialog book_id={entry.book_id} suggested={suggested} on.close={@is_open = false}/>
   }
 }
 
-view BreakDialog(book_id: Text, today: Date, on.close) {
+view BreakDialog(book_id: Text, suggested: Break, on.close) {
   <dialog.Dialog aria-label="Your break" on.close={on.close()}>
-    // allow(unchecked-edit): Today's date is only a suggestion for a new break.
+    // allow(unchecked-edit): These days are only a suggestion for a new break.
     <form
       on.submit={
         await Server.breaks.record(book_id, form)
@@ -32,8 +33,8 @@ view BreakDialog(book_id: Text, today: Date, on.close) {
     >
       <h2>"Your break"</h2>
       <div class="field-pairs">
-        <Field label="First day" name="first_day" type="date" value={today} required/>
-        <Field label="Return day (optional)" name="return_day" type="date"/>
+        <Field label="First day" name="first_day" type="date" value={suggested.first_day} required/>
+        <Field label="Return day (optional)" name="return_day" type="date" value={suggested.return_day}/>
       </div>
       <p class="muted">
         "The days before your return won't count against your pace, even if they've already passed. With no return day, you have no estimate and aren't offered as a partner until you're back."
