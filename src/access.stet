@@ -35,15 +35,24 @@ pub fn own_diary(db: State, user: User, book_id: Str) -> List<(Date, Position)> 
   db.diary.all().under((user.id, book_id)).to_list().map(((key, day)) => (key.2, day.position))
 }
 
-// The reading of the pairing's other reader, if they share it with the user. Sending an invitation
-// shares the sender's progress, but gives them no right to the other's.
+// The reading of the pairing's other reader, if they share it with the user.
 pub fn their_reading(db: State, user: User, shared: Pairing, today: Date) -> Reading? {
-  other_id = shared.other_than(user.id)
-  if has_turned_away(db, other_id, shared.book_id, user.id) { return none }
-  is_offered = shared.stage == :agreed or has_invitation(db, user, shared)
-  may_see = (shared.includes(user.id) and is_offered)
-    or is_available_to(db, user, shared.book_id, other_id, today)
-  if may_see { db.readings.get((other_id, shared.book_id)) } else { none }
+  if not may_see_other(db, user.id, shared, today) { return none }
+  db.readings.get((shared.other_than(user.id), shared.book_id))
+}
+
+// Whether the pairing's other reader may see the user's progress.
+pub fn is_in_sight(db: State, user: User, shared: Pairing, today: Date) -> Bool {
+  may_see_other(db, shared.other_than(user.id), shared, today)
+}
+
+// Sending an invitation shares the sender's progress, but gives them no right to the other's.
+fn may_see_other(db: State, viewer_id: Str, shared: Pairing, today: Date) -> Bool {
+  other_id = shared.other_than(viewer_id)
+  if has_turned_away(db, other_id, shared.book_id, viewer_id) { return false }
+  is_offered = shared.stage == :agreed or is_invited(db, viewer_id, shared)
+  (shared.includes(viewer_id) and is_offered)
+    or is_available_to(db, viewer_id, shared.book_id, other_id, today)
 }
 
 // ## Partners
@@ -70,8 +79,12 @@ pub fn pairing_with(db: State, user: User, book_id: Str, reader_id: Str) -> (Tex
 // Whether the user has an invitation to answer in one of their pairings. While its sender is
 // disabled, it waits unseen.
 pub fn has_invitation(db: State, user: User, shared: Pairing) -> Bool {
+  is_invited(db, user.id, shared)
+}
+
+fn is_invited(db: State, reader_id: Str, shared: Pairing) -> Bool {
   shared.stage == :invited
-    and shared.moved_by != user.id
+    and shared.moved_by != reader_id
     and not db.disabled_since.has(shared.moved_by)
 }
 
@@ -120,7 +133,7 @@ pub fn readers_to_invite(
 pub fn may_invite(db: State, user: User, book_id: Str, reader_id: Str, today: Date) -> Bool {
   claim result == promises.may_invite(db, user.id, book_id, reader_id, today)
 
-  if not is_available_to(db, user, book_id, reader_id, today) { return false }
+  if not is_available_to(db, user.id, book_id, reader_id, today) { return false }
   (_, earlier) = pairing_with(db, user, book_id, reader_id) else return true
   earlier.may_move(user.id, :invited)
 }
@@ -133,9 +146,9 @@ pub fn has_turned_away(db: State, one_id: Str, book_id: Str, other_id: Str) -> B
   shared.stage is :declined | :ended and shared.moved_by == one_id
 }
 
-fn is_available_to(db: State, user: User, book_id: Str, reader_id: Str, today: Date) -> Bool {
-  reader_id != user.id
-    and db.readings.has((user.id, book_id))
+fn is_available_to(db: State, viewer_id: Str, book_id: Str, reader_id: Str, today: Date) -> Bool {
+  reader_id != viewer_id
+    and db.readings.has((viewer_id, book_id))
     and is_available(db, book_id, reader_id, today)
 }
 

@@ -78,7 +78,7 @@ pub fn keeps_notes_in_place(before: State, after: State, user_id: Str) -> Bool {
   after.notes.all_changes(before.notes, (_, old_note, new_note) => {
     previous = old_note else return true
     next = new_note else return previous.author_id == user_id
-    next == Note { ..previous, is_read: next.is_read, version: next.version }
+    next == Note { ..previous, is_read: next.is_read, receipt: next.receipt, version: next.version }
   })
 }
 
@@ -107,6 +107,14 @@ fn has_reached_as_partner(db: State, user_id: Str, note: Note) -> Bool {
   user_id != note.author_id
     and shared.includes(user_id)
     and theirs.position.has_reached(note.position)
+}
+
+// A note that isn't read has no receipt, so only the change that marks one can give it a day.
+pub fn keeps_receipts(before: State, after: State) -> Bool {
+  after.notes.all_changes(before.notes, (_, old_note, new_note) => {
+    (some(previous), some(next)) = (old_note, new_note) else return true
+    not (previous.is_read and next.is_read) or next.receipt == previous.receipt
+  })
 }
 
 // Its version changes just then too. `writes_only_as_a_partner` says who may reword it.

@@ -1,4 +1,5 @@
 // A note in the margin. Its text is saved apart from it, where only access.stet can read it.
+import time { Date }
 import ../share/position { Position }
 
 pub type NoteText = Text
@@ -9,8 +10,13 @@ pub type NoteText = Text
 pub const max_notes_in_pairing = 1_000
 pub const max_notes_a_day = 500
 
+// The library's day on which a note was first seen in its present words, and whether its author
+// could see the reader's progress just then.
+pub data Receipt { day: Date, was_in_sight: Bool }
+
 // `position` has its own page count, so a note stays in place when its author changes editions.
 // `is_read` is whether their partner has seen its text, and `version` goes up with each rewording.
+// A note that was read before there were receipts has none.
 pub data Note {
   pairing_id: Text,
   author_id: Text,
@@ -18,4 +24,5 @@ pub data Note {
   written_at: Moment,
   is_read: Bool = false,
   version: Int = 0,
-}
+  receipt: Receipt? = none,
+} where is_read or receipt is none

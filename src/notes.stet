@@ -1,11 +1,12 @@
 // The notes that partners leave each other.
 import calls { Edit, Seen }
 import time
-import server/backend { Tx, User }
+import server/backend { Now, ServerZone, Tx, User }
 import server/private_rows { Private }
 import ../share/position { PageCount, PageNumber, Position }
 import ./access
-import ./note { Note, NoteText, max_notes_a_day, max_notes_in_pairing }
+import ./calendar
+import ./note { Note, NoteText, Receipt, max_notes_a_day, max_notes_in_pairing }
 import ./promises
 import ./shelf
 import ./state { State }
@@ -142,7 +143,7 @@ export mutation reword(
   _ = access.pairing_to_write_in(db, user, note.pairing_id)
   text = change.over(old_text)
   if text != old_text {
-    db.notes.put(note_id, Note { ..note, is_read: false, version: note.version + 1 })
+    db.notes.put(note_id, Note { ..note, is_read: false, receipt: none, version: note.version + 1 })
     db.note_texts.put(note_id, Private(user.id, text))
   }
 
@@ -165,7 +166,14 @@ export mutation delete(user: User, edit db: State, note_id: Text, seen: Seen<Not
 pub data Wording { note_id: Text, version: Int }
 
 // The page names what it has shown, since notes may have come, opened or been reworded meanwhile.
-export mutation mark_read(user: User, edit db: State, pairing_id: Text, wordings: List<Wording>) {
+export mutation mark_read(
+  user: User,
+  edit db: State,
+  now: Now,
+  zone: ServerZone,
+  pairing_id: Text,
+  wordings: List<Wording>,
+) {
   // No note is added or deleted.
   claim every id: Text {
     (db.notes.row(id) is none) == ((old db).notes.row(id) is none)
@@ -179,11 +187,17 @@ export mutation mark_read(user: User, edit db: State, pairing_id: Text, wordings
     }
   }
 
+  today = calendar.today(now, zone)
+  was_in_sight = access.is_in_sight(db, user, access.pairing(db, user, pairing_id), today)
   shown = Set.of(wordings)
   for (id, note) in access.notes(db, user, pairing_id) {
     if shown.has(Wording { note_id: id, version: note.version })
         and access.is_new_to(db, user, note) {
-      _ = db.notes.update(id, saved => { saved.is_read = true })
+      db.notes.put(id, Note {
+        ..note,
+        is_read: true,
+        receipt: Receipt { day: today, was_in_sight },
+      })
     }
   }
 }

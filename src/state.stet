@@ -191,6 +191,12 @@ pub State is saved_state.Stored {
     )
     proved require kept_unread
 
+    kept_receipts = tx.keeps_rule(
+      "a note keeps its receipt for as long as it's read",
+      changes.keeps_receipts(before, after),
+    )
+    proved require kept_receipts
+
     kept_texts = tx.keeps_rule(
       "a note and its text are saved and deleted together",
       changes.keeps_texts_with_notes(before, after),

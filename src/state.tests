@@ -2,6 +2,7 @@
 // would notice if a rule were weakened or removed.
 import ../share/position { place }
 import ./book { BookDetails }
+import ./note { Receipt }
 import ./pairing { Stage }
 import ./reading { march }
 
@@ -26,8 +27,13 @@ fn note_by(author_id: Str, pairing_id: Str = "ann-bo", page: Int = 50) -> Note {
   Note { pairing_id, author_id, position: place(page, 300), written_at: Moment.epoch() }
 }
 
+fn read_on(day: Int, was_in_sight: Bool = false) -> Note {
+  Note { ..note_by("ann"), is_read: true, receipt: Receipt { day: march(day), was_in_sight } }
+}
+
 // Ann is Bo's partner, has invited Cy, and was turned down by Di. Bo has just reached her note
-// "hello", has read "earlier", and is short of "later". Cy has finished.
+// "hello", read "earlier" before there were receipts and "dated" on March 1, and is short of
+// "later". Cy has finished.
 fn sample_state() -> State {
   var sample = State {}
   sample.books.insert("emma", book_called("Emma"))
@@ -39,8 +45,12 @@ fn sample_state() -> State {
   sample.pairings.insert("ann-di", ann_and("di", :declined, "di"))
   sample.notes.insert("hello", note_by("ann"))
   sample.notes.insert("earlier", Note { ..note_by("ann", page: 5), is_read: true })
+  sample.notes.insert("dated", read_on(1))
   sample.notes.insert("later", note_by("ann", page: 51))
-  for id in ["hello", "earlier", "later"] { sample.note_texts.insert(id, Private("ann", "Hello")) }
+  for id in ["hello", "earlier", "dated", "later"] {
+    sample.note_texts.insert(id, Private("ann", "Hello"))
+  }
+
   sample
 }
 
@@ -205,4 +215,16 @@ test "a note becomes unread just when it's reworded" {
   expect not is_allowed("ann", db => db.notes.put("hello", Note { ..note_by("ann"), version: 1 }))
   expect not is_allowed("ann", db => db.note_texts.put("earlier", Private("ann", "Hi")))
   expect not is_allowed(each("ann", "bo", "cy"), db => set_read(edit db, "earlier", false))
+}
+
+test "a note keeps its receipt for as long as it's read" {
+  expect is_allowed("bo", db => db.notes.put("hello", read_on(2)))
+  user_id = each("ann", "bo")
+  for note in [read_on(2), read_on(1, true), Note { ..read_on(1), receipt: none }] {
+    expect not is_allowed(user_id, db => db.notes.put("dated", note))
+  }
+
+  expect not is_allowed(user_id, db => {
+    _ = db.notes.update("earlier", saved => { saved.receipt = read_on(2).receipt })
+  })
 }
