@@ -5,7 +5,7 @@ import time { Date }
 import server/backend { User }
 import server/private_rows
 import ../share/position { Position }
-import ./note { Note, NoteText }
+import ./note { Label, Note, NoteText }
 import ./pairing { Pairing }
 import ./promises
 import ./reading { Reading }
@@ -244,4 +244,14 @@ pub fn is_open_to(db: State, user: User, note: Note) -> Bool {
 // Whether this is a partner's note that has opened, and that the user hasn't seen yet.
 pub fn is_new_to(db: State, user: User, note: Note) -> Bool {
   note.author_id != user.id and not note.is_read and is_open_to(db, user, note)
+}
+
+// `theirs` is the partner's position, if the user may see it. Without that right, a label would
+// show how far they've got, so there's only what the user was entitled to when the note was read.
+pub fn label(user: User, note: Note, theirs: Position?) -> Label? {
+  if note.author_id != user.id { return none }
+  if note.receipt is some(receipt) and receipt.was_in_sight { return :seen(receipt.day) }
+  position = try theirs
+  if note.is_read { return :seen(note.receipt?.day) }
+  if position.has_reached(note.position) { :unread } else { :sealed }
 }

@@ -9,7 +9,7 @@ import ./books
 import ./breaks { take_break }
 import ./catalog { listed }
 import ./main { play, skip_to }
-import ./notes
+import ./notes { Wording }
 import ./partners { Couple, Rebuff, ann_and_bo_agree, ann_rebuffs_bo, invitation }
 import ./people { id_of, invited }
 import ./reading { Format, february, march }
@@ -237,6 +237,26 @@ test "a reader who was left can't tell the other's break, or when she last read"
       }))
     })
 
+    expect invitation(bo, emma, "ann") fails _
+    make_every_move_with_cy(bo, emma)
+    try_a_break(bo, emma)
+    switch_edition(bo, emma, 400, 600)
+    use_a_reset_link(bo)
+  })
+}
+
+test "a reader who was left can't tell that the other has since read his note" with scenarios {
+  set_time_limit(5m)
+  two_worlds.run(play, worlds => {
+    Couple { ann, bo, emma, pairing_id } = ann_and_bo_agree()
+    note_id = bo.send(Server.notes.pin(pairing_id, 480, 240, "Halfway"))
+    ann.send(Server.partners.leave(pairing_id))
+    _ = worlds.secretly(owner: ann, outsiders: [copy bo], () => {
+      ann.send(Server.shelf.turn_to(emma, 300, 150))
+      ann.post_call(Server.notes.mark_read(pairing_id, [Wording { note_id, version: 0 }]))
+    })
+
+    _ = bo.send(Server.notes.list(pairing_id))
     expect invitation(bo, emma, "ann") fails _
     make_every_move_with_cy(bo, emma)
     try_a_break(bo, emma)

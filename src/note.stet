@@ -26,3 +26,6 @@ pub data Note {
   version: Int = 0,
   receipt: Receipt? = none,
 } where is_read or receipt is none
+
+// What its author is told of a note. One that has no receipt was seen on an unknown day.
+pub type Label = seen(Date?) | sealed | unread

@@ -6,7 +6,7 @@ import server/private_rows { Private }
 import ../share/position { PageCount, PageNumber, Position }
 import ./access
 import ./calendar
-import ./note { Note, NoteText, Receipt, max_notes_a_day, max_notes_in_pairing }
+import ./note { Label, Note, NoteText, Receipt, max_notes_a_day, max_notes_in_pairing }
 import ./promises
 import ./shelf
 import ./state { State }
@@ -20,10 +20,17 @@ pub data ShownNote {
   text: NoteText?,
   version: Int?,
   is_new: Bool,
+  label: Label?,
 }
 
 // A pair's notes in the order of the book, and oldest first at any one place.
-export query list(user: User, db: State, pairing_id: Text) -> List<ShownNote> {
+export query list(
+  user: User,
+  db: State,
+  now: Now,
+  zone: ServerZone,
+  pairing_id: Text,
+) -> List<ShownNote> {
   claim succeeds == promises.is_in_pair(db, user.id, pairing_id)
 
   // Each one is a note of this pair's, with its own place and time. It has a text just when it's
@@ -55,6 +62,8 @@ export query list(user: User, db: State, pairing_id: Text) -> List<ShownNote> {
     every i in 1..result.size { result[i].position.has_reached(result[i - 1].position) }
   }
 
+  pairing = access.pairing(db, user, pairing_id)
+  theirs = access.their_reading(db, user, pairing, calendar.today(now, zone))?.position
   var shown = access.notes(db, user, pairing_id).map(((id, note)) => ShownNote {
     id,
     is_mine: note.author_id == user.id,
@@ -63,6 +72,7 @@ export query list(user: User, db: State, pairing_id: Text) -> List<ShownNote> {
     text: access.note_text(db, user, id),
     version: if access.is_open_to(db, user, note) { note.version } else { none },
     is_new: access.is_new_to(db, user, note),
+    label: access.label(user, note, theirs),
   })
 
   shown.sort_with((a, b) => not a.position.has_reached(b.position))

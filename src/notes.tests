@@ -1,11 +1,13 @@
 import calls { Edit, Seen }
 import json
+import tasks
 import test_tabs { BrowserTab, css }
-import server/scenarios { TestClient, kill, start, wait }
+import server/scenarios { TestClient, kill, move_clock, start, wait }
 import ../share/position { place }
 import ./account { signed_in }
-import ./main { play }
+import ./main { play, play_in_zone, skip_to }
 import ./partners { Couple, ann_and_bo_agree, ann_invites_bo, invitation }
+import ./reading { march }
 import ./shelf { edition_change, paperback, reader_of }
 
 fn texts(reader: TestClient, pairing_id: Str) -> List<Text> {
@@ -422,5 +424,195 @@ test "a typed page is saved just when the page count hasn't changed since, in ei
     saved = ann.send(Server.notes.list(pairing_id)).map(it => it.position)
       + ann.send(Server.shelf.list()).map(it => it.position)
     expect saved.has(place(120, pages)) == (pages == 300)
+  })
+}
+
+// ## Whether a note has been read
+
+// The labels on a reader's own notes, once an open screen has had time to follow a change.
+fn labels(tab: BrowserTab) -> List<Text> {
+  wait(4s)
+  tab.texts(css(".note.mine .badge"))
+}
+
+fn visit_notes(reader: TestClient, pairing_id: Str) {
+  tab = reader.open_tab("/partners/{pairing_id}")
+  wait(1s)
+  tab.close()
+}
+
+fn reword_to(tab: BrowserTab, text: Str) {
+  tab.click("Change this note")
+  tab.click("Reword")
+  tab.type("New wording", text)
+  tab.click("Save")
+}
+
+test "a note is sealed, then not read yet, then read on the day of the first visit"
+    with scenarios, test_tabs {
+  play(() => {
+    Couple { ann, bo, emma, pairing_id } = ann_and_bo_agree()
+    _ = ann.send(Server.notes.pin(pairing_id, 300, 100, "A twist!"))
+    hers = ann.open_tab("/partners/{pairing_id}")
+    expect labels(hers) == ["Still sealed for Bo"]
+    bo.send(Server.shelf.turn_to(emma, 480, 159))
+    visit_notes(bo, pairing_id)
+    expect labels(hers) == ["Still sealed for Bo"]
+
+    skip_to(march(2))
+    his = bo.open_tab("/")
+    his.type("Your page in Emma", "160")
+    his.click("Update your page in Emma")
+    expect labels(hers) == ["Not read yet"]
+
+    skip_to(march(3))
+    his.click("Notes with Ann")
+    expect labels(hers) == ["Read by Bo on Mar 3, 2027"]
+    expect his.texts(css(".note .badge")) == ["New"]
+
+    skip_to(march(5))
+    his.reload()
+    expect labels(hers) == ["Read by Bo on Mar 3, 2027"]
+    expect his.is_visible("A twist!") and his.count(css(".note .badge")) == 0
+  })
+}
+
+test "rewording starts a label over, and the same words or a late mark change nothing"
+    with scenarios, test_tabs {
+  play(() => {
+    Couple { ann, bo, pairing_id, .. } = ann_and_bo_agree()
+    note_id = ann.send(Server.notes.pin(pairing_id, 300, 50, "Hm"))
+    visit_notes(bo, pairing_id)
+    skip_to(march(2))
+    marking = Server.notes.mark_read(pairing_id, [Wording { note_id, version: 0 }])
+    bo.send(marking)
+    hers = ann.open_tab("/partners/{pairing_id}")
+    reword_to(hers, "Hm")
+    _ = ann.send(Server.notes.reword(note_id, Edit.of("Hm", "Hm")))
+    expect labels(hers) == ["Read by Bo on Mar 1, 2027"]
+
+    reword_to(hers, "Aha")
+    expect labels(hers) == ["Not read yet"]
+    bo.send(marking)
+    ann.send(Server.notes.mark_read(pairing_id, [Wording { note_id, version: 1 }]))
+    expect labels(hers) == ["Not read yet"]
+
+    skip_to(march(4))
+    visit_notes(bo, pairing_id)
+    expect labels(hers) == ["Read by Bo on Mar 4, 2027"]
+  })
+}
+
+test "a reply has a label too, and a note stays read if its reader goes back"
+    with scenarios, test_tabs {
+  play(() => {
+    Couple { ann, bo, emma, pairing_id } = ann_and_bo_agree()
+    _ = ann.send(Server.notes.pin(pairing_id, 300, 50, "Hm"))
+    his = bo.open_tab("/partners/{pairing_id}")
+    his.click("Reply at Your page 80")
+    his.type("Your reply", "Oh")
+    his.click("Send reply")
+    expect labels(his) == ["Not read yet"]
+
+    skip_to(march(2))
+    hers = ann.open_tab("/partners/{pairing_id}")
+    expect labels(his) == ["Read by Ann on Mar 2, 2027"]
+
+    bo.send(Server.shelf.turn_to(emma, 480, 10))
+    expect labels(hers) == ["Read by Bo on Mar 1, 2027"]
+    expect his.is_visible("A sealed note from Ann")
+    reword_to(hers, "Aha")
+    expect labels(hers) == ["Still sealed for Bo"]
+  })
+}
+
+test "a hidden tab reads nothing, and the day is the library's, even after a restart"
+    with scenarios, test_tabs {
+  play_in_zone("JST-9", () => {
+    Couple { ann, bo, pairing_id, .. } = ann_and_bo_agree()
+    his = bo.open_tab("/partners/{pairing_id}")
+    his.hide()
+    _ = ann.send(Server.notes.pin(pairing_id, 300, 50, "Hm"))
+    hers = ann.open_tab("/partners/{pairing_id}")
+    expect labels(hers) == ["Not read yet"]
+
+    move_clock(7h)  // to 16:00 UTC
+    expect labels(hers) == ["Not read yet"]
+    his.show()
+    expect labels(hers) == ["Read by Bo on Mar 2, 2027"]
+
+    kill()
+    start([each("TZ=JST-9", "TZ=UTC0")])
+    hers.reload()
+    expect labels(hers) == ["Read by Bo on Mar 2, 2027"]
+  })
+}
+
+test "a note that's marked and reworded at once isn't read in its new words" with scenarios {
+  play(() => {
+    Couple { ann, bo, pairing_id, .. } = ann_and_bo_agree()
+    note_id = ann.send(Server.notes.pin(pairing_id, 300, 50, "Hm"))
+    marking = Server.notes.mark_read(pairing_id, [Wording { note_id, version: 0 }])
+    calls = [
+      bo.new_call(marking),
+      ann.new_call(Server.notes.reword(note_id, Edit.of("Hm", "Aha"))),
+      ann.new_call(marking),
+    ]
+    simulate(only: [], () => {
+      expect tasks.map_index(3, i => calls[i].send().status()) == [200, 200, 200]
+      expect ann.send(Server.notes.list(pairing_id)).map(it => (it.text, it.label))
+        == [("Aha", :unread)]
+    })
+  })
+}
+
+type Hiding = leaves | restarts_hidden | stops_looking_once_left
+
+test "labels don't show how far a former partner has got while his progress is hidden"
+    with scenarios, test_tabs {
+  hiding = each(Hiding.all)
+  play(() => {
+    Couple { ann, bo, emma, pairing_id } = ann_and_bo_agree()
+    for page in [50, 100, 300] { _ = ann.send(Server.notes.pin(pairing_id, 300, page, "Hm")) }
+    visit_notes(bo, pairing_id)
+    if hiding != :leaves { ann.send(Server.partners.leave(pairing_id)) }
+    match hiding {
+      :leaves => bo.send(Server.partners.leave(pairing_id))
+      :restarts_hidden => {
+        bo.send(Server.shelf.remove(emma, Seen.of(place(120, 480))))
+        bo.send(Server.shelf.start(emma, paperback(120, 480), false))
+      }
+      :stops_looking_once_left => bo.send(Server.shelf.set_looking(emma, false))
+    }
+
+    skip_to(march(2))
+    bo.send(Server.shelf.turn_to(emma, 480, 160))
+    visit_notes(bo, pairing_id)
+    hers = ann.open_tab("/partners/{pairing_id}")
+    expect labels(hers) == ["Read by Bo on Mar 1, 2027"]
+
+    skip_to(march(3))
+    if hiding == :leaves {
+      _ = invitation(bo, emma, "ann")
+    } else {
+      bo.send(Server.shelf.set_looking(emma, true))
+    }
+
+    expect labels(hers)
+      == ["Read by Bo on Mar 1, 2027", "Read by Bo on Mar 2, 2027", "Still sealed for Bo"]
+  })
+}
+
+test "a former partner who is still available leaves a label, which stays once he has finished"
+    with scenarios, test_tabs {
+  play(() => {
+    Couple { ann, bo, emma, pairing_id } = ann_and_bo_agree()
+    _ = ann.send(Server.notes.pin(pairing_id, 300, 50, "Hm"))
+    ann.send(Server.partners.leave(pairing_id))
+    hers = ann.open_tab("/partners/{pairing_id}")
+    expect labels(hers) == ["Not read yet"]
+    visit_notes(bo, pairing_id)
+    bo.send(Server.shelf.turn_to(emma, 480, 480))
+    expect labels(hers) == ["Read by Bo on Mar 1, 2027"]
   })
 }

@@ -20,6 +20,8 @@ fn outcome<T, E>(call: fn() -> T fails E) -> Outcome<T, E> {
 pub fn a_sealed_text_changes_no_list_of_notes(
   user: User,
   edit db: State,
+  now: Now,
+  zone: ServerZone,
   pairing_id: Text,
   note_id: Text,
   other_text: Private<NoteText>,
@@ -27,9 +29,9 @@ pub fn a_sealed_text_changes_no_list_of_notes(
   claim result
 
   spec is_open = db.notes.row(note_id) is some(note) and promises.is_open_to(db, user.id, note)
-  before = outcome(() => notes.list(user, db, pairing_id))
+  before = outcome(() => notes.list(user, db, now, zone, pairing_id))
   db.note_texts.put(note_id, other_text)
-  after = outcome(() => notes.list(user, db, pairing_id))
+  after = outcome(() => notes.list(user, db, now, zone, pairing_id))
   proof_only(is_open or identical(before, after))
 }
 

@@ -1,11 +1,12 @@
 // One note, open or sealed.
 import calls
 import icons { Icon }
+import locale
 import widgets/dialog
 import widgets/menus
 import widgets/relative_time { RelativeTime }
 import ../../share/position { Position }
-import ../../src/note { NoteText }
+import ../../src/note { Label, NoteText }
 import ../../src/notes { ShownNote }
 import ../../src/partners { Partnership }
 import ./note_forms { RewordForm }
@@ -20,10 +21,10 @@ pub view OpenNote(note: ShownNote, text: NoteText, partnership: Partnership, is_
       </strong>
       <small class="muted"><RelativeTime at={note.written_at} is_past={true}/></small>
       if is_new { <span class="badge primary">"New"</span> }
+      if note.label is some(label) {
+        <span class="badge">{label_text(label, partnership.name)}</span>
+      }
       if note.is_mine {
-        if partnership.progress is some(theirs) and not theirs.position.has_reached(note.position) {
-          <span class="badge">"Still sealed for {partnership.name}"</span>
-        }
         <NoteMenu
           note_id={note.id}
           text={text}
@@ -38,6 +39,15 @@ pub view OpenNote(note: ShownNote, text: NoteText, partnership: Partnership, is_
       <p class="text">{text}</p>
     }
   </article>
+}
+
+fn label_text(label: Label, reader: Str) -> Text {
+  match label {
+    :seen(some(day)) => "Read by {reader} on {locale.date(day)}"
+    :seen(none) => "Read by {reader}"
+    :sealed => "Still sealed for {reader}"
+    :unread => "Not read yet"
+  }
 }
 
 view NoteMenu(note_id: Text, text: NoteText, may_reword: Bool, on.reword) {
