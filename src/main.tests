@@ -7,7 +7,12 @@ import ./showroom { furnished }         // so that stet eval has it
 // Starts the server and runs a scene.
 pub fn play(scene: fn()) { play_in_zone("UTC0", scene) }
 
-pub fn play_in_zone(zone: Str, scene: fn()) {
+pub fn play_in_zone(zone: Str, scene: fn()) { play_with(main, zone, scene) }
+
+// For a scene's own program, which does something else first.
+pub fn serve() -> u8 { main() }
+
+pub fn play_with(program: concurrent fn() -> u8, zone: Str, scene: fn()) {
   zone_setting: Text = "TZ={zone}"
   settings: [Str] = [
     "ADMIN_EMAIL=admin@example.com",
@@ -18,7 +23,7 @@ pub fn play_in_zone(zone: Str, scene: fn()) {
     zone_setting,
   ]
 
-  scenarios.run(main, settings: settings, scene)
+  scenarios.run(program, settings: settings, scene)
 }
 
 // Moves the clock to the same time on another day, which is far quicker than waiting for it.

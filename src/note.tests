@@ -1,5 +1,16 @@
 import bytes
+import test_tabs
+import server/rules
+import server/saved_state
+import server/scenarios { start }
 import ../share/position { place }
+import ./account { signed_in }
+import ./main { play_with, serve, skip_to }
+import ./notes { labels, visit_notes }
+import ./partners { Couple, ann_and_bo_agree }
+import ./people { id_of }
+import ./reading { march }
+import ./state { database }
 
 // A note as it was saved before there were receipts.
 data OldNote {
@@ -20,4 +31,44 @@ test "a note that was saved before there were receipts loads with none, read or 
   )
   expect bytes.read_row<Note>(row)
     == Note { pairing_id: "ann-bo", author_id: "ann", position, written_at, is_read, version: 2 }
+}
+
+// Marks a note as read with no receipt, as the app once did.
+fn mark_the_old_way(note_id: Text, reader_id: Text) {
+  var opened = database.open(state.store_options)
+  operator = opened.operator()
+  with saved_state.Store = edit opened {
+    database.change(rules.no_caller(), (db, tx) => {
+      tx.act_for(operator, reader_id)
+      _ = db.notes.update(note_id, saved => { saved.is_read = true })
+    })
+
+    database.close()
+  }
+}
+
+fn serve_after_an_old_mark() -> u8 {
+  if Env.get("NOTE") is some(note_id) and Env.get("READER") is some(reader_id) {
+    mark_the_old_way("{note_id}", "{reader_id}") catch e { panic("{e}") }
+  }
+
+  serve()
+}
+
+test "a note that was read before there were receipts has no day, even after another visit"
+    with scenarios, test_tabs {
+  play_with(serve_after_an_old_mark, "UTC0", () => {
+    Couple { ann, bo, pairing_id, .. } = ann_and_bo_agree()
+    ids = ["Hm", "Oh"].map(text => ann.send(Server.notes.pin(pairing_id, 300, 50, text)))
+    start(["NOTE={ids[0]}", "READER={id_of(signed_in("admin"), "bo")}"])
+    hers = ann.open_tab("/partners/{pairing_id}")
+    expect labels(hers) == ["Read by Bo", "Not read yet"]
+    skip_to(march(2))
+    visit_notes(bo, pairing_id)
+    expect labels(hers) == ["Read by Bo", "Read by Bo on Mar 2, 2027"]
+
+    // Nothing says that he read the first one while they were partners.
+    bo.send(Server.partners.leave(pairing_id))
+    expect labels(hers) == ["Read by Bo on Mar 2, 2027"]
+  })
 }

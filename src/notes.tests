@@ -430,12 +430,12 @@ test "a typed page is saved just when the page count hasn't changed since, in ei
 // ## Whether a note has been read
 
 // The labels on a reader's own notes, once an open screen has had time to follow a change.
-fn labels(tab: BrowserTab) -> List<Text> {
+pub fn labels(tab: BrowserTab) -> List<Text> {
   wait(4s)
   tab.texts(css(".note.mine .badge"))
 }
 
-fn visit_notes(reader: TestClient, pairing_id: Str) {
+pub fn visit_notes(reader: TestClient, pairing_id: Str) {
   tab = reader.open_tab("/partners/{pairing_id}")
   wait(1s)
   tab.close()
