@@ -48,6 +48,18 @@ pub fn is_in_sight(db: State, user: User, shared: Pairing, today: Date) -> Bool 
 
 // Sending an invitation shares the sender's progress, but gives them no right to the other's.
 fn may_see_other(db: State, viewer_id: Str, shared: Pairing, today: Date) -> Bool {
+  claim every id: Text {
+    if db.pairings.row(id) == shared and shared.includes(viewer_id) {
+      result == promises.may_see_progress(
+        db,
+        viewer_id,
+        shared.book_id,
+        promises.other_in(shared, viewer_id),
+        today,
+      )
+    }
+  }
+
   other_id = shared.other_than(viewer_id)
   if has_turned_away(db, other_id, shared.book_id, viewer_id) { return false }
   is_offered = shared.stage == :agreed or is_invited(db, viewer_id, shared)

@@ -51,6 +51,23 @@ export query list(
     }
   }
 
+  claim if succeeds {
+    every it in result {
+      db.notes.row(it.id) is some(note)
+        and it.label == promises.label_for(db, user.id, note, calendar.today(now, zone))
+    }
+  }
+
+  // Someone who has been turned down or left isn't told what the other has reached or read since.
+  claim if succeeds
+      and db.pairings.row(pairing_id) is some(pair)
+      and pair.stage is :declined | :ended
+      and pair.moved_by != user.id {
+    every it in result {
+      it.label is none or db.notes.row(it.id)?.receipt?.was_in_sight == true
+    }
+  }
+
   // None is left out, or listed twice.
   claim if succeeds {
     result.all_distinct(it => it.id) and every id: Text {
@@ -149,6 +166,15 @@ export mutation reword(
       and promises.changes_only_note(old db, db, note_id)
   }
 
+  // The same words change nothing, and new ones haven't been read.
+  claim if succeeds {
+    if access.note_text(old db, user, note_id) == result {
+      identical(db, old db)
+    } else {
+      db.notes.row(note_id) is some(saved) and not saved.is_read and saved.receipt is none
+    }
+  }
+
   (note, old_text) = access.own_note(db, user, note_id)
   _ = access.pairing_to_write_in(db, user, note.pairing_id)
   text = change.over(old_text)
@@ -184,6 +210,8 @@ export mutation mark_read(
   pairing_id: Text,
   wordings: List<Wording>,
 ) {
+  claim succeeds == promises.is_in_pair(old db, user.id, pairing_id)
+
   // No note is added or deleted.
   claim every id: Text {
     (db.notes.row(id) is none) == ((old db).notes.row(id) is none)
@@ -197,10 +225,46 @@ export mutation mark_read(
     }
   }
 
+  // Each of the pair's notes that was shown while it was new gets today's date, and no other does.
+  claim if succeeds and (old db).pairings.row(pairing_id) is some(pair) {
+    spec day = calendar.today(now, zone)
+    spec author_id = promises.other_in(pair, user.id)
+    spec in_sight = promises.may_see_progress(old db, author_id, pair.book_id, user.id, day)
+    every note_id: Text {
+      if (old db).notes.row(note_id) is some(was) {
+        spec is_first_sight = was.pairing_id == pairing_id
+          and promises.is_new_to(old db, user.id, was)
+          and wordings.has(Wording { note_id, version: was.version })
+        db.notes.row(note_id)
+          == if is_first_sight {
+            Note { ..was, is_read: true, receipt: Receipt { day, was_in_sight: in_sight } }
+          } else {
+            was
+          }
+      }
+    }
+  }
+
   today = calendar.today(now, zone)
   was_in_sight = access.is_in_sight(db, user, access.pairing(db, user, pairing_id), today)
   shown = Set.of(wordings)
-  for (id, note) in access.notes(db, user, pairing_id) {
+  notes = access.notes(db, user, pairing_id)
+  for at, (id, note) in notes {
+    invariant every other_id: Text {
+      notes[..at].any(it => it.0 == other_id)
+        or db.notes.row(other_id) == (old db).notes.row(other_id)
+    }
+
+    invariant every (done_id, was) in notes[..at] {
+      db.notes.row(done_id)
+        == if shown.has(Wording { note_id: done_id, version: was.version })
+            and promises.is_new_to(old db, user.id, was) {
+              Note { ..was, is_read: true, receipt: Receipt { day: today, was_in_sight } }
+            } else {
+              was
+            }
+    }
+
     if shown.has(Wording { note_id: id, version: note.version })
         and access.is_new_to(db, user, note) {
       db.notes.put(id, Note {

@@ -2,7 +2,7 @@
 // that they judge, so that the two can't share a mistake. `Reading.outlook` has its own claims.
 import time { Date }
 import server/private_rows { Private }
-import ./note { Note, NoteText }
+import ./note { Label, Note, NoteText }
 import ./pairing { Pairing }
 import ./reading { Progress, has_stopped_reading }
 import ./reading_break { is_ended_on }
@@ -89,6 +89,10 @@ pub spec fn is_between(pair: Pairing, book_id: Str, one_id: Str, other_id: Str) 
       or (pair.first_id == other_id and pair.second_id == one_id))
 }
 
+pub spec fn other_in(pair: Pairing, user_id: Str) -> Text {
+  if user_id == pair.first_id { pair.second_id } else { pair.first_id }
+}
+
 pub spec fn is_disabled(db: State, reader_id: Str) -> Bool {
   db.disabled_since.row(reader_id) is not none
 }
@@ -162,6 +166,19 @@ pub spec fn is_open_to(db: State, user_id: Str, note: Note) -> Bool {
 
 pub spec fn is_new_to(db: State, user_id: Str, note: Note) -> Bool {
   is_open_to(db, user_id, note) and user_id != note.author_id and not note.is_read
+}
+
+// Only its author gets a note's label, and only if they may see its reader's progress, or could
+// when it was read.
+pub spec fn label_for(db: State, user_id: Str, note: Note, today: Date) -> Label? {
+  pair = try db.pairings.row(note.pairing_id)
+  reader_id = other_in(pair, user_id)
+  is_in_sight = db.readings.row((reader_id, pair.book_id)) is not none
+    and may_see_progress(db, user_id, pair.book_id, reader_id, today)
+  may_know = user_id == note.author_id and (is_in_sight or note.receipt?.was_in_sight == true)
+  if not may_know { return none }
+  if note.is_read { return :seen(note.receipt?.day) }
+  if is_open_to(db, reader_id, note) { :unread } else { :sealed }
 }
 
 // A reader can write 500 notes a day, and keep 1,000 in each pair. This shares the two indexes with

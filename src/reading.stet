@@ -59,6 +59,17 @@ pub fn Reading.is_quiet(self, today: Date) -> Bool {
 
 // The break that would cover the days that a quiet reader has missed, unless it overlaps another.
 pub fn Reading.missed_days(self, today: Date) -> Break? {
+  spec first_missed = max(@moved_on.day_number() + 1, @started_on.day_number())
+  spec is_clear = every it in @breaks {
+    not it.covers(first_missed)
+      and not first_missed <= it.first_day.day_number() < today.day_number()
+  }
+
+  claim (result is not none) == (has_gone_quiet(self, today) and is_clear)
+  claim if result is some(it) {
+    it.first_day.day_number() == first_missed and it.return_day == today
+  }
+
   if not @is_quiet(today) { return none }
   first = max(@moved_on.day_number() + 1, @started_on.day_number())
   missed = Break { first_day: Date.from_day_number(first), return_day: today }
@@ -171,6 +182,16 @@ pub spec fn has_stopped_reading(reading: Reading, today: Date) -> Bool {
 
   has_gone_quiet(reading, today)
     or reading.breaks.any(it => it.covers(today.day_number()) and it.return_day is none)
+}
+
+// A reader who has recorded the missed days as they were offered is no longer quiet.
+pub proof fn the_missed_days_end_a_quiet_spell(before: Reading, after: Reading, today: Date) {
+  require before.missed_days(today) is some(missed) and after.breaks.has(missed)
+  require after == Reading { ..before, breaks: after.breaks }
+  claim not after.is_quiet(today)
+
+  since = max(before.moved_on.day_number(), before.started_on.day_number())
+  reading_break.covered_days_add_none(after.breaks, since, since + 1, today.day_number())
 }
 
 // On each day of a break, and on its return day, the pace is what it was on its first day.

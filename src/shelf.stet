@@ -326,6 +326,7 @@ spec fn is_own(db: State, user_id: Str, entry: ShelfEntry, today: Date) -> Bool 
     and entry.breaks == saved.breaks
     and entry.outlook == saved.outlook(today)
     and entry.is_quiet == saved.is_quiet(today)
+    and entry.missed_days == saved.missed_days(today)
 }
 
 // Whether the reader last read today if their fraction has changed, and else on the same day as

@@ -34,7 +34,12 @@ view BreakDialog(book_id: Text, suggested: Break, on.close) {
       <h2>"Your break"</h2>
       <div class="field-pairs">
         <Field label="First day" name="first_day" type="date" value={suggested.first_day} required/>
-        <Field label="Return day (optional)" name="return_day" type="date" value={suggested.return_day}/>
+        <Field
+          label="Return day (optional)"
+          name="return_day"
+          type="date"
+          value={suggested.return_day}
+        />
       </div>
       <p class="muted">
         "The days before your return won't count against your pace, even if they've already passed. With no return day, you have no estimate and aren't offered as a partner until you're back."
