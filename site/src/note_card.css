@@ -12,7 +12,7 @@
 .mine { --ink: var(--primary-text) }
 .note strong { color: var(--ink) }
 .row { min-height: 2rem }
-.badge { white-space: normal; overflow-wrap: anywhere }
+.badge { max-width: 100%; white-space: normal; overflow-wrap: anywhere }
 .text { font-family: var(--font-heading); font-size: 1.15rem; white-space: pre-wrap; overflow-wrap: anywhere }
 
 .sealed {
