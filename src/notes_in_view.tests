@@ -1,4 +1,5 @@
 // A note is read once some of its text has been inside its reader's window.
+import calls { Edit }
 import test_tabs { BrowserTab, css }
 import server/scenarios { TestClient, wait }
 import ./main { play, skip_to }
@@ -64,4 +65,110 @@ test "a note that appears in the window is read at once, or when its tab is brou
 
     expect labels(hers) == ["Read by Bo on Mar 1, 2027"]
   })
+}
+
+test "blank lines in the window don't count as a note's text" with scenarios, test_tabs {
+  play(() => {
+    Couple { ann, bo, pairing_id, .. } = ann_and_bo_agree()
+    blank = "\n".repeat(40)
+    (first, second): (Text, Text) = ("{blank}Hm{blank}", "{blank}Aha{blank}")
+    id = ann.send(Server.notes.pin(pairing_id, 300, 50, first))
+    (hers, his) =
+      (ann.open_tab("/partners/{pairing_id}"), open_in_window(bo, pairing_id, 1280, 800))
+    expect labels(hers) == ["Not read yet"]
+    for _ in 0..3 { scroll_down(his, 600.0) }
+    expect labels(hers) == ["Read by Bo on Mar 1, 2027"]
+    _ = ann.send(Server.notes.reword(id, Edit.of(first, second)))
+    expect labels(hers) == ["Not read yet"]
+  })
+}
+
+// ## Whatever the two of them do
+
+const first_notes = 8
+
+type NoteIndex = Int where 0 <= it < first_notes
+type Pixels = Int where -600 <= it <= 600  // less than a window, so that no note is jumped over
+type Device = phone | small_phone | laptop
+type Step = scroll(Pixels) | switch_to(Device) | switch_tabs | come_back | pin | reword(NoteIndex)
+type Steps = List<Step> where it.size <= 10
+
+table window_size(device: Device) -> (Int, Int) {
+  :phone       => (390, 800)
+  :small_phone => (360, 640)
+  :laptop      => (1280, 800)
+}
+
+// How far a note's present words have come into the window. A line has a little space above and
+// below its letters, so at the very edge it may count or not.
+type Sighting = not_yet | at_the_edge | in_view
+
+fn furthest(so_far: Sighting, tab: BrowserTab, index: Int, window_height: Int) -> Sighting {
+  box = tab.bounding_boxes(css(".note .text"))[index]
+  overlap = min(box.y + box.height, F64(window_height)) - max(box.y, 0.0)
+  if overlap >= 8.0 or so_far == :in_view { return :in_view }
+  if overlap > 0.0 { :at_the_edge } else { so_far }
+}
+
+fn check_sightings(first_device: Device, steps: [Step]) {
+  Couple { ann, bo, pairing_id, .. } = ann_and_bo_agree()
+  for page in 1..=first_notes { _ = ann.send(Server.notes.pin(pairing_id, 300, page, "Hm")) }
+  var size = window_size(first_device), is_hidden = false
+  var sightings = List.filled(first_notes, Sighting.not_yet)
+  tab = open_in_window(bo, pairing_id, size.0, size.1)
+  for step in [Step.scroll(0)] + steps {
+    match step {
+      :scroll(pixels) => if not is_hidden { scroll_down(tab, F64(pixels)) }
+      :switch_to(device) => if not is_hidden {
+        size = window_size(device)
+        tab.resize(size.0, size.1)
+      }
+      :switch_tabs => {
+        is_hidden = not is_hidden
+        if is_hidden { tab.hide() } else { tab.show() }
+      }
+      :come_back => if not is_hidden {
+        tab.click("My shelf")
+        tab.click("Notes with Ann")
+      }
+      :pin => {
+        sightings.push(:not_yet)
+        _ = ann.send(Server.notes.pin(pairing_id, 300, sightings.size, "Oh"))
+      }
+      :reword(index) => {
+        note = copy ann.send(Server.notes.list(pairing_id))[index]
+        text = note.text else panic("it's her own")
+        _ = ann.send(Server.notes.reword(note.id, Edit.of(text, "{text}m")))
+        sightings[index] = :not_yet
+      }
+    }
+
+    wait(4s)
+    are_read = ann.send(Server.notes.list(pairing_id)).map(it => it.label != :unread)
+    for index, is_read in are_read {
+      if not is_hidden {
+        sightings[index] = furthest(sightings[index], tab, index, size.1)
+      }
+
+      if sightings[index] != :at_the_edge { expect is_read == (sightings[index] == :in_view) }
+    }
+
+    expect bo.send(Server.partners.one(pairing_id)).new_count == are_read.count(it => not it)
+  }
+}
+
+test "a note is read just when its present words have been inside a visible window" (
+  device: Device,
+  steps: Steps,
+) with scenarios, test_tabs {
+  set_time_limit(5m)
+  play(() => check_sightings(device, steps))
+}
+
+test "a note that's reworded out of sight stays new until its reader scrolls back to it"
+    with scenarios, test_tabs {
+  set_time_limit(2m)
+  play(() => check_sightings(:laptop, [
+    :scroll(600), :reword(0), :switch_tabs, :reword(4), :switch_tabs, :reword(4), :scroll(-600),
+  ]))
 }
