@@ -1,7 +1,7 @@
 # Notes
 
 ## Open questions
-- Should an author be told that a note was read by a former partner whose progress is hidden from them? The ticket gives every note a label, but "Read by Bo on Mar 3" says how far Bo had got by that day, and that he still has the book. The rules about who sees progress outrank it, so for now such a note has no label, unless it was read while the author could see that progress. It doesn't say "Not read yet", which might be false.
+- Should a note count as read if its text is inside the window, but behind the app's bar at the top or bottom, or behind a dialog? For now it does, since the rule goes by the window. If the bars were left out, scrolling a whole screenful at a time could skip a short note.
 
 ## Rules that always hold
 ### Who may see and do what
@@ -42,7 +42,7 @@
 - Only its author can reword or delete a note, and it never moves from where it was pinned.
 - A note and its text are saved and deleted together.
 - Only the reader that a note was left for can mark it as read, once they've reached it. Only rewording makes it unread again.
-- A note says "Read" only if its reader has been shown its present words.
+- A note says "Read" only if its present words have been in its reader's view.
 - Nothing that its author does can mark a note as read, or change the day on which it was.
 
 ## Other rules
@@ -75,10 +75,10 @@
 - A sealed note shows who wrote it and which of your pages opens it. Its time is sent too, and its length isn't. Its place is sent as the page and page count that it was pinned with, even after its author has left.
 - A note can be pinned to any page from 1 to the last, even ahead of its author. It keeps its fraction if they change editions.
 - A reply is pinned at exactly its note's fraction, and only an open note can be answered.
-- A partner's note is new from when it opens until you visit your notes with them, and again if it's reworded.
+- A partner's note is new from when it opens until some of its text has been inside the window of a visible tab, and again if it's reworded. Blank lines at its start or end don't count. It keeps its "New" badge for the rest of that visit.
 - Each note or reply that you wrote has a label, and those left for you have none. It's "Read by Bo on Mar 3, 2027" once it has stopped being new for Bo, even if he then goes back. Otherwise it's "Still sealed for Bo" while he hasn't reached it, and else "Not read yet".
 - The day on a label is the library's, when the note stopped being new. Rewording starts it over, and later visits and saving the same words don't. A note that was read before days were kept says "Read by Bo".
-- While you may not see a former partner's progress, a note of yours keeps its "Read" label if you could see that progress when they read it. The rest have no label until you can see it again. That includes any that were read before days were kept, since nothing says whether that was before you parted.
+- While you may not see a former partner's progress, a note of yours keeps its "Read" label if you could see that progress when they read it. The rest have no label until you can see it again, so you aren't told that they've been read. That includes any that were read before days were kept, since nothing says whether that was before you parted.
 - Updating your page, changing editions or starting a book again asks first if the leap is over a quarter of the book and you have sealed notes in it.
 - If your page count changes while you're typing a page or a note, that form starts over, and the note's text is quoted for you to copy.
 - An edition has 1 to 99,999 pages, and a note has up to 2,000 characters.

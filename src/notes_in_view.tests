@@ -2,9 +2,11 @@
 import calls { Edit }
 import test_tabs { BrowserTab, css }
 import server/scenarios { TestClient, wait }
+import ./account { sign_in_by_form }
 import ./main { play, skip_to }
 import ./notes { labels }
 import ./partners { Couple, ann_and_bo_agree }
+import ./people { disable, enable }
 import ./reading { march }
 
 fn open_in_window(reader: TestClient, pairing_id: Str, width: Int, height: Int) -> BrowserTab {
@@ -80,6 +82,41 @@ test "blank lines in the window don't count as a note's text" with scenarios, te
     expect labels(hers) == ["Read by Bo on Mar 1, 2027"]
     _ = ann.send(Server.notes.reword(id, Edit.of(first, second)))
     expect labels(hers) == ["Not read yet"]
+  })
+}
+
+test "coming from far down another screen reads nothing" with scenarios, test_tabs {
+  play(() => {
+    Couple { ann, bo, pairing_id, .. } = ann_and_bo_agree()
+    for page in 1..=3 { _ = ann.send(Server.notes.pin(pairing_id, 300, page, "Hm")) }
+    his = open_in_window(bo, pairing_id, 390, 800)
+    his.click("Emma")
+    scroll_down(his, 2000.0)
+    his.click("Open notes with Ann")
+    wait(4s)
+    expect bo.send(Server.partners.one(pairing_id)).new_count == 3
+  })
+}
+
+test "a note isn't read while the screen is hidden for signing in again" with scenarios, test_tabs {
+  set_time_limit(2m)
+  play(() => {
+    Couple { ann, bo, pairing_id, .. } = ann_and_bo_agree()
+    _ = ann.send(Server.notes.pin(pairing_id, 300, 50, "Hm"))
+    (hers, his) = (ann.open_tab("/partners/{pairing_id}"), open_in_window(bo, pairing_id, 390, 800))
+    disable("bo")
+    enable("bo")
+    wait(1m)
+    expect his.is_visible("Your session has ended.")
+    for height in [1600, 800] {
+      his.resize(390, height)
+      wait(1s)
+    }
+
+    sign_in_by_form(his, "bo", "a-password")
+    expect labels(hers) == ["Not read yet"]
+    scroll_down(his, 400.0)
+    expect labels(hers) == ["Read by Bo on Mar 1, 2027"]
   })
 }
 

@@ -36,10 +36,18 @@ pub view OpenNote(note: ShownNote, text: NoteText, partnership: Partnership, is_
     if @is_editing {
       <RewordForm note_id={note.id} text={text} on.close={@is_editing = false}/>
     } else {
-      <p class="text">{text}</p>
+      // Blank lines at either end are outside the span, since they show nothing of the note.
+      words = text.trim()
+      start = text.size - text.trim_start().size
+      <p class="text">
+        {text[..start]}<span id={words_id(note.id)}>{words}</span>{text[start + words.size..]}
+      </p>
     }
   </article>
 }
+
+// The id of the element that has an open note's words.
+pub fn words_id(note_id: Str) -> HtmlName { "words-{note_id}" }
 
 fn label_text(label: Label, reader: Str) -> Text {
   match label {

@@ -1,9 +1,10 @@
 // A pair's notes, gathered by the place where they're pinned.
+import browser
 import tab
 import ../../share/position { Position }
 import ../../src/notes { ShownNote, Wording }
 import ../../src/partners { Partnership }
-import ./note_card { OpenNote, SealedNote }
+import ./note_card { OpenNote, SealedNote, words_id }
 import ./note_forms { ReplyForm }
 
 // The notes at one fraction of the book. Its id is that of the first.
@@ -28,15 +29,38 @@ pub view NoteList(all: List<ShownNote>, partnership: Partnership, mine: Position
     .filter(note => note.is_new)
     .filter_map(note => { Wording { note_id: note.id, version: try note.version } })
 
-  // A note keeps its "New" badge for this visit, though it's marked as read at once.
+  // The wordings that have been inside the window on this visit.
+  var seen = Set<Wording>()
+  live to_mark = @unread.filter(wording => @seen.has(wording))
+
+  // A note keeps its "New" badge for this visit, even once it's marked as read.
   var badged_ids = Set<Text>()
 
-  task mark_read {
-    run while tab.visible
+  // A new observer begins by reporting where each note is, so it sees one that's reworded in view.
+  // The screen keeps its layout while it's hidden behind the form for signing in again.
+  task watch {
+    run while tab.visible and not Server.session_ended and not @unread.is_empty()
     restart on @unread
 
     for wording in @unread { @badged_ids.add(wording.note_id) }
-    if not @unread.is_empty() { await Server.notes.mark_read(partnership.id, @unread) }
+    await next_draw()
+    watched: Map<Text, Wording> = Map.of(@unread, it => ("{words_id(it.note_id)}", it))
+    observer = IntersectionObserver(entries => {
+      for entry in entries {
+        if entry.is_intersecting and watched.get(entry.target.id) is some(it) { @seen.add(it) }
+      }
+    })
+
+    for id, _ in watched {
+      observer.observe(document.get_element_by_id(id) else panic("a new note is open"))
+    }
+  }
+
+  task mark_read {
+    run while tab.visible
+    restart on @to_mark
+
+    if not @to_mark.is_empty() { await Server.notes.mark_read(partnership.id, @to_mark) }
   }
 
   <div>
