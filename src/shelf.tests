@@ -1,5 +1,5 @@
 import json
-import test_tabs { css }
+import test_tabs { BrowserTab, css }
 import server/scenarios { TestClient, wait }
 import ../share/position { place }
 import ./account { joined, signed_in }
@@ -289,5 +289,60 @@ test "a reader who joins partway is paced from their starting page, and opens no
     tab.click("Save")
     expect tab.texts(css(".stats dd"))[0] == "No estimate yet"
     expect di.send(Server.notes.list(pairing_id))[0].text == "Halfway"
+  })
+}
+
+// Has someone add a book with today as their starting day.
+fn joined_on_page(book_id: Str, name: Str, page: Int, pages: Int) -> TestClient {
+  reader = joined(name)
+  reader.send(Server.shelf.start(book_id, Edition {
+    ..paperback(page, pages),
+    started_on: march(1),
+  }))
+
+  reader
+}
+
+fn change_count(tab: BrowserTab, pages: Int, page: Int) {
+  tab.click("Change edition")
+  tab.type("Pages in your edition", "{pages}")
+  tab.type("Page you're on", "{page}")
+  tab.click("Save")
+}
+
+test "correcting a mistyped page count gives no pace to a reader who has read nothing"
+    with scenarios, test_tabs {
+  play(() => {
+    emma = listed("Emma")
+    cy = joined_on_page(emma, "Cy", 100, 3_000)
+    tab = cy.open_tab("/books/{emma}")
+    change_count(tab, 300, 100)
+    expect only_entry(cy).starting_page == 100
+
+    skip_to(march(2))
+    expect only_entry(cy).pages_a_day is none and only_entry(cy).outlook == :no_pace
+    tab.type("Your page in Emma", "120")
+    tab.click("Update your page in Emma")
+    expect tab.texts(css(".stats dd")) == ["Mar 11, 2027", "20"]
+  })
+}
+
+test "in a new edition, a starting page follows a reader who wasn't past it, unless it's 0"
+    with scenarios, test_tabs {
+  (first_page, read_to, given, starting_page) = each(
+    (100, 100, 167, 167),
+    (100, 150, 250, 166),
+    (100, 101, 169, 166),
+    (100, 25, 42, 42),
+    (0, 0, 40, 0),
+  )
+  play(() => {
+    emma = listed("Emma")
+    cy = joined_on_page(emma, "Cy", first_page, 300)
+    cy.send(Server.shelf.turn_to(emma, 300, read_to))
+    change_count(cy.open_tab("/books/{emma}"), 500, given)
+    skip_to(march(2))
+    expect only_entry(cy).starting_page == starting_page
+    expect (only_entry(cy).outlook == :no_pace) == (starting_page == given)
   })
 }
