@@ -211,6 +211,20 @@ export mutation change_edition(
       and db.readings.row((user.id, book_id))?.starting_page == result.starting_page
   }
 
+  // A new page count gives no pace to someone who joined partway and has read nothing since, unless
+  // they type a new starting page.
+  claim if succeeds
+      and was is some(earlier)
+      and earlier.starting_page > 0
+      and earlier.position.page <= earlier.starting_page
+      and result.pages != earlier.position.pages
+      and change.over(correctable(earlier)) returns asked
+      and asked.starting_page == earlier.starting_page {
+    db.readings.row((user.id, book_id)) is some(saved) and every day: Date {
+      saved.pages_a_day(day) is none and saved.outlook(day) is not :due(_)
+    }
+  }
+
   claim if succeeds {
     spec is_back = result.page == result.pages
     promises.ends_break_if(is_back, old db, db, user.id, book_id, calendar.today(now, zone))
