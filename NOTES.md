@@ -2,6 +2,7 @@
 
 ## Open questions
 - Should a note count as read if its text is inside the window, but behind the app's bar at the top or bottom, or behind a dialog? For now it does, since the rule goes by the window. If the bars were left out, scrolling a whole screenful at a time could skip a short note.
+- Should someone who joined partway, and then gives page 0 with a new page count, still count as having joined partway? For now they don't. Their starting page becomes 0, and a starting page of 0 stays 0, so a page that they give with a second new count does give them a pace.
 
 ## Rules that always hold
 ### Who may see and do what
@@ -19,6 +20,7 @@
 - Nobody is past the last page of their edition.
 - A book keeps its finishing day for as long as it's finished.
 - A reader with no measurable pace gets no estimated date.
+- Changing your page count never gives you a pace if you joined partway and have read nothing since, unless you type a new starting page.
 - A break never costs you pace. If you change nothing, your pace on each day of it, and on your return day, is what it was on its first day.
 - Your breaks in a book never overlap, and there are at most 50.
 - A reader who is quiet, or on a break with no return day, has no date and is suggested to nobody.
@@ -47,7 +49,7 @@
 
 ## Other rules
 - Pace is the pages past the reader's starting page, divided by their reading days: those from their starting day through yesterday that no break covers. It's measurable once there's one of each. So the date of someone who stops reading slips later until they're quiet, and is never in the past.
-- The starting page is the page given when a book is added with today as its starting day, and otherwise 0. Change edition corrects it, to any from 0 to the last. If the page count changes and the starting page's number doesn't, it's scaled and rounded down. Moving the starting day leaves it alone.
+- The starting page is the page given when a book is added with today as its starting day, and otherwise 0. Change edition corrects it, to any from 0 to the last. If the page count changes and the starting page's number doesn't, it becomes the page that's given, provided that it isn't 0 and the reader wasn't past it. Otherwise it's scaled and rounded down. Moving the starting day leaves it alone.
 - A break can be recorded in an unfinished book. Its first day is any from the starting day through today. Its return day is optional, later than the first, and at most 365 days after today. It covers its first day up to, but not including, its return day.
 - During a break with a return day, the days to go are counted from that day.
 - "I'm back", updating to a later page or finishing makes today the current break's return day, or drops it if it began today. A page given in Change edition ends it only if that's the last page.

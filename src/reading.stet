@@ -31,9 +31,17 @@ pub fn Reading.moved_to(self, position: Position, today: Date) -> Reading {
     ..self,
     position,
     moved_on: if is_same_place { @moved_on } else { today },
-    starting_page: @starting_page * position.pages / @position.pages,
+    starting_page: @starting_page_at(position),
     breaks: if position.is_the_end() { reading_break.ended_on(@breaks, today) } else { @breaks },
   }
+}
+
+// In a new edition, someone who joined partway and hasn't read on starts from the page that they
+// give. Scaling could leave their starting page behind it, which would count as pages read.
+fn Reading.starting_page_at(self, position: Position) -> PageNumber {
+  is_still_at_start = @starting_page > 0 and @position.page <= @starting_page
+  if is_still_at_start and position.pages != @position.pages { return position.page }
+  @starting_page * position.pages / @position.pages
 }
 
 pub fn Reading.resumed(self, today: Date) -> Reading {

@@ -243,7 +243,7 @@ export mutation change_edition(
     fail calls.invalid("That's after the day that you finished.", field: "started_on")
   }
 
-  // A starting page that was left alone has been scaled by the move.
+  // A starting page that was left alone has been carried over by the move.
   var corrected = Reading { ..moved, format, started_on }
   if starting_page != reading.starting_page {
     corrected.starting_page = position_at(starting_page, pages, field: "starting_page").page
@@ -362,9 +362,15 @@ spec fn edition_in(it: Correction) -> Edition {
   Edition { format: it.format, pages: it.pages, page: it.page, started_on: it.started_on }
 }
 
-// It's the one that was typed, or if that was left alone, the old one scaled and rounded down.
+// It's the one that was typed. If that was left alone, it's the page that was given with a new page
+// count by someone who wasn't past it. Otherwise, or if it's 0, it's scaled and rounded down.
 spec fn is_starting_page_for(asked: Correction, was: Reading, page: Int) -> Bool {
   if asked.starting_page != was.starting_page { return page == asked.starting_page }
+  if was.starting_page == 0 { return page == 0 }
+  if asked.pages != was.position.pages and was.position.page <= was.starting_page {
+    return page == asked.page
+  }
+
   page * was.position.pages <= was.starting_page * asked.pages < (page + 1) * was.position.pages
 }
 

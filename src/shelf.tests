@@ -165,14 +165,17 @@ test "the starting page is the one that's given with today's date, and 0 with an
   })
 }
 
-test "in a shorter edition, a starting page is scaled if it's left alone, and else has to fit"
+test "in a shorter edition, a starting page is carried over if it's left alone, and else has to fit"
     with scenarios {
-  (typed, saved) = each((200, some(75)), (0, some(0)), (151, some(151)), (152, none))
+  (read_to, carried_over) = each((200, 80), (210, 75))
+  (typed, saved) = each((200, some(carried_over)), (0, some(0)), (151, some(151)), (152, none))
   play(() => {
     (emma, di) = (listed("Emma"), joined("di"))
     long = Edition { ..paperback(200, 400), started_on: march(1) }
     di.send(Server.shelf.start(emma, long))
-    change = Edit.of(from_page(200, long), from_page(typed, paperback(80, 151)))
+    di.send(Server.shelf.turn_to(emma, 400, read_to))
+    was = Edition { ..long, page: read_to }
+    change = Edit.of(from_page(200, was), from_page(typed, paperback(80, 151)))
     reply = di.post_call(Server.shelf.change_edition(emma, change))
     expect (reply.status() == 200) == (saved is not none)
     expect only_entry(di).starting_page == (saved else 200)
