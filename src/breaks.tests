@@ -147,6 +147,37 @@ test "a later page or finishing ends a break, and no other move does" with scena
   })
 }
 
+test "this morning's pages leave a holiday that begins today, and tomorrow's end it"
+    with scenarios {
+  reads_tomorrow = each(false, true)
+  play(() => {
+    Couple { ann, emma, .. } = ann_and_bo_agree()
+    take_break(ann, emma, march(1), march(15))
+    ann.send(Server.shelf.turn_to(emma, 300, 105))
+    expect breaks_of(ann) == [(march(1), march(15))] and only_entry(ann).outlook == :due(april(3))
+    if reads_tomorrow {
+      skip_to(march(2))
+      ann.send(Server.shelf.turn_to(emma, 300, 110))
+      expect breaks_of(ann) == [(march(1), march(2))] and only_entry(ann).outlook == :due(march(20))
+    } else {
+      skip_to(march(15))
+      expect not only_entry(ann).is_quiet and only_entry(ann).outlook == :due(april(3))
+    }
+  })
+}
+
+test "on its first day, a break with no return day outlasts any page but the last" with scenarios {
+  play(() => {
+    Couple { ann, emma, .. } = ann_and_bo_agree()
+    take_break(ann, emma, march(1), none)
+    ann.send(Server.shelf.turn_to(emma, 300, 105))
+    expect only_entry(ann).current_break == Break { first_day: march(1), return_day: none }
+    expect only_entry(ann).outlook == :no_pace
+    ann.send(Server.shelf.turn_to(emma, 300, 300))
+    expect breaks_of(ann).is_empty() and only_entry(ann).outlook == :finished(march(1))
+  })
+}
+
 test "a screen that's out of date can't end or delete a break that it didn't show" with scenarios {
   play(() => {
     Trio { ann, emma, .. } = three_readers()
