@@ -17,6 +17,15 @@ pub fn keeps_finishing_days(before: State, after: State) -> Bool {
   })
 }
 
+// A move may give a break a return day, so each is known by its first.
+pub fn moves_keep_breaks(before: State, after: State) -> Bool {
+  after.readings.all_changes(before.readings, (_, old_reading, new_reading) => {
+    (some(previous), some(next)) = (old_reading, new_reading) else return true
+    if next.position == previous.position or next.position.is_the_end() { return true }
+    previous.breaks.all(was => next.breaks.any(it => it.first_day == was.first_day))
+  })
+}
+
 pub fn moves_pairings_by_the_rules(before: State, after: State, user_id: Str) -> Bool {
   after.pairings.all_changes(before.pairings, (_, old_pairing, new_pairing) => {
     pairing.is_allowed_change(user_id, old_pairing, new_pairing)

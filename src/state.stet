@@ -149,6 +149,12 @@ pub State is saved_state.Stored {
     )
     proved require kept_finish
 
+    kept_breaks = tx.keeps_rule(
+      "a new page removes no break, unless it finishes the book",
+      changes.moves_keep_breaks(before, after),
+    )
+    proved require kept_breaks
+
     kept_moves = tx.keeps_rule(
       "only its two readers move a pairing, a step at a time",
       changes.moves_pairings_by_the_rules(before, after, tx.user_id),

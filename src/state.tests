@@ -1,10 +1,12 @@
 // These tests break each rule in `State.rules` on purpose. The mutations never do, so nothing else
 // would notice if a rule were weakened or removed.
+import time { Date }
 import ../share/position { place }
 import ./book { BookDetails }
 import ./note { Receipt }
 import ./pairing { Stage }
 import ./reading { march }
+import ./reading_break { Break }
 
 fn book_called(title: Str) -> Book {
   Book { details: BookDetails { title, author: "Jane Austen" } }
@@ -18,6 +20,8 @@ fn on_page(page: Int) -> Reading {
     moved_on: march(1),
   }
 }
+
+fn holiday(return_day: Date?) -> Break { Break { first_day: march(1), return_day } }
 
 fn ann_and(other_id: Str, stage: Stage, moved_by: Str) -> Pairing {
   Pairing { book_id: "emma", first_id: "ann", second_id: other_id, stage, moved_by }
@@ -33,11 +37,11 @@ fn read_on(day: Int, was_in_sight: Bool = false) -> Note {
 
 // Ann is Bo's partner, has invited Cy, and was turned down by Di. Bo has just reached her note
 // "hello", read "earlier" before there were receipts and "dated" on March 1, and is short of
-// "later". Cy has finished.
+// "later". Cy has finished, and Ann is on a break.
 fn sample_state() -> State {
   var sample = State {}
   sample.books.insert("emma", book_called("Emma"))
-  sample.readings.insert(("ann", "emma"), on_page(10))
+  sample.readings.insert(("ann", "emma"), Reading { ..on_page(10), breaks: [holiday(none)] })
   sample.readings.insert(("bo", "emma"), on_page(50))
   sample.readings.insert(("cy", "emma"), on_page(300))
   sample.pairings.insert("ann-bo", ann_and("bo", :agreed, "bo"))
@@ -87,8 +91,9 @@ test "a book is never deleted" {
 test "nobody can change another reader's progress" {
   role = each(Role.reader, Role.librarian, Role.admin)
   day = DayOfReading { position: place(1, 300) }
-  expect is_allowed("ann", db => db.readings.put(("ann", "emma"), on_page(20)))
-  expect not is_allowed("bo", role, db => db.readings.put(("ann", "emma"), on_page(20)))
+  further = Reading { ..on_page(20), breaks: [holiday(none)] }
+  expect is_allowed("ann", db => db.readings.put(("ann", "emma"), further))
+  expect not is_allowed("bo", role, db => db.readings.put(("ann", "emma"), further))
   expect not is_allowed("bo", role, db => db.readings.put(("di", "emma"), on_page(20)))
   expect not is_allowed("bo", role, db => db.readings.remove(("ann", "emma")))
   expect not is_allowed("bo", role, db => db.diary.put(("ann", "emma", march(1)), day))
@@ -99,6 +104,14 @@ test "a book keeps its finishing day for as long as it's finished" {
   later = Reading { ..on_page(page), moved_on: march(2) }
   expect is_allowed("cy", db => db.readings.put(("cy", "emma"), later)) == (page == 299)
   expect is_allowed("bo", db => db.readings.put(("bo", "emma"), later))
+}
+
+test "a new page removes no break, unless it finishes the book" {
+  page = each(9, 10, 11, 300)
+  is_back = Reading { ..on_page(page), breaks: [holiday(march(2))] }
+  expect is_allowed("ann", db => db.readings.put(("ann", "emma"), is_back))
+  expect is_allowed("ann", db => db.readings.put(("ann", "emma"), on_page(page)))
+    == (page is 10 | 300)
 }
 
 test "readers are partners only when both have agreed" {
