@@ -22,6 +22,7 @@
 - A reader with no measurable pace gets no estimated date.
 - Changing your page count never gives you a pace if you joined partway and have read nothing since, unless you type a new starting page.
 - A break never costs you pace. If you change nothing, your pace on each day of it, and on your return day, is what it was on its first day.
+- A page that you give on a break's first day never removes that break, unless it finishes the book.
 - Your breaks in a book never overlap, and there are at most 50.
 - A reader who is quiet, or on a break with no return day, has no date and is suggested to nobody.
 - Breaks, quiet spells and starting pages never open or seal a note, change a partnership, or show your progress to someone you've hidden it from.
@@ -52,7 +53,7 @@
 - The starting page is the page given when a book is added with today as its starting day, and otherwise 0. Change edition corrects it, to any from 0 to the last. If the page count changes and the starting page's number doesn't, it becomes the page that's given, provided that it isn't 0 and the reader wasn't past it. Otherwise it's scaled and rounded down. Moving the starting day leaves it alone.
 - A break can be recorded in an unfinished book. Its first day is any from the starting day through today. Its return day is optional, later than the first, and at most 365 days after today. It covers its first day up to, but not including, its return day.
 - During a break with a return day, the days to go are counted from that day.
-- "I'm back", updating to a later page or finishing makes today the current break's return day, or drops it if it began today. A page given in Change edition ends it only if that's the last page.
+- "I'm back" or finishing makes today the current break's return day, or drops it if it began today. Updating to a later page ends it in the same way from its second day, and on its first day leaves it alone. A page given in Change edition ends it only if that's the last page.
 - Breaks can be deleted, even in a finished book. If the starting day is moved past a break's first day, the break stays listed, and only its days from the starting day on count.
 - A reader last read on the day that their fraction last changed, even backward, or else the day that they added the book. Others get that day only while the book is unfinished and past page 0.
 - An unfinished reader is quiet once 14 reading days have passed, counting from their last-read day. Days before the starting day aren't reading days. A break from today, or "I'm back", doesn't end a quiet spell, though a break that covers enough of its days does.

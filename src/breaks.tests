@@ -113,18 +113,26 @@ test "only the part of a break from the starting day on counts" with scenarios {
 
 type Move = turn(Int) | edition(Int, Int)
 
-test "a later page or finishing ends a break, and no other move does" with scenarios {
-  (move, is_back) = each(
-    (Move.turn(101), true),
-    (Move.turn(300), true),
-    (Move.edition(400, 400), true),
-    (Move.edition(100, 100), true),
-    (Move.turn(100), false),
-    (Move.turn(99), false),
-    (Move.edition(399, 400), false),
-    (Move.edition(101, 300), false),
+test "finishing ends a break, as does a later page from its second day, and no other move does"
+    with scenarios {
+  (move, ends_older, ends_todays) = each(
+    (Move.turn(101), true, false),
+    (Move.turn(299), true, false),
+    (Move.turn(300), true, true),
+    (Move.edition(400, 400), true, true),
+    (Move.edition(100, 100), true, true),
+    (Move.turn(100), false, false),
+    (Move.turn(99), false, false),
+    (Move.edition(399, 400), false, false),
+    (Move.edition(101, 300), false, false),
   )
-  (first_day, return_day) = each<(Date, Date?)>((february(27), march(9)), (march(1), none))
+  (first_day, return_day) = each<(Date, Date?)>(
+    (february(27), march(9)),
+    (february(28), none),
+    (march(1), march(2)),
+    (march(1), none),
+  )
+  is_back = if first_day == march(1) { ends_todays } else { ends_older }
   play(() => {
     emma = listed("Emma")
     ann = reader_of(emma, "ann", 100, 300)

@@ -169,10 +169,12 @@ export mutation turn_to(
     dates_any_move(old db, db, user.id, book_id, calendar.today(now, zone))
   }
 
-  // A later page ends their break, as does the last.
+  // A later page ends their break from its second day, and the last page on any day.
   claim if succeeds and was is some(earlier) {
-    spec is_back = page > earlier.position.page or page == pages
-    promises.ends_break_if(is_back, old db, db, user.id, book_id, calendar.today(now, zone))
+    spec day = calendar.today(now, zone)
+    spec began_today = earlier.breaks.any(it => it.first_day == day)
+    spec is_back = (page > earlier.position.page and not began_today) or page == pages
+    promises.ends_break_if(is_back, old db, db, user.id, book_id, day)
   }
 
   // It doesn't restart their pace, show them to others, or touch another book.
@@ -185,8 +187,12 @@ export mutation turn_to(
   reading = access.own_reading(db, user, book_id)
   var moved = reading.moved_to(position_in(reading, page, pages), today)
 
-  // A later page ends a break. If it's the last, the move has done that.
-  if reading.position.page < page < pages { moved = moved.resumed(today) }
+  // A later page ends a break, though on its first day those pages may have come before it. If it's
+  // the last page, the move has ended it already.
+  if reading.position.page < page < pages and reading.current_break(today)?.first_day != today {
+    moved = moved.resumed(today)
+  }
+
   save(edit db, user, book_id, moved)
 }
 
