@@ -419,6 +419,41 @@ test "a reader who has taken a book off their shelf can still get to their notes
   })
 }
 
+const next_steps = ".partners a, .partners .badge, .partners button"
+
+test "former partners keep the link to their notes while one has invited the other again"
+    with scenarios, test_tabs {
+  play(() => {
+    Couple { ann, bo, emma, pairing_id } = ann_and_bo_agree()
+    for page in [10, 200] {
+      _ = ann.send(Server.notes.pin(pairing_id, 300, page, "Page {page}"))
+    }
+
+    ann.send(Server.partners.leave(pairing_id))
+    _ = invitation(ann, emma, "bo")
+    (hers, his) = (ann.open_tab("/books/{emma}"), bo.open_tab("/books/{emma}"))
+    expect hers.texts(css(next_steps)) == ["Open notes", "Cancel"]
+    expect his.texts(css(next_steps)) == ["Open notes", "1 new", "1 sealed", "Accept", "Decline"]
+
+    hers.click("Open notes with Bo")
+    his.click("Open notes with Ann")
+    for tab in [copy hers, copy his] {
+      expect tab.address() == "/partners/{pairing_id}" and tab.is_visible("Page 10")
+      expect not tab.is_visible("Pin note") and not tab.is_visible("Reply")
+    }
+
+    cy = reader_of(emma, "Cy", 100, 300)
+    _ = invitation(cy, emma, "bo")
+    his.click("Emma")
+    expect his.is_visible("Accept Cy") and his.count(css(".partners a")) == 1
+    expect cy.open_tab("/books/{emma}").texts(css(next_steps)) == ["Cancel"]
+
+    his.click("Accept Ann")
+    his.click("Open notes with Ann")
+    expect his.is_visible("Pin note") and his.is_visible("Reply")
+  })
+}
+
 type Parting = none_yet | ann_leaves | ann_gives_up
 
 test "however a pair stands, each finds its notes from their shelf or a book that's on it"
