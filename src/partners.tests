@@ -476,3 +476,46 @@ test "however a pair stands, each finds its notes from their shelf or a book tha
     }
   })
 }
+
+type Side = ann | bo
+type PairMove = invite | accept | decline | cancel | leave
+type PairMoves = List<(Side, PairMove)> where it.size <= 12
+
+// After each move, whether or not it was allowed, both readers look at the book's screen.
+fn check_links(has_notes: Bool, moves: [(Side, PairMove)]) {
+  Couple { ann, bo, emma, pairing_id } = ann_and_bo_agree()
+  if has_notes {
+    _ = ann.send(Server.notes.pin(pairing_id, 300, 10, "Hm"))
+    _ = bo.send(Server.notes.pin(pairing_id, 480, 480, "Oh"))
+  }
+
+  (readers, admin) = ([ann, bo], signed_in("admin"))
+  others = ["bo", "ann"].map(name => id_of(admin, name))
+  tabs = readers.map(reader => reader.open_tab("/books/{emma}"))
+  for (side, move) in moves {
+    mover = readers[Int(side)]
+    _ = match move {
+      :invite => mover.post_call(Server.partners.invite(emma, others[Int(side)]))
+      :accept => mover.post_call(Server.partners.accept(pairing_id))
+      :decline => mover.post_call(Server.partners.decline(pairing_id))
+      :cancel => mover.post_call(Server.partners.cancel(pairing_id))
+      :leave => mover.post_call(Server.partners.leave(pairing_id))
+    }
+
+    wait(4s)
+    has_link = has_notes or standings(mover) == [:partners]
+    for i, badge in ["1 sealed", "1 new"] {
+      expect tabs[i].count(css("a[href='/partners/{pairing_id}']")) == Int(has_link)
+      expect tabs[i].count(css(".partners .badge", text: badge)) == Int(has_notes)
+    }
+  }
+}
+
+test "whatever a pair does, the book's screen links to their notes if they have any or may write" (
+  has_notes: Bool,
+  leaver: Side,
+  moves: PairMoves,
+) with scenarios, test_tabs {
+  set_time_limit(2m)
+  play(() => check_links(has_notes, [(leaver, PairMove.leave), (leaver, PairMove.invite)] + moves))
+}
