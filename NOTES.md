@@ -72,6 +72,7 @@
 - A disabled reader's partners, and anyone waiting for their answer, see "Can't read or answer just now" on their card. Partners see it on the notes screen too, and nobody else is told. Partners can still read, write and leave, and an invitation to the disabled reader can still be canceled.
 - If both partners leave, the first to do so is the one who left. It's their progress that's hidden, and they may invite the other again.
 - After two partners part, neither can write or reword a note. The ones that they wrote still open as they're reached, and their authors can still delete them.
+- While an invitation waits between two readers who have notes, both keep "Open notes" and its badges on the book's screen, and neither can write until it's accepted. A pair with no notes gets no link.
 - Taking a book off your shelf forgets your progress and breaks, ends its partnerships, cancels the invitations that you sent and declines those that you got. Your shelf still links to its notes, though others' are sealed until you start it again.
 - A note closes again if its reader goes back, so correcting a mistyped page hides what it opened.
 - A reader may write 500 notes a day, counted by UTC, and 1,000 in each pair. Deleted ones don't count. Anyone can join, so someone with many email addresses could still fill the server in time.

@@ -15,6 +15,10 @@ pub view PartnerCards(partnerships: List<Partnership>) {
             <p class="muted">{words.outlook(progress.outlook)}</p>
           }
           if partnership.is_away { <p class="alert warning">{words.away}</p> }
+          // Former partners keep their notes while one has invited the other again.
+          if partnership.standing is :asked_by_me | :asked_by_them and partnership.note_count > 0 {
+            <div class="row"><NotesLink partnership={partnership}/></div>
+          }
           <NextStep partnership={partnership}/>
         </li>
       }
