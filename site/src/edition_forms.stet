@@ -82,7 +82,7 @@ pub view EditionDialog(entry: ShelfEntry, on.close) {
         />
       </div>
       <p class="muted">
-        "Your pace counts only the pages past your starting page. Leave it alone, and a new page count scales it. If you joined partway and haven't read on, it becomes the page you're on instead."
+        "Your pace counts only the pages past your starting page. Leave it alone, and it's adjusted to a new page count."
       </p>
       <p class="alert warning">
         "If you've switched copies, find your place in the new one first. The old page number could open notes too early."
