@@ -85,6 +85,33 @@ test "blank lines in the window don't count as a note's text" with scenarios, te
   })
 }
 
+type Uncovering = scrolls_to_it | scrolls_past_it | widens_the_window
+
+test "a note behind the bar at the foot of a phone stays new until it has come out"
+    with scenarios, test_tabs {
+  uncovering = each(Uncovering.all)
+  play(() => {
+    Couple { ann, bo, pairing_id, .. } = ann_and_bo_agree()
+    for page in 1..=8 {
+      _ = ann.send(Server.notes.pin(pairing_id, 300, page, "Page {page}"))
+    }
+
+    (his, first) = (open_in_window(bo, pairing_id, 390, 800), css(".text", text: "Page 1"))
+    scroll_down(his, his.bounding_box(first).y - 760.0)
+    expect his.bounding_box(css(".shell nav")).y < 760.0
+    expect bo.send(Server.notes.list(pairing_id))[0].is_new
+
+    match uncovering {
+      :scrolls_to_it => scroll_down(his, 30.0)
+      :scrolls_past_it => scroll_down(his, 800.0)
+      :widens_the_window => his.resize(800, 800)
+    }
+
+    wait(1s)
+    expect not bo.send(Server.notes.list(pairing_id))[0].is_new
+  })
+}
+
 test "coming from far down another screen reads nothing" with scenarios, test_tabs {
   play(() => {
     Couple { ann, bo, pairing_id, .. } = ann_and_bo_agree()
@@ -136,15 +163,17 @@ table window_size(device: Device) -> (Int, Int) {
   :laptop      => (1280, 800)
 }
 
-// How far a note's present words have come into the window. A line has a little space above and
-// below its letters, so at the very edge it may count or not.
-type Sighting = not_yet | at_the_edge | in_view
+// How far a note's present words have come into view. They may count or not once they've been
+// scrolled past, or at the very edge, where a line has a little space above and below its letters.
+type Sighting = not_yet | behind_the_bar | either | in_view
 
 fn furthest(so_far: Sighting, tab: BrowserTab, index: Int, window_height: Int) -> Sighting {
-  box = tab.bounding_boxes(css(".note .text"))[index]
-  overlap = min(box.y + box.height, F64(window_height)) - max(box.y, 0.0)
+  (box, nav) = (tab.bounding_boxes(css(".note .text"))[index], tab.bounding_box(css(".shell nav")))
+  foot = if nav.y > 100.0 { nav.y } else { F64(window_height) }
+  overlap = min(box.y + box.height, foot) - max(box.y, 0.0)
   if overlap >= 8.0 or so_far == :in_view { return :in_view }
-  if overlap > 0.0 { :at_the_edge } else { so_far }
+  if overlap > 0.0 or (so_far == :behind_the_bar and box.y < 0.0) { return :either }
+  if so_far == :not_yet and foot <= box.y < F64(window_height) { :behind_the_bar } else { so_far }
 }
 
 fn check_sightings(first_device: Device, steps: [Step]) {
@@ -187,7 +216,7 @@ fn check_sightings(first_device: Device, steps: [Step]) {
         sightings[index] = furthest(sightings[index], tab, index, size.1)
       }
 
-      if sightings[index] != :at_the_edge { expect is_read == (sightings[index] == :in_view) }
+      if sightings[index] != :either { expect is_read == (sightings[index] == :in_view) }
     }
 
     expect bo.send(Server.partners.one(pairing_id)).new_count == are_read.count(it => not it)
