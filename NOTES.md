@@ -1,7 +1,7 @@
 # Notes
 
 ## Open questions
-- Should a note count as read if its text is inside the window, but behind the app's bar at the top or bottom, or behind a dialog? For now it does, since the rule goes by the window. If the bars were left out, scrolling a whole screenful at a time could skip a short note.
+- Should a note count as read while its text is wholly behind the bar at the foot of a phone? It's inside the window, but a note may say "Read" only once it has been in view. So for now it counts when it comes out from behind the bar, or is scrolled past from there.
 - Should someone who joined partway, and then gives page 0 with a new page count, still count as having joined partway? For now they don't. Their starting page becomes 0, and a starting page of 0 stays 0, so a page that they give with a second new count does give them a pace.
 
 ## Rules that always hold
@@ -79,7 +79,7 @@
 - A sealed note shows who wrote it and which of your pages opens it. Its time is sent too, and its length isn't. Its place is sent as the page and page count that it was pinned with, even after its author has left.
 - A note can be pinned to any page from 1 to the last, even ahead of its author. It keeps its fraction if they change editions.
 - A reply is pinned at exactly its note's fraction, and only an open note can be answered.
-- A partner's note is new from when it opens until some of its text has been inside the window of a visible tab, and again if it's reworded. Blank lines at its start or end don't count. It keeps its "New" badge for the rest of that visit.
+- A partner's note is new from when it opens until some of its text has been inside the window of a visible tab, and again if it's reworded. Blank lines at its start or end don't count, and nor does text that's still behind a phone's bottom bar. It keeps its "New" badge for the rest of that visit.
 - Each note or reply that you wrote has a label, and those left for you have none. It's "Read by Bo on Mar 3, 2027" once it has stopped being new for Bo, even if he then goes back. Otherwise it's "Still sealed for Bo" while he hasn't reached it, and else "Not read yet".
 - The day on a label is the library's, when the note stopped being new. Rewording starts it over, and later visits and saving the same words don't. A note that was read before days were kept says "Read by Bo".
 - While you may not see a former partner's progress, a note of yours keeps its "Read" label if you could see that progress when they read it. The rest have no label until you can see it again, so you aren't told that they've been read. That includes any that were read before days were kept, since nothing says whether that was before you parted.

@@ -1,9 +1,11 @@
 // A pair's notes, gathered by the place where they're pinned.
 import browser
 import tab
+import viewport
 import ../../share/position { Position }
 import ../../src/notes { ShownNote, Wording }
 import ../../src/partners { Partnership }
+import ./layout { bottom_bar_height }
 import ./note_card { OpenNote, SealedNote, words_id }
 import ./note_forms { ReplyForm }
 
@@ -29,7 +31,9 @@ pub view NoteList(all: List<ShownNote>, partnership: Partnership, mine: Position
     .filter(note => note.is_new)
     .filter_map(note => { Wording { note_id: note.id, version: try note.version } })
 
-  // The wordings that have been inside the window on this visit.
+  // The wordings that have been inside the window on this visit, and those of them that have been
+  // above the bar at its foot.
+  var entered = Set<Wording>()
   var seen = Set<Wording>()
   live to_mark = @unread.filter(wording => @seen.has(wording))
 
@@ -40,19 +44,33 @@ pub view NoteList(all: List<ShownNote>, partnership: Partnership, mine: Position
   // The screen keeps its layout while it's hidden behind the form for signing in again.
   task watch {
     run while tab.visible and not Server.session_ended and not @unread.is_empty()
-    restart on @unread
+    restart on @unread, viewport.width
 
     for wording in @unread { @badged_ids.add(wording.note_id) }
     await next_draw()
     watched: Map<Text, Wording> = Map.of(@unread, it => ("{words_id(it.note_id)}", it))
-    observer = IntersectionObserver(entries => {
+    above_the_bar = IntersectionObserver(
+      entries => {
+        for entry in entries {
+          if entry.is_intersecting and watched.get(entry.target.id) is some(it) { @seen.add(it) }
+        }
+      },
+      root_margin: "0px 0px -{bottom_bar_height()}px 0px",
+    )
+
+    // Scrolling by a whole screenful can take a note from behind the bar straight off the top.
+    whole_window = IntersectionObserver(entries => {
       for entry in entries {
-        if entry.is_intersecting and watched.get(entry.target.id) is some(it) { @seen.add(it) }
+        wording = watched.get(entry.target.id) else continue
+        if entry.is_intersecting { @entered.add(wording) }
+        if @entered.has(wording) and entry.bounding_client_rect.top < 0.0 { @seen.add(wording) }
       }
     })
 
     for id, _ in watched {
-      observer.observe(document.get_element_by_id(id) else panic("a new note is open"))
+      words = document.get_element_by_id(id) else panic("a new note is open")
+      above_the_bar.observe(words)
+      whole_window.observe(words)
     }
   }
 
