@@ -56,6 +56,23 @@ test "a stray space inside a title or an author doesn't list a book again" with 
   })
 }
 
+fn edit_book(id: Str, was: BookDetails, next: BookDetails) {
+  _ = signed_in("admin").send(Server.catalog.update(id, Edit.of(was, next)))
+}
+
+test "closing up initials or curling an apostrophe doesn't list a book again" with scenarios {
+  (title, author) =
+    each<(Text, Text)>(("the hobbit", "J.R.R. Tolkien"), ("The Handmaid’s Tale", "Margaret Atwood"))
+  play(() => {
+    _ = (listed("The Hobbit", "J. R. R. Tolkien"), listed("The Handmaid's Tale", "Margaret Atwood"))
+    expect listed(title, author) fails e and e.message == "That book is already in the catalog."
+    emma = BookDetails { title: "Emma", author: "Jane Austen" }
+    expect edit_book(listed("Emma"), emma, BookDetails { title, author }) fails e
+      and e.message == "That book is already in the catalog."
+    _ = listed("The Hobbit", "C. Tolkien")
+  })
+}
+
 test "a reader isn't offered the catalog, and can't use it" with scenarios, test_tabs {
   play(() => {
     (ann, emma) = (joined("ann"), listed("Emma"))
