@@ -1,9 +1,15 @@
 import test_tabs { css }
+import server/members
+import server/saved_state
 import server/scenarios
 import ./account { joined, signed_in }
-import ./main { play }
+import ./main { play, play_with, serve }
 import ./people { invited }
+import ./roles { Role }
+import ./state { database }
 import ./books
+
+const already_listed = "That book is already in the catalog."
 
 // Has the admin list a book, and returns its id.
 pub fn listed(title: Str, author: Str = "Jane Austen") -> Text {
@@ -39,7 +45,7 @@ test "a book can't be listed twice, by adding it or by renaming another" with sc
     tab.type("Title", " EMMA")
     tab.type("Author", "jane austen")
     tab.click(saving)
-    expect tab.is_visible("That book is already in the catalog.")
+    expect tab.is_visible(already_listed)
   })
 }
 
@@ -51,7 +57,7 @@ test "a stray space inside a title or an author doesn't list a book again" with 
       (Text("Mansfield{gap}Park"), Text("Jane Austen")),
       (Text("Mansfield Park"), Text("Jane{gap}Austen")),
     ] {
-      expect listed(title, author) fails e and e.message == "That book is already in the catalog."
+      expect listed(title, author) fails e and e.message == already_listed
     }
   })
 }
@@ -65,10 +71,10 @@ test "closing up initials or curling an apostrophe doesn't list a book again" wi
     each<(Text, Text)>(("the hobbit", "J.R.R. Tolkien"), ("The Handmaid’s Tale", "Margaret Atwood"))
   play(() => {
     _ = (listed("The Hobbit", "J. R. R. Tolkien"), listed("The Handmaid's Tale", "Margaret Atwood"))
-    expect listed(title, author) fails e and e.message == "That book is already in the catalog."
+    expect listed(title, author) fails e and e.message == already_listed
     emma = BookDetails { title: "Emma", author: "Jane Austen" }
     expect edit_book(listed("Emma"), emma, BookDetails { title, author }) fails e
-      and e.message == "That book is already in the catalog."
+      and e.message == already_listed
     _ = listed("The Hobbit", "C. Tolkien")
   })
 }
@@ -83,5 +89,120 @@ test "a reader isn't offered the catalog, and can't use it" with scenarios, test
     expect ann.send(Server.catalog.add(details)) fails e and e.kind is :forbidden
     expect ann.send(Server.catalog.update(emma, change)) fails e and e.kind is :forbidden
     expect ann.send(Server.catalog.set_withdrawn(emma, true)) fails e and e.kind is :forbidden
+  })
+}
+
+// ## Books that are already listed twice
+
+const hobbits: [(Str, Str)] = [("spaced", "J. R. R. Tolkien"), ("closed-up", "J.R.R. Tolkien")]
+
+// Saves both, as the app once allowed. Only staff may, so it's done as the first admin is added.
+fn list_the_old_way() {
+  with saved_state.Store = database.open(state.store_options) {
+    rank = Role.admin.rank()
+    members.add_admin_from_env_with("ADMIN_EMAIL", "ADMIN_PASSWORD", database, rank, (draft, _) => {
+      for (id, author) in hobbits {
+        draft.state.books.insert(id, Book { details: BookDetails { title: "The Hobbit", author } })
+      }
+    })
+
+    database.close()
+  }
+}
+
+fn serve_two_hobbits() -> u8 {
+  list_the_old_way() catch e { panic("{e}") }
+  serve()
+}
+
+test "a book that's already listed twice loads, and either can be described or withdrawn"
+    with scenarios {
+  (id, author) = hobbits[each(0, 1)]
+  play_with(serve_two_hobbits, "UTC0", () => {
+    (ann, was) = (joined("ann"), BookDetails { title: "The Hobbit", author })
+    expect ann.send(Server.books.list()).size == 2
+    edit_book(id, was, BookDetails { ..was, blurb: "There and back again." })
+    expect ann.send(Server.books.one(id)).details.blurb == "There and back again."
+    signed_in("admin").send(Server.catalog.set_withdrawn(id, true))
+    expect ann.send(Server.books.list()).size == 1
+  })
+}
+
+// ## However a book is spelled
+
+// No two of these are the same book, though each is close to another.
+table Work    | title: Str  | author: Str {
+  hobbit      | "TheHobbit" | "J.R.R.Tolkien"
+  sons_hobbit | "TheHobbit" | "C.Tolkien"
+  well        | "We'll"     | "EdnaO'Brién"
+  other_well  | "Well"      | "EdnaO'Brién"
+  unaccented  | "We'll"     | "EdnaO'Brien"
+  run_on      | "We'llEdna" | "O'Brién"
+}
+
+table Gap  | text: Str {
+  closed   | ""
+  space    | " "
+  doubled  | "  "
+  no_break | "\u{a0}"
+  tab      | "\t"
+}
+
+table Apostrophe | text: Str {
+  straight       | "'"
+  right          | "’"
+  left           | "‘"
+  letter         | "ʼ"
+}
+
+// How one character is typed. A spelling's strokes are used in turn.
+data Stroke { gap_before: Gap, is_capital: Bool, apostrophe: Apostrophe }
+type Strokes = List<Stroke> where 1 <= it.size <= 5
+
+fn spelled(name: Str, strokes: Strokes) -> Text {
+  var typed = "", count = 0
+  for character in name.chars {
+    stroke = strokes[count % strokes.size]
+    count += 1
+    letter: Text = if character == '\'' { stroke.apostrophe.text } else { "{character}" }
+    typed.add(stroke.gap_before.text)
+    typed.add(if stroke.is_capital { unicode.upper(letter) } else { unicode.lower(letter) })
+  }
+
+  typed
+}
+
+// It edits one of the books that are there, or with none it lists another.
+data Filing { edited: u8?, work: Work, strokes: Strokes }
+type Filings = List<Filing> where it.size <= 12
+
+test "a listing or an edit is refused just when it would make a new double" (filings: Filings)
+    with scenarios {
+  play_with(serve_two_hobbits, "UTC0", () => {
+    admin = signed_in("admin")
+    var model = hobbits.map(((id, _)) => (Text(id), Work.hobbit))
+    for Filing { edited, work, strokes } in filings {
+      details = BookDetails {
+        title: spelled(work.title, strokes),
+        author: spelled(work.author, strokes),
+      }
+
+      is_listed = model.any(it => it.1 == work)
+      if edited is some(number) {
+        at = Int(number) % model.size
+        id = copy model[at].0
+        was = admin.send(Server.books.one(id)).details
+        if is_listed and model[at].1 != work {
+          expect edit_book(id, was, details) fails e and e.message == already_listed
+        } else {
+          edit_book(id, was, details)
+          model[at].1 = work
+        }
+      } else if is_listed {
+        expect admin.send(Server.catalog.add(details)) fails e and e.message == already_listed
+      } else {
+        model.push((admin.send(Server.catalog.add(details)), work))
+      }
+    }
   })
 }
