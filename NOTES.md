@@ -87,5 +87,5 @@
 - If your page count changes while you're typing a page or a note, that form starts over, and the note's text is quoted for you to copy.
 - An edition has 1 to 99,999 pages, and a note has up to 2,000 characters.
 - A starting day can be any from the year 2000 until today. A pace too slow to finish by the year 9999 gives no estimate.
-- A title and author can be listed only once, whatever their case or spacing.
+- A title and author can be listed only once. Two titles, or two authors, are the same if they differ only in case, in spaces anywhere, or in whether an apostrophe is straight or curly (’, ‘ or ʼ). That goes for editing too. Books that were already listed twice can still be withdrawn, or edited in any way that makes no new double.
 - A withdrawn book leaves the library and takes no new readers. Those who have it carry on.

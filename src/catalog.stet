@@ -17,8 +17,8 @@ export query list(_: Staff, db: State) -> List<CatalogEntry> {
 }
 
 export mutation add(_: Staff, edit db: State, edit tx: Tx, details: BookDetails) -> Text {
+  check_not_listed(db, details)
   id = tx.new_id()
-  check_not_listed_twice(db, id, details)
   db.books.insert(id, Book { details })
   id
 }
@@ -31,7 +31,9 @@ export mutation update(
 ) -> BookDetails {
   book = db.book(id)
   details = change.over(book.details)
-  check_not_listed_twice(db, id, details)
+
+  // An older catalog may have this book twice already, and editing it then makes no new double.
+  if identity(details) != identity(book.details) { check_not_listed(db, details) }
   db.books.put(id, Book { ..book, details })
   details
 }
@@ -41,10 +43,10 @@ export mutation set_withdrawn(_: Staff, edit db: State, id: Text, is_withdrawn: 
 }
 
 // A second listing would split a book's readers, who then couldn't find each other.
-fn check_not_listed_twice(db: State, id: Str, details: BookDetails) {
+fn check_not_listed(db: State, details: BookDetails) {
   wanted = identity(details)
   for row in db.books.all() {
-    if row.key() != id and identity(row.value().details) == wanted {
+    if identity(row.value().details) == wanted {
       fail calls.invalid("That book is already in the catalog.", field: "title")
     }
   }
@@ -54,5 +56,10 @@ fn identity(details: BookDetails) -> (Text, Text) {
   (spelling(details.title), spelling(details.author))
 }
 
-// A page shows any run of spaces as one.
-fn spelling(name: Str) -> Text { unicode.name_key(unicode.words(name).join(" ")) }
+// What's left of a name without its case, its spaces, or the curl of its apostrophes.
+fn spelling(name: Str) -> Text {
+  unicode.name_key(unicode.words(name).join(""))
+    .replace("’", "'")
+    .replace("‘", "'")
+    .replace("ʼ", "'")
+}

@@ -1,3 +1,4 @@
+import tasks
 import test_tabs { css }
 import server/members
 import server/saved_state
@@ -76,6 +77,18 @@ test "closing up initials or curling an apostrophe doesn't list a book again" wi
     expect edit_book(listed("Emma"), emma, BookDetails { title, author }) fails e
       and e.message == already_listed
     _ = listed("The Hobbit", "C. Tolkien")
+  })
+}
+
+test "of two spellings that are listed at once, just one is saved" with scenarios {
+  play(() => {
+    librarians = [signed_in("admin"), invited("lib", :librarian).0]
+    listings =
+      hobbits.map(((_, author)) => Server.catalog.add(BookDetails { title: "The Hobbit", author }))
+    simulate(only: [], () => {
+      statuses = tasks.map_index(2, i => librarians[i].post_call(listings[i]).status())
+      expect statuses.sorted() == [200, 400] and librarians[0].send(Server.books.list()).size == 1
+    })
   })
 }
 
