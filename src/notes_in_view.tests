@@ -1,4 +1,4 @@
-// A note is read once some of its text has been inside its reader's window.
+// A note is read once some of its text has been in view, inside its reader's window.
 import calls { Edit }
 import test_tabs { BrowserTab, css }
 import server/scenarios { TestClient, wait }
@@ -223,10 +223,8 @@ fn check_sightings(first_device: Device, steps: [Step]) {
   }
 }
 
-test "a note is read just when its present words have been inside a visible window" (
-  device: Device,
-  steps: Steps,
-) with scenarios, test_tabs {
+test "a note is read just when its present words have been in view" (device: Device, steps: Steps)
+    with scenarios, test_tabs {
   set_time_limit(5m)
   play(() => check_sightings(device, steps))
 }
