@@ -4,18 +4,21 @@ import server/access_test { Customer }
 import server/scenarios { TestClient, anonymous, checkpoint }
 import server/two_worlds
 import ../share/position { place }
-import ./account { joined, mailed_code, signed_in }
+import ./account
 import ./books
-import ./breaks { take_break }
-import ./catalog { listed }
-import ./main { play, skip_to }
+import ./breaks
+import ./helpers/accounts { id_of, invited, joined, mailed_code, signed_in }
+import ./helpers/casts { Couple, Rebuff, ann_and_bo_agree, ann_rebuffs_bo, invitation }
+import ./helpers/dates { february, march, skip_to }
+import ./helpers/readers { edition_change, listed, paperback, reader_of, take_break }
+import ./main { play }
 import ./notes { Wording }
-import ./partners { Couple, Rebuff, ann_and_bo_agree, ann_rebuffs_bo, invitation }
-import ./people { id_of, invited }
-import ./reading { Format, february, march }
+import ./partners
+import ./people
+import ./reading { Format }
 import ./reading_break { Break }
-import ./shelf { Edition, edition_change, paperback, reader_of }
 import ./reset
+import ./shelf { Edition }
 
 // This fails if a user can see or change what's another's, or use what's only for staff. It finds
 // each export by itself, so only what's meant to be shared is listed here.

@@ -1,10 +1,10 @@
 import test_tabs { css, open_tab }
 import server/scenarios { anonymous }
-import ./account { join_by_form, joined, signed_in }
-import ./catalog { listed }
+import ./helpers/accounts { id_of, join_by_form, joined, signed_in }
+import ./helpers/readers { listed, reader_of }
 import ./main { play }
-import ./people { id_of }
-import ./shelf { reader_of }
+import ./people
+import ./shelf
 
 test "a visitor has to join before they see the library" with scenarios, test_tabs {
   play(() => {

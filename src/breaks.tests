@@ -2,38 +2,25 @@ import tasks
 import test_tabs { BrowserTab, css }
 import server/scenarios { TestClient }
 import ../share/position { place }
-import ./account { joined }
 import ./books
-import ./catalog { listed }
-import ./main { play, skip_to }
+import ./helpers/accounts { joined }
+import ./helpers/casts { Couple, Trio, ann_and_bo_agree, invitation, three_readers }
+import ./helpers/dates { april, february, march, skip_to }
+import ./helpers/readers {
+  edition_change, listed, only_entry, paperback, reader_of, suggested_to, take_break,
+}
+import ./main { play }
 import ./notes
-import ./partners { Couple, ann_and_bo_agree, invitation }
-import ./reading { april, february, march }
-import ./shelf { Edition, edition_change, only_entry, paperback, reader_of }
-import ./suggestions { suggested_to }
-
-// All three are looking, in 300 pages. Ann and Bo are partners, and are due on March 21, and Cy is
-// due on April 3.
-pub data Trio { ann: TestClient, bo: TestClient, cy: TestClient, emma: Text, pairing_id: Text }
-
-pub fn three_readers() -> Trio {
-  emma = listed("Emma")
-  (ann, bo) = (reader_of(emma, "Ann", 100, 300), reader_of(emma, "Bo", 100, 300))
-  pairing_id = invitation(ann, emma, "bo")
-  bo.send(Server.partners.accept(pairing_id))
-  Trio { ann, bo, cy: reader_of(emma, "Cy", 70, 300), emma, pairing_id }
-}
-
-pub fn take_break(reader: TestClient, book_id: Str, first_day: Date, return_day: Date?) {
-  reader.send(Server.breaks.record(book_id, Break { first_day, return_day }))
-}
+import ./partners
+import ./shelf { Edition }
+import ./suggestions
 
 fn breaks_of(reader: TestClient) -> List<(Date, Date?)> {
   only_entry(reader).breaks.map(it => (it.first_day, it.return_day))
 }
 
 // The names of everyone whom this reader could invite.
-pub fn offered_to(reader: TestClient, book_id: Str) -> List<Text> {
+fn offered_to(reader: TestClient, book_id: Str) -> List<Text> {
   company = reader.send(Server.suggestions.for_book(book_id))
   (company.suggested.map(it => it.candidate) + company.others).map(it => it.name).sorted()
 }
@@ -229,7 +216,7 @@ test "taking a book off the shelf forgets its breaks, and no other book's" with 
 // ## Through the page
 
 // Leaves a field as the form has it if its day is none.
-pub fn record_by_form(tab: BrowserTab, first_day: Date?, return_day: Date?) {
+fn record_by_form(tab: BrowserTab, first_day: Date?, return_day: Date?) {
   tab.click("Record a break from Emma")
   if first_day is some(day) { tab.type("First day", "{day}") }
   if return_day is some(day) { tab.type("Return day (optional)", "{day}") }

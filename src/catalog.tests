@@ -3,19 +3,14 @@ import test_tabs { css }
 import server/members
 import server/saved_state
 import server/scenarios
-import ./account { joined, signed_in }
+import ./books
+import ./helpers/accounts { invited, joined, signed_in }
+import ./helpers/readers { listed }
 import ./main { play, play_with, serve }
-import ./people { invited }
 import ./roles { Role }
 import ./state { database }
-import ./books
 
 const already_listed = "That book is already in the catalog."
-
-// Has the admin list a book, and returns its id.
-pub fn listed(title: Str, author: Str = "Jane Austen") -> Text {
-  signed_in("admin").send(Server.catalog.add(BookDetails { title, author }))
-}
 
 test "a librarian lists a book, corrects it, withdraws it and relists it"
     with scenarios, test_tabs {

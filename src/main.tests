@@ -1,8 +1,8 @@
 // Scenes run the real main on a simulated network, disk and clock.
-import time { Date }
+import test_tabs
 import server/scenarios
-import ./account { joined, signed_in }  // so that stet eval has them
-import ./showroom { furnished }         // so that stet eval has it
+import ./helpers/accounts { joined, signed_in }  // so that stet eval has them
+import ./helpers/showroom { Showroom, furnished }
 
 // Starts the server and runs a scene.
 pub fn play(scene: fn()) { play_in_zone("UTC0", scene) }
@@ -26,7 +26,11 @@ pub fn play_with(program: concurrent fn() -> u8, zone: Str, scene: fn()) {
   scenarios.run(program, settings: settings, scene)
 }
 
-// Moves the clock to the same time on another day, which is far quicker than waiting for it.
-pub fn skip_to(day: Date) {
-  scenarios.move_clock(24h * time.days_between(time.date(Clock.now()), day))
+test "a reader who presses things at random breaks no screen" with scenarios, test_tabs {
+  set_time_limit(2m)
+  play(() => {
+    Showroom { maya, book_ids, pairing_id } = furnished()
+    addresses: List<Text> = ["/", "/books/{book_ids[0]}", "/partners/{pairing_id}"]
+    maya.open_tab(addresses[each(0..3)]).run_random_steps(40)
+  })
 }

@@ -4,12 +4,13 @@ import server/rules
 import server/saved_state
 import server/scenarios { start }
 import ../share/position { place }
-import ./account { signed_in }
-import ./main { play_with, serve, skip_to }
-import ./notes { labels, visit_notes }
-import ./partners { Couple, ann_and_bo_agree }
-import ./people { id_of }
-import ./reading { march }
+import ./helpers/accounts { id_of, signed_in }
+import ./helpers/casts { Couple, ann_and_bo_agree }
+import ./helpers/dates { march, skip_to }
+import ./helpers/screens { labels, visit_notes }
+import ./main { play_with, serve }
+import ./notes
+import ./partners
 import ./state { database }
 
 // A note as it was saved before there were receipts.

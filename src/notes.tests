@@ -4,11 +4,14 @@ import tasks
 import test_tabs { BrowserTab, css }
 import server/scenarios { TestClient, kill, move_clock, start, wait }
 import ../share/position { place }
-import ./account { signed_in }
-import ./main { play, play_in_zone, skip_to }
-import ./partners { Couple, ann_and_bo_agree, ann_invites_bo, invitation }
-import ./reading { march }
-import ./shelf { edition_change, paperback, reader_of }
+import ./helpers/accounts { signed_in }
+import ./helpers/casts { Couple, ann_and_bo_agree, ann_invites_bo, invitation }
+import ./helpers/dates { march, skip_to }
+import ./helpers/readers { edition_change, paperback, reader_of }
+import ./helpers/screens { labels, visit_notes }
+import ./main { play, play_in_zone }
+import ./partners
+import ./shelf
 
 fn texts(reader: TestClient, pairing_id: Str) -> List<Text> {
   reader.send(Server.notes.list(pairing_id)).map(note => "{note.text else "sealed"}")
@@ -428,18 +431,6 @@ test "a typed page is saved just when the page count hasn't changed since, in ei
 }
 
 // ## Whether a note has been read
-
-// The labels on a reader's own notes, once an open screen has had time to follow a change.
-pub fn labels(tab: BrowserTab) -> List<Text> {
-  wait(4s)
-  tab.texts(css(".note.mine .badge"))
-}
-
-pub fn visit_notes(reader: TestClient, pairing_id: Str) {
-  tab = reader.open_tab("/partners/{pairing_id}")
-  wait(1s)
-  tab.close()
-}
 
 fn reword_to(tab: BrowserTab, text: Str) {
   tab.click("Change this note")

@@ -2,12 +2,13 @@
 import calls { Edit }
 import test_tabs { BrowserTab, css }
 import server/scenarios { TestClient, wait }
-import ./account { sign_in_by_form }
-import ./main { play, skip_to }
-import ./notes { labels }
-import ./partners { Couple, ann_and_bo_agree }
-import ./people { disable, enable }
-import ./reading { march }
+import ./helpers/accounts { disable, enable, sign_in_by_form }
+import ./helpers/casts { Couple, ann_and_bo_agree }
+import ./helpers/dates { march, skip_to }
+import ./helpers/screens { labels }
+import ./main { play }
+import ./notes
+import ./partners
 
 fn open_in_window(reader: TestClient, pairing_id: Str, width: Int, height: Int) -> BrowserTab {
   tab = reader.open_tab("/account")

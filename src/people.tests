@@ -1,33 +1,9 @@
 import test_tabs { open_tab }
 import server/scenarios { TestClient, anonymous, checkpoint, wait }
-import ./account { mailed_code, signed_in }
+import ./helpers/accounts { id_of, invited, mailed_code, signed_in }
 import ./main { play }
 import ./people
 import ./reset
-import ./roles { Role }
-
-// Returns someone whom the admin has invited, and their account's id.
-pub fn invited(name: Str, role: Role = :reader) -> (TestClient, Text) {
-  (admin, since) = (signed_in("admin"), checkpoint())
-  admin.send(Server.people.invite(name, "{name}@example.com", role))
-  anonymous().send(Server.reset.set_password(mailed_code(name, since), "a-password"))
-  (signed_in(name), id_of(admin, name))
-}
-
-pub fn id_of(staff: TestClient, name: Str) -> Text {
-  everyone = staff.send(Server.people.list())
-  email: Text = "{name}@example.com"
-  copy (everyone.first_where(it => it.email.equals_no_case_ascii(email))
-    else panic("not listed")).id
-}
-
-pub fn disable(name: Str) { set_disabled_as_admin(name, true) }
-pub fn enable(name: Str) { set_disabled_as_admin(name, false) }
-
-fn set_disabled_as_admin(name: Str, is_disabled: Bool) {
-  admin = signed_in("admin")
-  admin.send(Server.people.set_disabled(id_of(admin, name), is_disabled))
-}
 
 test "an admin invites someone as a librarian, demotes them, and disables them"
     with scenarios, test_tabs {

@@ -1,10 +1,6 @@
 import bytes
 import ../share/position { place }
-
-// A scene starts on March 1, 2027, so February's days are in its past.
-pub fn february(day: Int) -> Date { Date.of(2027, 2, day) else panic("no such day") }
-pub fn march(day: Int) -> Date { Date.of(2027, 3, day) else panic("no such day") }
-pub fn april(day: Int) -> Date { Date.of(2027, 4, day) else panic("no such day") }
+import ./helpers/dates { april, february, march }
 
 fn since_march_1(position: Position) -> Reading {
   Reading { format: :paperback, position, started_on: march(1), moved_on: march(3) }

@@ -2,36 +2,14 @@ import json
 import test_tabs { BrowserTab, css }
 import server/scenarios { TestClient, wait }
 import ../share/position { place }
-import ./account { joined, signed_in }
-import ./catalog { listed }
-import ./main { play, play_in_zone, skip_to }
+import ./catalog
+import ./helpers/accounts { joined, signed_in }
+import ./helpers/casts { invitation }
+import ./helpers/dates { february, march, skip_to }
+import ./helpers/readers { edition_change, from_page, listed, only_entry, paperback, reader_of }
+import ./main { play, play_in_zone }
 import ./notes
-import ./partners { invitation }
-import ./reading { february, march }
-
-// A paperback that was started ten days before a scene begins.
-pub fn paperback(page: Int, pages: Int) -> Edition {
-  Edition { format: :paperback, pages, page, started_on: february(19) }
-}
-
-// A change of edition, by a reader whose starting page is 0.
-pub fn edition_change(was: Edition, next: Edition) -> Edit<Correction> {
-  Edit.of(from_page(0, was), from_page(0, next))
-}
-
-fn from_page(starting_page: Int, edition: Edition) -> Correction {
-  Edition { format, pages, page, started_on } = edition
-  Correction { format, pages, page, started_on, starting_page }
-}
-
-// Has someone join and start a book.
-pub fn reader_of(book_id: Str, name: Str, page: Int, pages: Int) -> TestClient {
-  reader = joined(name)
-  reader.send(Server.shelf.start(book_id, paperback(page, pages)))
-  reader
-}
-
-pub fn only_entry(reader: TestClient) -> ShelfEntry { copy reader.send(Server.shelf.list())[0] }
+import ./partners
 
 test "the estimate follows the reader's page, and the days that pass" with scenarios {
   play(() => {

@@ -3,9 +3,9 @@
 import time { Date }
 import ../share/position { place }
 import ./book { BookDetails }
+import ./helpers/dates { march }
 import ./note { Receipt }
 import ./pairing { Stage }
-import ./reading { march }
 import ./reading_break { Break }
 
 fn book_called(title: Str) -> Book {

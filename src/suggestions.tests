@@ -1,15 +1,16 @@
 import test_tabs { css, role }
 import server/scenarios { TestClient }
 import ../share/position { place }
-import ./account { joined, signed_in }
 import ./books { ListedBook }
-import ./catalog { listed }
-import ./main { play }
-import ./partners {
+import ./helpers/accounts { id_of, joined, signed_in }
+import ./helpers/casts {
   Circle, Couple, Rebuff, ann_and_bo_agree, ann_rebuffs_bo, five_readers, invitation,
 }
-import ./people { id_of }
-import ./shelf { paperback, reader_of }
+import ./helpers/readers { listed, paperback, reader_of, suggested_to }
+import ./main { play }
+import ./partners
+import ./people
+import ./shelf
 
 // Ann has 20 days to go. Bo is on her page but has 38, and Cy is far ahead in pages and has 20. Di
 // has 18, Ed 23 and Flo 10, and Gus hasn't begun. Returns Ann.
@@ -20,11 +21,6 @@ fn crowd(book_id: Str) -> TestClient {
   ]
   for (name, page, pages) in others { _ = reader_of(book_id, name, page, pages) }
   reader_of(book_id, "Ann", 100, 300)
-}
-
-pub fn suggested_to(reader: TestClient, book_id: Str) -> List<Text> {
-  company = reader.send(Server.suggestions.for_book(book_id))
-  company.suggested.map(it => "{it.candidate.name} {it.days_later}")
 }
 
 test "the three nearest dates are suggested, whether they're earlier or later" with scenarios {

@@ -1,15 +1,16 @@
 // A library with realistic books, readers and notes, to take screenshots of with
 // `stet eval src/main.stet`.
-import test_tabs
 import server/scenarios { TestClient, wait }
-import ./account { joined, signed_in }
-import ./book { BookDetails, Cloth }
-import ./catalog
-import ./main { play }
-import ./notes
-import ./partners { invitation }
-import ./reading { Format, february }
-import ./shelf { Edition, paperback }
+import ../book { BookDetails, Cloth }
+import ../catalog
+import ../notes
+import ../partners
+import ../reading { Format }
+import ../shelf { Edition }
+import ./accounts { joined, signed_in }
+import ./casts { invitation }
+import ./dates { february }
+import ./readers { paperback }
 
 pub data Showroom { maya: TestClient, book_ids: List<Text>, pairing_id: Text }
 
@@ -88,13 +89,4 @@ fn start(book_id: Str, name: Str, format: Format, page: Int, pages: Int) -> Test
   }))
 
   reader
-}
-
-test "a reader who presses things at random breaks no screen" with scenarios, test_tabs {
-  set_time_limit(2m)
-  play(() => {
-    Showroom { maya, book_ids, pairing_id } = furnished()
-    addresses: List<Text> = ["/", "/books/{book_ids[0]}", "/partners/{pairing_id}"]
-    maya.open_tab(addresses[each(0..3)]).run_random_steps(40)
-  })
 }
