@@ -3,12 +3,12 @@ import test_tabs { BrowserTab, css }
 import server/scenarios { TestClient }
 import ../share/position { place }
 import ./books
-import ./helpers/accounts { joined }
 import ./helpers/casts { Couple, Trio, ann_and_bo_agree, invitation, three_readers }
 import ./helpers/dates { april, february, march, skip_to }
 import ./helpers/readers {
   edition_change, listed, only_entry, paperback, reader_of, suggested_to, take_break,
 }
+import ./helpers/screens { update_page }
 import ./main { play }
 import ./notes
 import ./partners
@@ -62,9 +62,8 @@ test "a break that's out of bounds or overlaps another is refused, and one besid
 
 test "a book has room for 50 breaks, which are listed in order" with scenarios {
   play(() => {
-    (emma, ann) = (listed("Emma"), joined("ann"))
-    days = Date { year: 2027, month: 1, day: 1 }.through(march(1))
-    ann.send(Server.shelf.start(emma, Edition { ..paperback(90, 300), started_on: days[0] }))
+    (emma, days) = (listed("Emma"), Date { year: 2027, month: 1, day: 1 }.through(march(1)))
+    ann = reader_of(emma, "ann", 90, 300, started_on: days[0])
     for i in reverse 0..50 { take_break(ann, emma, days[i], days[i + 1]) }
     expect breaks_of(ann).map(it => it.0) == days[..50] and only_entry(ann).pages_a_day == 10.0
     expect take_break(ann, emma, march(1), none) fails e
@@ -78,8 +77,8 @@ test "a book has room for 50 breaks, which are listed in order" with scenarios {
 
 test "only the part of a break from the starting day on counts" with scenarios {
   play(() => {
-    (emma, ed) = (listed("Emma"), joined("ed"))
-    ed.send(Server.shelf.start(emma, Edition { ..paperback(0, 400), started_on: march(1) }))
+    emma = listed("Emma")
+    ed = reader_of(emma, "ed", 0, 400, started_on: march(1))
     skip_to(march(20))
     ed.send(Server.shelf.turn_to(emma, 400, 100))
     expect only_entry(ed).outlook == :due(Date { year: 2027, month: 5, day: 16 })
@@ -255,8 +254,7 @@ test "a reader records breaks, sees them listed and shaded, comes back, and dele
     expect tab.attribute(css(".resting"), "points") == "250,500 750,500"
     expect tab.attribute(css(".ahead"), "points") == "750,500 1000,0"
 
-    tab.type("Your page in Emma", "200")
-    tab.click("Update your page in Emma")
+    update_page(tab, 200)
     expect not tab.is_visible("Record a break from Emma") and tab.count(css(".breaks")) == 0
   })
 }
@@ -379,8 +377,7 @@ test "a quiet reader is hidden until she records a break or reads on" with scena
     expect tab.is_visible("You've gone quiet") and tab.is_visible("Record a break from Emma")
     expect offered_to(cy, emma) == ["Bo"]
 
-    tab.type("Your page in Emma", "120")
-    tab.click("Update your page in Emma")
+    update_page(tab, 120)
     expect tab.texts(css(".stats dd")) == ["Apr 20, 2027", "5"]
     expect offered_to(cy, emma) == ["Ann", "Bo"]
   })

@@ -8,7 +8,7 @@ import ./helpers/accounts { signed_in }
 import ./helpers/casts { Couple, ann_and_bo_agree, ann_invites_bo, invitation }
 import ./helpers/dates { march, skip_to }
 import ./helpers/readers { edition_change, paperback, reader_of }
-import ./helpers/screens { labels, visit_notes }
+import ./helpers/screens { labels, update_page, visit_notes }
 import ./main { play, play_in_zone }
 import ./partners
 import ./shelf
@@ -215,8 +215,7 @@ test "Ann pins a note, and Bo reads up to it and replies" with scenarios, test_t
     bo.click("Notes with Ann")
     expect bo.is_visible("Your page 160") and bo.is_visible("It opens in 40 pages.")
     expect not bo.screen().contains("twist") and not bo.is_visible("Reply")
-    bo.type("Your page in Emma", "160")
-    bo.click("Update your page in Emma")
+    update_page(bo, 160)
     expect bo.is_visible("A twist!") and bo.is_visible("New")
     expect bo.value("Pin it to your page") == "160"
 
@@ -326,8 +325,7 @@ test "a mistyped page doesn't open notes until the reader confirms it" with scen
     _ = ann.send(Server.notes.pin(pairing_id, 300, 200, "A twist!"))
     (tab, answer) =
       (bo.open_tab("/partners/{pairing_id}"), each("Cancel", "Yes, I've read that far"))
-    tab.type("Your page in Emma", "412")
-    tab.click("Update your page in Emma")
+    update_page(tab, 412)
     expect tab.is_visible("Go from page 120 to page 412?") and texts(bo, pairing_id) == ["sealed"]
     tab.click(answer)
     expect tab.is_visible("A twist!") == (answer != "Cancel")
@@ -352,10 +350,7 @@ type PlaceForm = page_form | edition_dialog | start_form
 // Has Bo, who is on page 120 of 480, give a new place on the book's screen.
 fn give_place(tab: BrowserTab, form: PlaceForm, page: Int, pages: Int) {
   match form {
-    :page_form => {
-      tab.type("Your page in Emma", "{page}")
-      return tab.click("Update your page in Emma")
-    }
+    :page_form => return update_page(tab, page)
     :edition_dialog => tab.click("Change edition")
     :start_form => {
       tab.click("Take off my shelf")
@@ -452,8 +447,7 @@ test "a note is sealed, then not read yet, then read on the day of the first vis
 
     skip_to(march(2))
     his = bo.open_tab("/")
-    his.type("Your page in Emma", "160")
-    his.click("Update your page in Emma")
+    update_page(his, 160)
     expect labels(hers) == ["Not read yet"]
 
     skip_to(march(3))

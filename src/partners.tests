@@ -11,6 +11,7 @@ import ./helpers/casts {
   invitation,
 }
 import ./helpers/readers { listed, paperback, reader_of }
+import ./helpers/screens { update_page }
 import ./main { play }
 import ./notes
 import ./people
@@ -276,8 +277,7 @@ test "a disabled reader's partner and inviter are told so, and carry on as befor
     anns_tab.click("Open notes with Cy")
     expect anns_tab.is_visible(away)
     for page in [109, 110] {
-      anns_tab.type("Your page in Emma", "{page}")
-      anns_tab.click("Update your page in Emma")
+      update_page(anns_tab, page)
       expect anns_tab.is_visible("A twist!") == (page == 110)
     }
 
@@ -314,8 +314,7 @@ test "a reader who was left sees no page or date of the other's, whose notes sti
 
     tab.click("Open notes with Ann")
     expect not tab.screen().contains("Likely to finish") and not tab.is_visible("A twist!")
-    tab.type("Your page in Emma", "105")
-    tab.click("Update your page in Emma")
+    update_page(tab, 105)
     expect tab.is_visible("A twist!")
   })
 }

@@ -7,6 +7,7 @@ import ./helpers/accounts { joined, signed_in }
 import ./helpers/casts { invitation }
 import ./helpers/dates { february, march, skip_to }
 import ./helpers/readers { edition_change, from_page, listed, only_entry, paperback, reader_of }
+import ./helpers/screens { update_page }
 import ./main { play, play_in_zone }
 import ./notes
 import ./partners
@@ -137,8 +138,7 @@ test "the starting page is the one that's given with today's date, and 0 with an
     with scenarios {
   (started_on, starting_page) = each((march(1), 200), (february(28), 0))
   play(() => {
-    di = joined("di")
-    di.send(Server.shelf.start(listed("Emma"), Edition { ..paperback(200, 400), started_on }))
+    di = reader_of(listed("Emma"), "di", 200, 400, started_on: started_on)
     expect only_entry(di).starting_page == starting_page
   })
 }
@@ -173,11 +173,9 @@ test "a reader starts a book, and has a date once they've read on and a day has 
     expect tab.is_visible("1 reader looking for a partner")
 
     tab.click("My shelf")
-    tab.type("Your page in Emma", "481")
-    tab.click("Update your page in Emma")
+    update_page(tab, 481)
     expect tab.is_visible("Your edition ends at page 480.")
-    tab.type("Your page in Emma", "60")
-    tab.click("Update your page in Emma")
+    update_page(tab, 60)
     expect tab.texts(css(".percent, .outlook")) == ["12%", "No estimate yet"]
 
     tab.hide()
@@ -199,8 +197,7 @@ test "a reader corrects their edition, finishes, and takes the book off their sh
     tab.click("Save")
     expect tab.texts(css(".stats dd")) == ["Mar 11, 2027", "25"] and tab.is_visible("33%")
 
-    tab.type("Your page in Emma", "375")
-    tab.click("Update your page in Emma")
+    update_page(tab, 375)
     expect tab.texts(css(".stats dt, .stats dd")) == ["Finished", "Mar 1, 2027"]
     tab.click("Take off my shelf")
     tab.click("Take it off")
@@ -249,8 +246,7 @@ test "a reader who joins partway is paced from their starting page, and opens no
 
     skip_to(march(3))
     tab.reload()
-    tab.type("Your page in Emma", "240")
-    tab.click("Update your page in Emma")
+    update_page(tab, 240)
     expect tab.texts(css(".stats dd")) == ["Mar 11, 2027", "20"]
     expect tab.attribute(css(".so-far"), "points") == "0,500 0,500 200,400"
 
@@ -273,17 +269,6 @@ test "a reader who joins partway is paced from their starting page, and opens no
   })
 }
 
-// Has someone add a book with today as their starting day.
-fn joined_on_page(book_id: Str, name: Str, page: Int, pages: Int) -> TestClient {
-  reader = joined(name)
-  reader.send(Server.shelf.start(book_id, Edition {
-    ..paperback(page, pages),
-    started_on: march(1),
-  }))
-
-  reader
-}
-
 fn change_count(tab: BrowserTab, pages: Int, page: Int) {
   tab.click("Change edition")
   tab.type("Pages in your edition", "{pages}")
@@ -295,15 +280,14 @@ test "correcting a mistyped page count gives no pace to a reader who has read no
     with scenarios, test_tabs {
   play(() => {
     emma = listed("Emma")
-    cy = joined_on_page(emma, "Cy", 100, 3_000)
+    cy = reader_of(emma, "Cy", 100, 3_000, started_on: march(1))
     tab = cy.open_tab("/books/{emma}")
     change_count(tab, 300, 100)
     expect only_entry(cy).starting_page == 100
 
     skip_to(march(2))
     expect only_entry(cy).pages_a_day is none and only_entry(cy).outlook == :no_pace
-    tab.type("Your page in Emma", "120")
-    tab.click("Update your page in Emma")
+    update_page(tab, 120)
     expect tab.texts(css(".stats dd")) == ["Mar 11, 2027", "20"]
   })
 }
@@ -319,7 +303,7 @@ test "in a new edition, a starting page follows a reader who wasn't past it, unl
   )
   play(() => {
     emma = listed("Emma")
-    cy = joined_on_page(emma, "Cy", first_page, 300)
+    cy = reader_of(emma, "Cy", first_page, 300, started_on: march(1))
     cy.send(Server.shelf.turn_to(emma, 300, read_to))
     change_count(cy.open_tab("/books/{emma}"), 500, given)
     skip_to(march(2))

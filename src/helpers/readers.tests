@@ -5,6 +5,7 @@ import server/scenarios { TestClient }
 import ../book { BookDetails }
 import ../breaks
 import ../catalog
+import ../reading { Format }
 import ../reading_break { Break }
 import ../shelf { Correction, Edition, ShelfEntry }
 import ../suggestions
@@ -16,9 +17,11 @@ pub fn listed(title: Str, author: Str = "Jane Austen") -> Text {
   signed_in("admin").send(Server.catalog.add(BookDetails { title, author }))
 }
 
-// A paperback that was started ten days before a scene begins.
+// Counted from the day on which a scene begins.
+const ten_days_ago = february(19)
+
 pub fn paperback(page: Int, pages: Int) -> Edition {
-  Edition { format: :paperback, pages, page, started_on: february(19) }
+  Edition { format: :paperback, pages, page, started_on: ten_days_ago }
 }
 
 // A change of edition, by a reader whose starting page is 0.
@@ -32,9 +35,16 @@ pub fn from_page(starting_page: Int, edition: Edition) -> Correction {
 }
 
 // Has someone join and start a book.
-pub fn reader_of(book_id: Str, name: Str, page: Int, pages: Int) -> TestClient {
+pub fn reader_of(
+  book_id: Str,
+  name: Str,
+  page: Int,
+  pages: Int,
+  format: Format = :paperback,
+  started_on: Date = ten_days_ago,
+) -> TestClient {
   reader = joined(name)
-  reader.send(Server.shelf.start(book_id, paperback(page, pages)))
+  reader.send(Server.shelf.start(book_id, Edition { format, pages, page, started_on }))
   reader
 }
 

@@ -6,11 +6,11 @@ import ../catalog
 import ../notes
 import ../partners
 import ../reading { Format }
-import ../shelf { Edition }
-import ./accounts { joined, signed_in }
+import ../shelf
+import ./accounts { signed_in }
 import ./casts { invitation }
 import ./dates { february }
-import ./readers { paperback }
+import ./readers { paperback, reader_of }
 
 pub data Showroom { maya: TestClient, book_ids: List<Text>, pairing_id: Text }
 
@@ -30,6 +30,17 @@ const classics: [(Str, Str, Cloth, Str)] = [
   ("To the Lighthouse", "Virginia Woolf", :teal, ""),
 ]
 
+const janes_readers: [(Str, Format, Int, Int)] = [
+  ("Maya", :paperback, 120, 512),
+  ("Walter", :large_print, 440, 880),
+  ("Noor", :paperback, 230, 512),
+  ("Priya", :ebook, 260, 610),
+  ("Tomas", :hardback, 210, 466),
+  ("Ingrid", :paperback, 190, 512),
+  ("Kofi", :paperback, 40, 490),
+  ("Lena", :hardback, 0, 466),
+]
+
 pub fn furnished() -> Showroom {
   admin = signed_in("admin")
   book_ids = classics.map(
@@ -41,15 +52,12 @@ pub fn furnished() -> Showroom {
     }))
   )
   jane = copy book_ids[0]
-  (maya, walter) =
-    (start(jane, "Maya", :paperback, 120, 512), start(jane, "Walter", :large_print, 440, 880))
-  _ = (start(jane, "Priya", :ebook, 260, 610), start(jane, "Tomas", :hardback, 210, 466))
-  _ = (
-    start(jane, "Ingrid", :paperback, 190, 512),
-    start(jane, "Kofi", :paperback, 40, 490),
-    start(jane, "Lena", :hardback, 0, 466),
-  )
-  _ = invitation(start(jane, "Noor", :paperback, 230, 512), jane, "maya")
+  readers = janes_readers.map(((name, format, page, pages)) => {
+    reader_of(jane, name, page, pages, format: format, started_on: february(22))
+  })
+
+  [maya, walter, noor, ..] = readers else panic("they're the first three")
+  _ = invitation(noor, jane, "maya")
   maya.send(Server.shelf.start(book_ids[1], paperback(0, 853)))
   maya.send(Server.shelf.start(book_ids[2], paperback(260, 260)))
 
@@ -77,16 +85,4 @@ pub fn furnished() -> Showroom {
 
   _ = maya.send(Server.notes.pin(pairing_id, 512, 512, "Reader, we finished it."))
   Showroom { maya, book_ids, pairing_id }
-}
-
-fn start(book_id: Str, name: Str, format: Format, page: Int, pages: Int) -> TestClient {
-  reader = joined(name)
-  reader.send(Server.shelf.start(book_id, Edition {
-    format,
-    pages,
-    page,
-    started_on: february(22),
-  }))
-
-  reader
 }
