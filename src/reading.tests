@@ -1,4 +1,3 @@
-import bytes
 import ../share/position { place }
 import ./helpers/dates { april, february, march }
 
@@ -101,31 +100,4 @@ test "others get the last-read day only past page 0 of an unfinished book" {
   days =
     [0, 1, 299, 300].map(page => since_march_1(place(page, 300)).progress(march(9)).last_read_on)
   expect days == [none, march(3), march(3), none]
-}
-
-// A reading as it was saved before there were breaks and starting pages.
-data OldReading {
-  format: Format,
-  position: Position,
-  started_on: Date,
-  moved_on: Date,
-  is_looking: Bool,
-}
-
-test "a reading that was saved before there were breaks loads with none, and can go quiet" {
-  var row = List<u8>()
-  bytes.write_row(
-    OldReading {
-      format: :paperback,
-      position: place(100, 300),
-      started_on: february(19),
-      moved_on: march(1),
-      is_looking: true,
-    },
-    edit row,
-  )
-  reading = bytes.read_row<Reading>(row) else panic("it didn't load")
-  expect reading.breaks.is_empty() and reading.starting_page == 0
-  expect reading.outlook(march(1)) == :due(march(21))
-  expect not reading.is_quiet(march(14)) and reading.is_quiet(march(15))
 }

@@ -1,17 +1,48 @@
+// What earlier versions saved still loads. Books that were listed twice are in catalog.tests.
 import bytes
 import test_tabs
+import time { Date }
 import server/rules
 import server/saved_state
 import server/scenarios { start }
-import ../share/position { place }
+import ../share/position { Position, place }
 import ./helpers/accounts { id_of, signed_in }
 import ./helpers/casts { Couple, ann_and_bo_agree }
-import ./helpers/dates { march, skip_to }
+import ./helpers/dates { february, march, skip_to }
 import ./helpers/screens { labels, visit_notes }
 import ./main { play_with, serve }
+import ./note { Note }
 import ./notes
 import ./partners
+import ./reading { Format, Reading }
 import ./state { database }
+
+// A reading as it was saved before there were breaks and starting pages.
+data OldReading {
+  format: Format,
+  position: Position,
+  started_on: Date,
+  moved_on: Date,
+  is_looking: Bool,
+}
+
+test "a reading that was saved before there were breaks loads with none, and can go quiet" {
+  var row = List<u8>()
+  bytes.write_row(
+    OldReading {
+      format: :paperback,
+      position: place(100, 300),
+      started_on: february(19),
+      moved_on: march(1),
+      is_looking: true,
+    },
+    edit row,
+  )
+  reading = bytes.read_row<Reading>(row) else panic("it didn't load")
+  expect reading.breaks.is_empty() and reading.starting_page == 0
+  expect reading.outlook(march(1)) == :due(march(21))
+  expect not reading.is_quiet(march(14)) and reading.is_quiet(march(15))
+}
 
 // A note as it was saved before there were receipts.
 data OldNote {
