@@ -1,5 +1,5 @@
 import tasks
-import test_tabs { BrowserTab, css }
+import test_tabs { BrowserTab, css, role }
 import server/scenarios { TestClient }
 import ../share/position { place }
 import ./books
@@ -383,6 +383,24 @@ test "a quiet reader is hidden until she records a break or reads on" with scena
   })
 }
 
+test "turning looking off and on again isn't reading" with scenarios, test_tabs {
+  play(() => {
+    Couple { ann, bo, emma, .. } = ann_and_bo_agree()
+    skip_to(march(15))
+    tab = ann.open_tab("/books/{emma}")
+    for is_looking in [false, true] {
+      tab.click(role(:switch))
+      expect only_entry(ann).is_looking == is_looking and tab.is_visible("You've gone quiet")
+
+      // She got a third of the way in 10 of these 24 days.
+      expect tab.attribute(css(".so-far"), "points") == "0,1000 416,667 1000,667"
+    }
+
+    expect ann.send(Server.shelf.diary(emma)).map(it => it.day) == [march(1)]
+    expect bo.open_tab("/books/{emma}").is_visible("Last read Mar 1, 2027")
+  })
+}
+
 // Opens the form for a break, and returns the two days that it has.
 fn suggested_days(tab: BrowserTab) -> (Text, Text) {
   tab.click("Record a break from Emma")
@@ -453,5 +471,27 @@ test "each place that shows another's progress has their break and their last-re
         and tab.is_visible("Last read Mar 2, 2027")
       tab.close()
     }
+  })
+}
+
+test "a reader's own lane has their break and their date, and only a partner's has a last-read day"
+    with scenarios, test_tabs {
+  play(() => {
+    Couple { ann, bo, emma, pairing_id } = ann_and_bo_agree()
+    take_break(ann, emma, march(1), march(15))
+    (hers, his) = (ann.open_tab("/partners/{pairing_id}"), bo.open_tab("/partners/{pairing_id}"))
+    expect hers.texts(css(".mine .caption > *")) == [
+      "You",
+      "Paperback, page 100 of 300",
+      "On a break until Mar 15, 2027",
+      "Likely to finish Apr 4, 2027",
+    ]
+    expect his.texts(css(".theirs .caption > *")) == [
+      "Ann",
+      "Paperback, page 100 of 300",
+      "On a break until Mar 15, 2027",
+      "Last read Mar 1, 2027",
+      "Likely to finish Apr 4, 2027",
+    ]
   })
 }

@@ -7,7 +7,7 @@ import ../share/position { place }
 import ./helpers/accounts { signed_in }
 import ./helpers/casts { Couple, ann_and_bo_agree, ann_invites_bo, invitation }
 import ./helpers/dates { march, skip_to }
-import ./helpers/readers { edition_change, paperback, reader_of }
+import ./helpers/readers { edition_change, only_entry, paperback, reader_of }
 import ./helpers/screens { labels, update_page, visit_notes }
 import ./main { play, play_in_zone }
 import ./partners
@@ -231,6 +231,22 @@ test "Ann pins a note, and Bo reads up to it and replies" with scenarios, test_t
   })
 }
 
+test "notes at one fraction share a heading, which is a percentage once the book is off the shelf"
+    with scenarios, test_tabs {
+  play(() => {
+    Couple { ann, bo, emma, pairing_id } = ann_and_bo_agree()
+    _ = ann.send(Server.notes.pin(pairing_id, 300, 100, "Hm"))
+    _ = bo.send(Server.notes.pin(pairing_id, 480, 160, "Oh"))
+    thread = css("ol h2, .note p, ol .link")
+    expect ann.open_tab("/partners/{pairing_id}").texts(thread)
+      == ["Your page 100", "Hm", "Oh", "Reply"]
+
+    bo.send(Server.shelf.remove(emma, Seen.of(place(120, 480))))
+    expect bo.open_tab("/partners/{pairing_id}").texts(thread)
+      == ["33% through", "Put the book back on your shelf to reach it.", "Oh"]
+  })
+}
+
 test "the shelf counts a partner's new and sealed notes, and not the reader's own"
     with scenarios, test_tabs {
   play(() => {
@@ -422,6 +438,23 @@ test "a typed page is saved just when the page count hasn't changed since, in ei
     saved = ann.send(Server.notes.list(pairing_id)).map(it => it.position)
       + ann.send(Server.shelf.list()).map(it => it.position)
     expect saved.has(place(120, pages)) == (pages == 300)
+  })
+}
+
+test "Change edition keeps a typed page if the page count changes elsewhere, and warns once"
+    with scenarios, test_tabs {
+  play(() => {
+    Couple { bo, emma, .. } = ann_and_bo_agree()
+    tab = bo.open_tab("/books/{emma}")
+    tab.click("Change edition")
+    tab.type("Page you're on", "150")
+    change = edition_change(paperback(120, 480), paperback(120, 300))
+    _ = bo.send(Server.shelf.change_edition(emma, change))
+    wait(5s)
+    tab.click("Save")
+    expect tab.value("Page you're on") == "150" and only_entry(bo).position == place(120, 300)
+    tab.click("Save")
+    expect only_entry(bo).position == place(150, 300)
   })
 }
 

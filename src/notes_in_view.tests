@@ -70,6 +70,26 @@ test "a note that appears in the window is read at once, or when its tab is brou
   })
 }
 
+test "a note that's reworded and put back while its reader's tab is hidden has to be read again"
+    with scenarios, test_tabs {
+  play(() => {
+    Couple { ann, bo, pairing_id, .. } = ann_and_bo_agree()
+    id = ann.send(Server.notes.pin(pairing_id, 300, 50, "Hm"))
+    (hers, his) =
+      (ann.open_tab("/partners/{pairing_id}"), open_in_window(bo, pairing_id, 1280, 800))
+    expect labels(hers) == ["Read by Bo on Mar 1, 2027"]
+    his.hide()
+
+    skip_to(march(2))
+    _ = ann.send(Server.notes.reword(id, Edit.of("Hm", "Aha")))
+    _ = ann.send(Server.notes.reword(id, Edit.of("Aha", "Hm")))
+    expect labels(hers) == ["Not read yet"]
+    his.show()
+    expect labels(hers) == ["Read by Bo on Mar 2, 2027"]
+    expect his.texts(css(".note .badge")) == ["New"]
+  })
+}
+
 test "blank lines in the window don't count as a note's text" with scenarios, test_tabs {
   play(() => {
     Couple { ann, bo, pairing_id, .. } = ann_and_bo_agree()

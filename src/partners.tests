@@ -393,6 +393,25 @@ test "former partners keep the link to their notes while one has invited the oth
   })
 }
 
+test "a former partner's new invitation has no link to their notes on the shelf, and can be declined"
+    with scenarios, test_tabs {
+  play(() => {
+    Couple { ann, bo, emma, pairing_id } = ann_and_bo_agree()
+    _ = ann.send(Server.notes.pin(pairing_id, 300, 10, "Hm"))
+    ann.send(Server.partners.leave(pairing_id))
+    _ = invitation(ann, emma, "bo")
+    tab = bo.open_tab("/")
+    expect tab.texts(css(".invitation strong, .invitation button"))
+      == ["Ann would like to read Emma with you.", "Accept", "Decline"]
+    expect tab.count(css("a[href='/partners/{pairing_id}'], .badge")) == 0
+
+    tab.click("Decline Ann")
+    tab.click("Emma")
+    expect tab.texts(css(next_steps)) == ["Open notes", "1 new"]
+    expect tab.is_visible("No longer partners")
+  })
+}
+
 type Parting = none_yet | ann_leaves | ann_gives_up
 
 test "however a pair stands, each finds its notes from their shelf or a book that's on it"

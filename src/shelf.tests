@@ -78,6 +78,25 @@ test "an impossible page or starting day is refused, in a new edition or a chang
   })
 }
 
+test "a change of edition with several mistakes is refused for the first of them" with scenarios {
+  (started_on, page, reason, field) = each<(Date, Int, Text, Text)>(
+    (march(4), 311, "That day hasn't come yet.", "started_on"),
+    (march(2), 311, "Your edition ends at page 310.", "page"),
+    (march(2), 310, "That's after the day that you finished.", "started_on"),
+    (march(1), 310, "Your edition ends at page 310.", "starting_page"),
+  )
+  play(() => {
+    emma = listed("Emma")
+    ann = reader_of(emma, "ann", 300, 300)
+    skip_to(march(3))
+    typed = from_page(311, Edition { ..paperback(page, 310), started_on })
+    change = Edit.of(from_page(0, paperback(300, 300)), typed)
+    expect ann.send(Server.shelf.change_edition(emma, change)) fails e
+      and e.message == reason
+      and e.field == field
+  })
+}
+
 test "an edition has 1 to 99,999 pages, whatever a browser sends" with scenarios {
   play(() => {
     (emma, ann) = (listed("Emma"), joined("ann"))
@@ -309,5 +328,33 @@ test "in a new edition, a starting page follows a reader who wasn't past it, unl
     skip_to(march(2))
     expect only_entry(cy).starting_page == starting_page
     expect (only_entry(cy).outlook == :no_pace) == (starting_page == given)
+  })
+}
+
+test "a later page that's given in Change edition counts as read, if the page count is the same"
+    with scenarios, test_tabs {
+  play(() => {
+    emma = listed("Emma")
+    cy = reader_of(emma, "Cy", 100, 300, started_on: march(1))
+    change_count(cy.open_tab("/books/{emma}"), 300, 150)
+    expect only_entry(cy).starting_page == 100
+    skip_to(march(2))
+    expect only_entry(cy).pages_a_day == 50.0 and only_entry(cy).outlook == :due(march(5))
+  })
+}
+
+test "a reader whose starting page has become 0 no longer counts as having joined partway"
+    with scenarios, test_tabs {
+  play(() => {
+    emma = listed("Emma")
+    cy = reader_of(emma, "Cy", 100, 300, started_on: march(1))
+    tab = cy.open_tab("/books/{emma}")
+    for (pages, page) in [(500, 0), (400, 40)] {
+      change_count(tab, pages, page)
+      expect only_entry(cy).position == place(page, pages) and only_entry(cy).starting_page == 0
+    }
+
+    skip_to(march(2))
+    expect only_entry(cy).pages_a_day == 40.0 and only_entry(cy).outlook == :due(march(11))
   })
 }
