@@ -23,22 +23,37 @@ pub fn Reading.is_available(self, today: Date) -> Bool {
   @is_looking and not @position.is_the_end() and not @has_stopped(today)
 }
 
-// The same place isn't a move, even in another edition, so a finished book keeps its date.
-// Finishing ends a break.
-pub fn Reading.moved_to(self, position: Position, today: Date) -> Reading {
-  is_same_place = position.has_reached(@position) and @position.has_reached(position)
-  Reading {
-    ..self,
-    position,
-    moved_on: if is_same_place { @moved_on } else { today },
-    starting_page: @starting_page_at(position),
-    breaks: if position.is_the_end() { reading_break.ended_on(@breaks, today) } else { @breaks },
-  }
+// For an update to another page of the same edition. Finishing ends a break. So does a later page,
+// except on the break's first day, when those pages may have come before it.
+pub fn Reading.turned_to(self, position: Position, today: Date) -> Reading {
+  require position.pages == @position.pages
+
+  is_reading_again = position.page > @position.page and @current_break(today)?.first_day != today
+  moved = Reading { ..self, position, moved_on: @day_of_reaching(position, today) }
+  if position.is_the_end() or is_reading_again { moved.resumed(today) } else { moved }
 }
 
-// In a new edition, someone who joined partway and hasn't read on starts from the page that they
-// give. Scaling could leave their starting page behind it, which would count as pages read.
-fn Reading.starting_page_at(self, position: Position) -> PageNumber {
+// For a place that's given in Change edition, which ends a break only by finishing the book.
+pub fn Reading.corrected_to(
+  self,
+  position: Position,
+  starting_page: PageNumber,
+  today: Date,
+) -> Reading {
+  moved = Reading { ..self, position, starting_page, moved_on: @day_of_reaching(position, today) }
+  if position.is_the_end() { moved.resumed(today) } else { moved }
+}
+
+// The same place isn't a move, even in another edition, so a finished book keeps its date.
+pub fn Reading.day_of_reaching(self, position: Position, today: Date) -> Date {
+  is_same_place = position.has_reached(@position) and @position.has_reached(position)
+  if is_same_place { @moved_on } else { today }
+}
+
+// What a starting page becomes if it's left alone in Change edition. With a new page count, someone
+// who joined partway and hasn't read on starts from the page that they give. Scaling could leave
+// their starting page behind it, which would count as pages read.
+pub fn Reading.starting_page_carried_to(self, position: Position) -> PageNumber {
   is_still_at_start = @starting_page > 0 and @position.page <= @starting_page
   if is_still_at_start and position.pages != @position.pages { return position.page }
   @starting_page * position.pages / @position.pages

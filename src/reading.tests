@@ -92,7 +92,7 @@ test "the missed days aren't offered if they overlap a break, though they may to
 
 test "a move either way ends a quiet spell, and the same place in another edition doesn't" {
   page = each(199, 200, 201)
-  moved = since_march_1(place(100, 300)).moved_to(place(page, 600), march(20))
+  moved = since_march_1(place(100, 300)).corrected_to(place(page, 600), 0, march(20))
   expect moved.is_quiet(march(20)) == (page == 200)
 }
 

@@ -147,7 +147,7 @@ export mutation start(
   position = position_at(page, pages)
   starting_page = if started_on == today { page } else { 0 }
   reading = Reading { format, position, started_on, moved_on: today, is_looking, starting_page }
-  save(edit db, user, book_id, reading)
+  save_move(edit db, user, book_id, reading)
 }
 
 // `pages` is the page count that the reader's screen showed.
@@ -183,17 +183,9 @@ export mutation turn_to(
   claim db.readings.row((user.id, book_id))?.is_looking == was?.is_looking
   claim db.readings.differs_only_at(old db.readings, (user.id, book_id))
 
-  today = calendar.today(now, zone)
   reading = access.own_reading(db, user, book_id)
-  var moved = reading.moved_to(position_in(reading, page, pages), today)
-
-  // A later page ends a break, though on its first day those pages may have come before it. If it's
-  // the last page, the move has ended it already.
-  if reading.position.page < page < pages and reading.current_break(today)?.first_day != today {
-    moved = moved.resumed(today)
-  }
-
-  save(edit db, user, book_id, moved)
+  moved = reading.turned_to(position_in(reading, page, pages), calendar.today(now, zone))
+  save_move(edit db, user, book_id, moved)
 }
 
 export mutation change_edition(
@@ -244,18 +236,21 @@ export mutation change_edition(
   reading = access.own_reading(db, user, book_id)
   Correction { format, pages, page, started_on, starting_page } = change.over(correctable(reading))
   check_start(started_on, today)
-  moved = reading.moved_to(position_at(page, pages), today)
-  if moved.position.is_the_end() and started_on > moved.moved_on {
+  position = position_at(page, pages)
+  if position.is_the_end() and started_on > reading.day_of_reaching(position, today) {
     fail calls.invalid("That's after the day that you finished.", field: "started_on")
   }
 
-  // A starting page that was left alone has been carried over by the move.
-  var corrected = Reading { ..moved, format, started_on }
-  if starting_page != reading.starting_page {
-    corrected.starting_page = position_at(starting_page, pages, field: "starting_page").page
+  new_starting_page = if starting_page == reading.starting_page {
+    reading.starting_page_carried_to(position)
+  } else {
+    check_page(starting_page, pages, field: "starting_page")
+    starting_page
   }
 
-  save(edit db, user, book_id, corrected)
+  moved = reading.corrected_to(position, new_starting_page, today)
+  corrected = Reading { ..moved, format, started_on }
+  save_move(edit db, user, book_id, corrected)
   correctable(corrected)
 }
 
@@ -268,9 +263,10 @@ export mutation set_looking(user: User, edit db: State, book_id: Text, is_lookin
   }
 
   claim db.readings.differs_only_at(old db.readings, (user.id, book_id))
+  claim identical(db, State { ..old db, readings: db.readings })
 
   reading = access.own_reading(db, user, book_id)
-  save(edit db, user, book_id, Reading { ..reading, is_looking })
+  db.readings.put((user.id, book_id), Reading { ..reading, is_looking })
 }
 
 export mutation remove(user: User, edit db: State, book_id: Text, seen: Seen<Position>) {
@@ -300,7 +296,8 @@ export mutation remove(user: User, edit db: State, book_id: Text, seen: Seen<Pos
   _ = db.diary.remove_range(:under((user.id, book_id)))
 }
 
-fn save(edit db: State, user: User, book_id: Str, reading: Reading) {
+// Saves a reading, and writes its place in the diary.
+fn save_move(edit db: State, user: User, book_id: Str, reading: Reading) {
   db.readings.put((user.id, book_id), reading)
   db.diary.put((user.id, book_id, reading.moved_on), DayOfReading { position: reading.position })
 }
@@ -320,12 +317,15 @@ pub fn position_in(reading: Reading, page: PageNumber, pages_seen: PageCount) ->
   position_at(page, pages_seen)
 }
 
-fn position_at(page: PageNumber, pages: PageCount, field: Str = "page") -> Position {
+fn position_at(page: PageNumber, pages: PageCount) -> Position {
+  check_page(page, pages, field: "page")
+  Position { page, pages }
+}
+
+fn check_page(page: PageNumber, pages: PageCount, field: Str) {
   if page > pages {
     fail calls.invalid("Your edition ends at page {pages}.", field: field)
   }
-
-  Position { page, pages }
 }
 
 fn check_start(started_on: Date, today: Date) {
