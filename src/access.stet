@@ -42,7 +42,7 @@ pub fn their_reading(db: State, user: User, shared: Pairing, today: Date) -> Rea
 }
 
 // Whether the pairing's other reader may see the user's progress.
-pub fn is_in_sight(db: State, user: User, shared: Pairing, today: Date) -> Bool {
+pub fn shares_progress(db: State, user: User, shared: Pairing, today: Date) -> Bool {
   may_see_other(db, shared.other_than(user.id), shared, today)
 }
 
@@ -88,13 +88,9 @@ pub fn pairing_with(db: State, user: User, book_id: Str, reader_id: Str) -> (Tex
   db.pairings.find(it => it.couple, (book_id, user.id, reader_id))
 }
 
-// Whether the user has an invitation to answer in one of their pairings. While its sender is
+// Whether a reader has an invitation to answer in one of their pairings. While its sender is
 // disabled, it waits unseen.
-pub fn has_invitation(db: State, user: User, shared: Pairing) -> Bool {
-  is_invited(db, user.id, shared)
-}
-
-fn is_invited(db: State, reader_id: Str, shared: Pairing) -> Bool {
+pub fn is_invited(db: State, reader_id: Str, shared: Pairing) -> Bool {
   shared.stage == :invited
     and shared.moved_by != reader_id
     and not db.disabled_since.has(shared.moved_by)

@@ -4,7 +4,7 @@ import ./note { Note, max_notes_a_day, max_notes_in_pairing }
 import ./pairing
 import ./state { State }
 
-pub fn moves_only_own_progress(before: State, after: State, user_id: Str) -> Bool {
+pub fn touches_only_own_progress(before: State, after: State, user_id: Str) -> Bool {
   after.readings.all_changes(before.readings, (key, _, _) => key.0 == user_id)
     and after.diary.all_changes(before.diary, (key, _, _) => key.0 == user_id)
 }
@@ -17,8 +17,8 @@ pub fn keeps_finishing_days(before: State, after: State) -> Bool {
   })
 }
 
-// A move may give a break a return day, so each is known by its first.
-pub fn moves_keep_breaks(before: State, after: State) -> Bool {
+// A new page may give a break a return day, so each is known by its first.
+pub fn keeps_breaks_on_a_new_page(before: State, after: State) -> Bool {
   after.readings.all_changes(before.readings, (_, old_reading, new_reading) => {
     (some(previous), some(next)) = (old_reading, new_reading) else return true
     if next.position == previous.position or next.position.is_the_end() { return true }
@@ -26,13 +26,13 @@ pub fn moves_keep_breaks(before: State, after: State) -> Bool {
   })
 }
 
-pub fn moves_pairings_by_the_rules(before: State, after: State, user_id: Str) -> Bool {
+pub fn steps_pairings_by_the_rules(before: State, after: State, user_id: Str) -> Bool {
   after.pairings.all_changes(before.pairings, (_, old_pairing, new_pairing) => {
     pairing.is_allowed_change(user_id, old_pairing, new_pairing)
   })
 }
 
-// This doesn't use the table of moves, so it would catch a mistake there.
+// This doesn't use `pairing.is_allowed_change`, so it would catch a mistake there.
 pub fn pairs_only_by_consent(before: State, after: State, user_id: Str) -> Bool {
   after.pairings.all_changes(before.pairings, (_, old_pairing, new_pairing) => {
     if new_pairing?.stage != :agreed { return true }

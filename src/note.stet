@@ -10,8 +10,8 @@ pub type NoteText = Text
 pub const max_notes_in_pairing = 1_000
 pub const max_notes_a_day = 500
 
-// The library's day on which a note was first seen in its present words, and whether its author
-// could see the reader's progress just then.
+// `day` is the library's day on which a note was first seen in its present words. `was_in_sight` is
+// about the reader's progress, and says whether the note's author could see that just then.
 pub data Receipt { day: Date, was_in_sight: Bool }
 
 // `position` has its own page count, so a note stays in place when its author changes editions.

@@ -229,15 +229,20 @@ export mutation mark_read(
   claim if succeeds and (old db).pairings.row(pairing_id) is some(pair) {
     spec day = calendar.today(now, zone)
     spec author_id = promises.other_in(pair, user.id)
-    spec in_sight = promises.may_see_progress(old db, author_id, pair.book_id, user.id, day)
+    spec author_may_see_progress =
+      promises.may_see_progress(old db, author_id, pair.book_id, user.id, day)
     every note_id: Text {
       if (old db).notes.row(note_id) is some(was) {
-        spec is_first_sight = was.pairing_id == pairing_id
+        spec is_newly_read = was.pairing_id == pairing_id
           and promises.is_new_to(old db, user.id, was)
           and wordings.has(Wording { note_id, version: was.version })
         db.notes.row(note_id)
-          == if is_first_sight {
-            Note { ..was, is_read: true, receipt: Receipt { day, was_in_sight: in_sight } }
+          == if is_newly_read {
+            Note {
+              ..was,
+              is_read: true,
+              receipt: Receipt { day, was_in_sight: author_may_see_progress },
+            }
           } else {
             was
           }
@@ -246,7 +251,7 @@ export mutation mark_read(
   }
 
   today = calendar.today(now, zone)
-  was_in_sight = access.is_in_sight(db, user, access.pairing(db, user, pairing_id), today)
+  was_in_sight = access.shares_progress(db, user, access.pairing(db, user, pairing_id), today)
   shown = Set.of(wordings)
   notes = access.notes(db, user, pairing_id)
   for at, (id, note) in notes {

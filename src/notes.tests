@@ -467,7 +467,7 @@ fn reword_to(tab: BrowserTab, text: Str) {
   tab.click("Save")
 }
 
-test "a note is sealed, then not read yet, then read on the day of the first visit"
+test "a note is sealed, then not read yet, then read on the day that it first comes into view"
     with scenarios, test_tabs {
   play(() => {
     Couple { ann, bo, emma, pairing_id } = ann_and_bo_agree()

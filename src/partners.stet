@@ -91,7 +91,7 @@ fn shown(db: State, user: User, id: Str, pairing: Pairing, today: Date) -> Partn
 fn standing(db: State, user: User, pairing: Pairing) -> Standing {
   match pairing.stage {
     :invited if pairing.moved_by == user.id => :asked_by_me
-    :invited if access.has_invitation(db, user, pairing) => :asked_by_them
+    :invited if access.is_invited(db, user.id, pairing) => :asked_by_them
     :agreed => :partners
     else => :apart
   }
@@ -254,7 +254,7 @@ spec fn true_standing(db: State, user_id: Str, pair: Pairing) -> Standing {
 // A disabled reader's partners are told, as is anyone waiting for their answer, and nobody else.
 spec fn has_fair_notice(db: State, user_id: Str, it: Partnership) -> Bool {
   pair = db.pairings.row(it.id) else return false
-  other_id = if user_id == pair.first_id { pair.second_id } else { pair.first_id }
+  other_id = promises.other_in(pair, user_id)
   it.is_away == (promises.is_disabled(db, other_id) and it.standing is :partners | :asked_by_me)
 }
 
@@ -270,7 +270,7 @@ spec fn counts_own_notes(db: State, user: User, it: Partnership) -> Bool {
 // partner's is never held back, and nor is that of a reader who has invited them.
 spec fn has_fair_progress(db: State, user_id: Str, it: Partnership, today: Date) -> Bool {
   pair = db.pairings.row(it.id) else return false
-  other_id = if user_id == pair.first_id { pair.second_id } else { pair.first_id }
+  other_id = promises.other_in(pair, user_id)
   is_owed = pair.stage == :agreed or promises.is_open_invitation_to(db, user_id, pair)
   promises.is_between(pair, it.book_id, user_id, other_id)
     and if it.progress is some(progress) {

@@ -173,9 +173,9 @@ pub spec fn is_new_to(db: State, user_id: Str, note: Note) -> Bool {
 pub spec fn label_for(db: State, user_id: Str, note: Note, today: Date) -> Label? {
   pair = try db.pairings.row(note.pairing_id)
   reader_id = other_in(pair, user_id)
-  is_in_sight = db.readings.row((reader_id, pair.book_id)) is not none
+  sees_progress = db.readings.row((reader_id, pair.book_id)) is not none
     and may_see_progress(db, user_id, pair.book_id, reader_id, today)
-  may_know = user_id == note.author_id and (is_in_sight or note.receipt?.was_in_sight == true)
+  may_know = user_id == note.author_id and (sees_progress or note.receipt?.was_in_sight == true)
   if not may_know { return none }
   if note.is_read { return :seen(note.receipt?.day) }
   if is_open_to(db, reader_id, note) { :unread } else { :sealed }

@@ -139,7 +139,7 @@ pub State is saved_state.Stored {
 
     kept_progress = tx.keeps_rule(
       "nobody can change another reader's progress",
-      changes.moves_only_own_progress(before, after, tx.user_id),
+      changes.touches_only_own_progress(before, after, tx.user_id),
     )
     proved require kept_progress
 
@@ -151,15 +151,15 @@ pub State is saved_state.Stored {
 
     kept_breaks = tx.keeps_rule(
       "a new page removes no break, unless it finishes the book",
-      changes.moves_keep_breaks(before, after),
+      changes.keeps_breaks_on_a_new_page(before, after),
     )
     proved require kept_breaks
 
-    kept_moves = tx.keeps_rule(
+    kept_steps = tx.keeps_rule(
       "only its two readers move a pairing, a step at a time",
-      changes.moves_pairings_by_the_rules(before, after, tx.user_id),
+      changes.steps_pairings_by_the_rules(before, after, tx.user_id),
     )
-    proved require kept_moves
+    proved require kept_steps
 
     kept_consent = tx.keeps_rule(
       "readers are partners only when both have agreed",
