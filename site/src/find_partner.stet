@@ -102,7 +102,7 @@ view OtherReaders(book_id: Text, others: List<Candidate>) {
     view cell(row, field) {
       match field {
         "percent" => <div>"{row.percent}%"<Activity progress={row.progress}/></div>
-        "due" => if row.due is some(date) { {locale.date(date)} } else { "No estimate yet" }
+        "due" => if row.due is some(date) { {locale.date(date)} } else { {words.no_estimate} }
         "actions" => <InviteButton
           class="small"
           book_id={book_id}

@@ -2,7 +2,6 @@
 import widgets/dialog
 import ../../src/notes
 import ../../src/partners { Partnership }
-import ../../src/reading { Progress }
 import ../../src/shelf
 import ./bookmark { PageForm }
 import ./layout { Shell }
@@ -31,14 +30,7 @@ view MarginScreen(id: Text) at "/partners/{id}" in Shell {
       "You two aren't reading together now. Any notes that are left still open as you reach them."
     </p>
   } else if @mine is some(entry) and @partnership.progress is some(theirs) {
-    progress = Progress {
-      format: entry.format,
-      position: entry.position,
-      outlook: entry.outlook,
-      current_break: entry.current_break,
-      last_read_on: none,
-    }
-    <Track mine={progress} partner={@partnership.name} theirs={theirs} all={@shared_notes}/>
+    <Track mine={entry} partner={@partnership.name} theirs={theirs} all={@shared_notes}/>
   }
   <div class="margin">
     <aside class="stack">

@@ -2,6 +2,7 @@
 import avatar { Avatar }
 import locale
 import ../../src/reading { Progress }
+import ../../src/reading_break { Break }
 import ./words
 
 pub view Person(name: Str, progress: Progress?) {
@@ -21,10 +22,14 @@ pub view Person(name: Str, progress: Progress?) {
 
 // Whether a reader is still at it. This goes wherever their progress is shown.
 pub view Activity(progress: Progress) {
-  if progress.current_break is some(current) {
-    <small class="muted activity">{words.on_break(current)}</small>
-  }
+  <CurrentBreak current={progress.current_break}/>
   if progress.last_read_on is some(day) {
     <small class="muted activity">"Last read {locale.date(day)}"</small>
+  }
+}
+
+pub view CurrentBreak(current: Break?) {
+  if current is some(taken) {
+    <small class="muted activity">{words.on_break(taken)}</small>
   }
 }

@@ -51,7 +51,7 @@ view Figures(entry: ShelfEntry) {
       :due(date) => <div><dt>"Likely to finish"</dt><dd>{locale.date(date)}</dd></div>
       :no_pace => <div>
         <dt>"Likely to finish"</dt>
-        <dd>"No estimate yet"</dd>
+        <dd>{words.no_estimate}</dd>
         <dd>
           if entry.pages_a_day is none {
             "Your pace can be measured once you're past your starting page and a day of reading is over."

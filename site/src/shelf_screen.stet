@@ -23,8 +23,7 @@ view ShelfScreen() at "/" in Shell {
     <a class="button" class.primary={@entries.is_empty()} href="/books">"Choose a book"</a>
   </header>
   for invitation in @partnerships if invitation.standing == :asked_by_them {
-    entry = @entries.first_where(it => it.book_id == invitation.book_id) else continue
-    <InvitationBanner invitation={invitation} title={entry.book.title}/>
+    <InvitationBanner invitation={invitation}/>
   }
   if @entries.is_empty() {
     <div class="card stack"><h2>"Your shelf is waiting for its first book"</h2><HowItWorks/></div>

@@ -12,13 +12,14 @@ pub table format_name(format: Format) -> Str {
 }
 
 pub const away = "Can't read or answer just now"
+pub const no_estimate = "No estimate yet"
 pub const looking_switch = "Let this book's other readers see my progress and invite me"
 
 pub fn page_of(position: Position) -> Text { "page {position.page} of {position.pages}" }
 
 pub fn outlook(expected: Outlook) -> Text {
   match expected {
-    :no_pace => "No estimate yet"
+    :no_pace => no_estimate
     :due(date) => "Likely to finish {locale.date(date)}"
     :finished(date) => "Finished {locale.date(date)}"
   }
