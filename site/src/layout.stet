@@ -1,7 +1,6 @@
 // What the screens share.
 import avatar { Avatar }
 import icons { Icon }
-import page
 import router
 import widgets/dialog
 import widgets/toasts
@@ -66,12 +65,6 @@ pub view Shell(children: view()) in Layout {
     </header>
     <main class="flow">children()</main>
   </div>
-}
-
-// How many pixels at the foot of the window are covered by the nav, which moves there on a phone.
-pub fn bottom_bar_height() -> F64 {
-  nav = page.rect(".shell > header > nav") else panic("the shell has a nav")
-  if nav.y > F64(Window.size().1) / 2.0 { nav.height } else { 0.0 }
 }
 
 fn current(section: Str) -> Literal? {

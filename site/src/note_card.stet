@@ -10,8 +10,10 @@ import ../../src/note { Label, NoteText }
 import ../../src/notes { ShownNote }
 import ../../src/partners { Partnership }
 import ./note_forms { RewordForm }
+import ./notes_in_view { NoteWords }
 
-pub view OpenNote(note: ShownNote, text: NoteText, partnership: Partnership, is_new: Bool) {
+// The "New" badge outlasts `note.is_new`, which ends as soon as the note is marked as read.
+pub view OpenNote(note: ShownNote, text: NoteText, partnership: Partnership, has_new_badge: Bool) {
   var is_editing = false
 
   <article class="note" class.mine={note.is_mine}>
@@ -20,7 +22,7 @@ pub view OpenNote(note: ShownNote, text: NoteText, partnership: Partnership, is_
         if note.is_mine { "You" } else { {partnership.name} }
       </strong>
       <small class="muted"><RelativeTime at={note.written_at} is_past={true}/></small>
-      if is_new { <span class="badge primary">"New"</span> }
+      if has_new_badge { <span class="badge primary">"New"</span> }
       if note.label is some(label) {
         <span class="badge">{label_text(label, partnership.name)}</span>
       }
@@ -36,18 +38,10 @@ pub view OpenNote(note: ShownNote, text: NoteText, partnership: Partnership, is_
     if @is_editing {
       <RewordForm note_id={note.id} text={text} on.close={@is_editing = false}/>
     } else {
-      // Blank lines at either end are outside the span, since they show nothing of the note.
-      words = text.trim()
-      start = text.size - text.trim_start().size
-      <p class="text">
-        {text[..start]}<span id={words_id(note.id)}>{words}</span>{text[start + words.size..]}
-      </p>
+      <p class="text"><NoteWords note_id={note.id} text={text}/></p>
     }
   </article>
 }
-
-// The id of the element that has an open note's words.
-pub fn words_id(note_id: Str) -> HtmlName { "words-{note_id}" }
 
 fn label_text(label: Label, reader: Str) -> Text {
   match label {
