@@ -3,7 +3,7 @@ import json
 import server/access_test { Customer }
 import server/scenarios { TestClient, anonymous, checkpoint }
 import server/two_worlds
-import ../share/position { place }
+import ../share/position { Position, place }
 import ./account
 import ./books
 import ./breaks
@@ -47,12 +47,12 @@ test "only staff can tell what a member's email address is" with scenarios {
       () => admin.post_call(Server.people.invite("Ann", "amy@example.com", :reader)),
     )
 
-    for outsider in outsiders { switch_edition(outsider, emma, 200, 600) }
+    try_remaining_writes(outsiders, emma, new_place: place(200, 600))
   })
 }
 
 test "nobody but a partner can tell the page of a reader who isn't looking" with scenarios {
-  set_time_limit(5m)
+  set_time_limit(10m)
   two_worlds.run(play, worlds => {
     Couple { ann, bo, emma, pairing_id } = ann_and_bo_agree()
     ann.send(Server.partners.leave(pairing_id))
@@ -65,10 +65,7 @@ test "nobody but a partner can tell the page of a reader who isn't looking" with
       () => ann.post_call(Server.shelf.turn_to(emma, 300, 290)),
     )
 
-    for outsider in outsiders {
-      switch_edition(outsider, emma, 400, 600)
-      use_a_reset_link(outsider)
-    }
+    try_remaining_writes(outsiders, emma)
   })
 }
 
@@ -87,12 +84,8 @@ test "nobody can tell that a reader has started a book hidden, even a former par
       () => ann.post_call(Server.shelf.start(emma, paperback(100, 300), false)),
     )
 
-    make_every_move_with_cy(bo, emma)
-    for outsider in outsiders {
-      expect invitation(outsider, emma, "ann") fails _
-      switch_edition(outsider, emma, 400, 600)
-      use_a_reset_link(outsider)
-    }
+    for outsider in outsiders { expect invitation(outsider, emma, "ann") fails _ }
+    try_remaining_writes(outsiders, emma)
   })
 }
 
@@ -114,9 +107,7 @@ test "no outsider can tell that a reader who isn't looking has finished or given
       :gives_up => ann.post_call(Server.shelf.remove(emma, Seen.of(place(100, 300))))
     })
 
-    make_every_move_with_cy(bo, emma)
-    switch_edition(bo, emma, 400, 600)
-    use_a_reset_link(bo)
+    try_remaining_writes([bo], emma)
   })
 }
 
@@ -136,9 +127,7 @@ test "a former partner can't tell that a reader who isn't looking has been disab
 
     expect invitation(bo, emma, "ann") fails _
     expect bo.send(Server.partners.accept(pairing_id)) fails _
-    make_every_move_with_cy(bo, emma)
-    switch_edition(bo, emma, 400, 600)
-    use_a_reset_link(bo)
+    try_remaining_writes([bo], emma)
   })
 }
 
@@ -195,9 +184,7 @@ test "an invitation that wasn't accepted, or a partnership in another book, show
     _ = (bo.post_call(Server.partners.accept(id)), bo.post_call(Server.partners.decline(id)))
     if tie != :he_is_waiting { _ = bo.post_call(Server.partners.cancel(id)) }
     if tie != :in_another_book { _ = bo.post_call(Server.partners.leave(id)) }
-    make_every_move_with_cy(bo, emma)
-    switch_edition(bo, emma, 400, 600)
-    use_a_reset_link(bo)
+    try_remaining_writes([bo], emma)
   })
 }
 
@@ -219,9 +206,7 @@ test "a reader who was turned away can't tell the other's progress, though she's
 
     _ = bo.send(Server.partners.one(id))
     expect invitation(bo, emma, "ann") fails _
-    make_every_move_with_cy(bo, emma)
-    switch_edition(bo, emma, 400, 600)
-    use_a_reset_link(bo)
+    try_remaining_writes([bo], emma)
   })
 }
 
@@ -241,10 +226,7 @@ test "a reader who was left can't tell the other's break, or when she last read"
     })
 
     expect invitation(bo, emma, "ann") fails _
-    make_every_move_with_cy(bo, emma)
-    try_a_break(bo, emma)
-    switch_edition(bo, emma, 400, 600)
-    use_a_reset_link(bo)
+    try_remaining_writes([bo], emma)
   })
 }
 
@@ -261,10 +243,7 @@ test "a reader who was left can't tell that the other has since read his note" w
 
     _ = bo.send(Server.notes.list(pairing_id))
     expect invitation(bo, emma, "ann") fails _
-    make_every_move_with_cy(bo, emma)
-    try_a_break(bo, emma)
-    switch_edition(bo, emma, 400, 600)
-    use_a_reset_link(bo)
+    try_remaining_writes([bo], emma)
   })
 }
 
@@ -281,12 +260,7 @@ test "not even a partner can tell when a past break was" with scenarios {
       () => ann.post_call(Server.breaks.record(emma, past[1])),
     )
 
-    make_every_move_with_cy(bo, emma)
-    for outsider in outsiders {
-      try_a_break(outsider, emma)
-      switch_edition(outsider, emma, 400, 600)
-      use_a_reset_link(outsider)
-    }
+    try_remaining_writes(outsiders, emma)
   })
 }
 
@@ -310,18 +284,14 @@ test "nobody outside a pair can tell that it has a note, even its author's other
     for outsider in outsiders {
       expect outsider.send(Server.notes.reply(id, "May I?")) fails _
       guess_at_note(outsider, id, "Just for Bo")
-      switch_edition(outsider, emma, 600, 600)
-      use_a_reset_link(outsider)
     }
 
-    persuasion = listed("Persuasion")
-    cy.send(Server.shelf.start(persuasion, paperback(10, 200)))
-    try_a_break(cy, persuasion)
+    try_remaining_writes(outsiders, emma, new_place: place(600, 600))
   })
 }
 
 test "nothing that a partner one page short can do tells them what a note says" with scenarios {
-  set_time_limit(5m)
+  set_time_limit(20m)
   two_worlds.run(play, worlds => {
     Couple { ann, bo, emma, pairing_id } = ann_and_bo_agree()
     bo.send(Server.shelf.turn_to(emma, 480, 479))
@@ -336,26 +306,59 @@ test "nothing that a partner one page short can do tells them what a note says" 
     id = copy bo.send(Server.notes.list(pairing_id))[0].id
     for outsider in [copy bo, copy cy, copy admin] {
       guess_at_note(outsider, id, "She marries him!")
-      use_a_reset_link(outsider)
     }
 
-    switch_edition(bo, emma, 99_998, 99_999)
-    for outsider in [cy, admin] { switch_edition(outsider, emma, 600, 600) }
+    try_remaining_writes([bo], emma, new_place: place(99_998, 99_999))
+    try_remaining_writes([cy, admin], emma, new_place: place(600, 600))
   })
 }
 
-// two_worlds can't make up the arguments for the next five, so the outsiders send them by hand.
+// These compare a guess with the saved text, so their refusals could confirm it.
+fn guess_at_note(outsider: TestClient, note_id: Str, guess: Str) {
+  expect outsider.send(Server.notes.reword(note_id, Edit.of(guess, "Does she?"))) fails _
+  expect outsider.send(Server.notes.delete(note_id, Seen.of(guess))) fails _
+}
 
-fn make_every_move_with_cy(bo: TestClient, book_id: Str) {
-  cy = reader_of(book_id, "Cy", 100, 300)
-  id = invitation(cy, book_id, "bo")
-  bo.send(Server.partners.accept(id))
-  note_id = bo.send(Server.notes.pin(id, 480, 240, "Halfway"))
-  _ = bo.send(Server.notes.reword(note_id, Edit.of("Halfway", "Midway")))
-  bo.send(Server.notes.delete(note_id, Seen.of("Midway")))
-  bo.send(Server.partners.leave(id))
-  bo.send(Server.partners.cancel(invitation(bo, book_id, "cy")))
-  bo.send(Server.partners.decline(invitation(cy, book_id, "bo")))
+const two_thirds = place(400, 600)
+
+// two_worlds can't make up the arguments for these writes, so each scene above ends with its
+// outsiders sending them. `new_place` is where a change of edition leaves those who have the book.
+fn try_remaining_writes(outsiders: [TestClient], book_id: Str, new_place: Position = two_thirds) {
+  for outsider in outsiders {
+    entry = outsider.send(Server.shelf.find(book_id)) catch _ { none }
+    if entry?.position is some(position) {
+      // Someone who has finished can't be invited or take a break, so they start another book.
+      unfinished_id = if position.is_the_end() { start_persuasion(outsider) } else { Text(book_id) }
+      try_every_pair_move(outsider, unfinished_id)
+      try_a_break(outsider, unfinished_id)
+    }
+
+    switch_edition(outsider, book_id, entry?.position, new_place)
+    use_a_reset_link(outsider)
+  }
+}
+
+fn start_persuasion(reader: TestClient) -> Text {
+  persuasion = listed("Persuasion")
+  reader.send(Server.shelf.start(persuasion, paperback(10, 200)))
+  persuasion
+}
+
+// These are with a new reader, who has nothing to do with the secret.
+fn try_every_pair_move(outsider: TestClient, book_id: Str) {
+  name: Text = "friend-of-{outsider.name.lower_ascii()}"
+  friend = reader_of(book_id, name, 100, 300)
+  id = invitation(friend, book_id, outsider.name)
+  outsider.send(Server.partners.accept(id))
+
+  pages = outsider.send(Server.shelf.find(book_id))?.position.pages else panic("they have the book")
+  note_id = outsider.send(Server.notes.pin(id, pages, pages / 2, "Halfway"))
+  _ = outsider.send(Server.notes.reword(note_id, Edit.of("Halfway", "Midway")))
+  outsider.send(Server.notes.delete(note_id, Seen.of("Midway")))
+
+  outsider.send(Server.partners.leave(id))
+  outsider.send(Server.partners.cancel(invitation(outsider, book_id, name)))
+  outsider.send(Server.partners.decline(invitation(friend, book_id, outsider.name)))
 }
 
 fn try_a_break(reader: TestClient, book_id: Str) {
@@ -369,18 +372,12 @@ fn try_a_break(reader: TestClient, book_id: Str) {
   reader.send(Server.breaks.delete(book_id, february(20), Seen.of(entry.breaks[0])))
 }
 
-// These compare a guess with the saved text, so their refusals could confirm it.
-fn guess_at_note(outsider: TestClient, note_id: Str, guess: Str) {
-  expect outsider.send(Server.notes.reword(note_id, Edit.of(guess, "Does she?"))) fails _
-  expect outsider.send(Server.notes.delete(note_id, Seen.of(guess))) fails _
-}
-
-fn switch_edition(outsider: TestClient, book_id: Str, page: Int, pages: Int) {
-  entry = outsider.send(Server.shelf.find(book_id)) catch _ { none }
-  was = paperback(entry?.position.page else 0, entry?.position.pages else 300)
-  change = edition_change(was, paperback(page, pages))
+// `from` is none if they don't have the book, and they're then refused.
+fn switch_edition(outsider: TestClient, book_id: Str, from: Position?, to: Position) {
+  was = paperback(from?.page else 0, from?.pages else 300)
+  change = edition_change(was, paperback(to.page, to.pages))
   reply = outsider.post_call(Server.shelf.change_edition(book_id, change))
-  expect (reply.status() == 200) == (entry is not none)
+  expect (reply.status() == 200) == (from is not none)
 }
 
 // The link is for a spare account, since their own would sign them out.
